@@ -1,10 +1,27 @@
 // Who may do what. Every planner sees the whole grid, and each role includes those below it.
+import json { Json }
+import server/http
 import server/verbs
 
-pub const finance_rank = 1
-pub const admin_rank = 2
+const finance_rank = 1
+
+// The rank is the number that server/members keeps as a member's role.
+pub table Role | rank: Int {
+  manager      | 0
+  finance      | finance_rank
+  admin        | 2
+}
+
+pub Role is Json
 
 // A caller who is in finance, or is an admin.
 pub type Finance = verbs.HasRole<Text, finance_rank>
 
+// A caller who manages the planners' accounts.
+pub type Admin = http.Staff<Text>
+
 pub fn is_finance(rank: Int) -> Bool { rank >= finance_rank }
+
+pub fn role_of(rank: Int) -> Role {
+  Role.all.first_where(role => role.rank == rank) else panic("ranks only come from Role")
+}

@@ -1,12 +1,12 @@
 import json
 import server/scenarios { anonymous, kill, start }
-import ./helpers { log_in, with_server }
+import ./helpers { logged_in, with_server }
 
 with scenarios
 
 test "names are added once, kept in order and survive a crash" {
   with_server(() => {
-    root = log_in("root")
+    root = logged_in("root")
     expect root.post("/axes", `{"departments":["Sales","Eng","Eng"]}`).status() == 200
     kill()
     start([])
@@ -17,7 +17,7 @@ test "names are added once, kept in order and survive a crash" {
 
 test "a stranger, a blank name and an axis that's too long are refused" {
   with_server(() => {
-    root = log_in("root")
+    root = logged_in("root")
     expect anonymous().post("/axes", `{"departments":["Eng"]}`).status() == 401
     expect root.post("/axes", `{"departments":[" "]}`).status() == 400
 

@@ -1,4 +1,5 @@
 // Steps for the tests that run the real server on a simulated network, disk and clock.
+import json
 import server/scenarios { TestClient, anonymous, as_user }
 import ./main
 
@@ -6,7 +7,26 @@ pub fn with_server(scene: fn()) {
   scenarios.run(main.main, settings: ["ADMIN_NAME=root", "ADMIN_PASSWORD=root password"], scene)
 }
 
-pub fn log_in(name: Str) -> TestClient {
+pub fn logged_in(name: Str) -> TestClient {
   as_user(name)
     .with_login(anonymous().post("/login", "name={name}&password={name}+password", :form))
+}
+
+// Invites a manager and has them join. Returns their id.
+pub fn add_planner(admin: TestClient, name: Str) -> Text {
+  invited = admin.post("/planners", json.object().put("name", name).finish())
+  form = json.object().put("code", invited.text_at("code")).put("password", "{name} password")
+  expect anonymous().post("/join", form.finish()).status() == 204
+  invited.text_at("id")
+}
+
+pub fn new_manager(admin: TestClient, name: Str) -> TestClient {
+  _ = add_planner(admin, name)
+  logged_in(name)
+}
+
+pub fn new_finance(admin: TestClient, name: Str) -> TestClient {
+  id = add_planner(admin, name)
+  expect admin.put("/planners/{id}/role", `{"role":"finance"}`).status() == 200
+  logged_in(name)
 }

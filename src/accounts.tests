@@ -1,0 +1,66 @@
+import json
+import server/scenarios { anonymous, day, wait }
+import ./helpers { add_planner, logged_in, new_finance, new_manager, with_server }
+
+with scenarios
+
+fn join_with(code: Str) -> Int {
+  form = json.object().put("code", code).put("password", "a long password")
+  anonymous().post("/join", form.finish()).status()
+}
+
+test "an invitation works once, and for a week" {
+  with_server(() => {
+    root = logged_in("root")
+    ann_code = root.post("/planners", `{"name":"ann"}`).text_at("code")
+    bo_code = root.post("/planners", `{"name":"bo"}`).text_at("code")
+    expect join_with("a guess") == 403
+    expect join_with(ann_code) == 204
+    expect join_with(ann_code) == 403
+
+    wait(day * 8)
+    expect join_with(bo_code) == 403
+  })
+}
+
+test "inviting someone again replaces their code, until they've joined" {
+  with_server(() => {
+    root = logged_in("root")
+    first = root.post("/planners", `{"name":"ann"}`).text_at("code")
+    second = root.post("/planners", `{"name":"ann"}`).text_at("code")
+    expect join_with(first) == 403
+    expect join_with(second) == 204
+    expect root.post("/planners", `{"name":"ann"}`).status() == 409
+  })
+}
+
+test "only an admin manages accounts" {
+  with_server(() => {
+    root = logged_in("root")
+    id = add_planner(root, "bo")
+    for planner in [new_manager(root, "ann"), new_finance(root, "fay")] {
+      expect planner.get("/planners").status() == 403
+      expect planner.post("/planners", `{"name":"cy"}`).status() == 403
+      expect planner.put("/planners/{id}/role", `{"role":"finance"}`).status() == 403
+      expect planner.delete("/planners/{id}").status() == 403
+    }
+
+    expect root.put("/planners/{id}/role", `{"role":"admin"}`).status() == 400
+    expect root.get("/planners").int_at("planners.size") == 4
+  })
+}
+
+test "a new role and a removal apply from the next request" {
+  with_server(() => {
+    root = logged_in("root")
+    id = add_planner(root, "ann")
+    ann = logged_in("ann")
+    expect ann.post("/axes", `{"quarters":["Q1"]}`).status() == 403
+
+    expect root.put("/planners/{id}/role", `{"role":"finance"}`).text_at("role") == "finance"
+    expect ann.post("/axes", `{"quarters":["Q1"]}`).status() == 200
+
+    expect root.delete("/planners/{id}").status() == 204
+    expect ann.post("/axes", `{"quarters":["Q2"]}`).status() == 401
+  })
+}
