@@ -1,31 +1,63 @@
 // The routes that shape the grid, by naming its departments, locations and quarters.
 import error
-import server/http { Request, Response }
+import server/http { Request, Response, SignedIn }
 import server/verbs { Verbs }
 import ./access { Finance }
-import ./place { Axes, Axis }
-import ./state { database }
+import ./cell { Cell, Version }
+import ./place { Axes, Axis, Place }
+import ./state { database, State }
 
 const max_names_per_axis = 2_000
 
+// The grand total is spread over every cell in one change, and other writers wait for that.
+const max_cells = 50_000
+
 pub fn add_routes(edit router: http.Router<Text>) {
+  router.read("GET /axes", show)
+
   // This leaves room for a full axis of the longest names.
   router.with(http.Options { max_body: 1 << 20 }, group => group.write("POST /axes", add_names))
 }
 
+fn show(_: SignedIn<Text>, request: Request) -> Axes {
+  database.read(request, state => state.axes())
+}
+
 fn add_names(finance: Finance, request: Request, added: Axes) -> Response {
-  database.write(request, finance.caller, (state, _) => {
+  database.write(request, finance.caller, (state, tx) => {
+    names_before = state.names.size()
     for axis in Axis.all {
       for name in added.along(axis) { state.names.put((axis.name, name), name) }
-
-      if state.names.count_under(axis.name) > max_names_per_axis {
-        fail error.conflict(
-          "an axis has at most {max_names_per_axis} names",
-          code: "grid_too_large",
-        )
-      }
     }
 
-    http.json_of(200, state.axes())
+    axes = state.axes()
+    check_size(axes)
+    if state.names.size() > names_before {
+      version = state.record(tx, :add_names)
+      add_missing_cells(edit state, axes, version)
+    }
+
+    http.json_of(200, axes)
   })
+}
+
+fn check_size(axes: Axes) {
+  if Axis.all.any(axis => axes.along(axis).size > max_names_per_axis) {
+    fail error.conflict("an axis has at most {max_names_per_axis} names", code: "grid_too_large")
+  }
+
+  if axes.departments.size * axes.locations.size * axes.quarters.size > max_cells {
+    fail error.conflict("the grid has at most {max_cells} cells", code: "grid_too_large")
+  }
+}
+
+fn add_missing_cells(edit state: State, axes: Axes, version: Version) {
+  for department in axes.departments {
+    for location in axes.locations {
+      for quarter in axes.quarters {
+        place = Place { department, location, quarter }
+        if not state.cells.has(place) { state.cells.insert(place, Cell { set_in: version }) }
+      }
+    }
+  }
 }

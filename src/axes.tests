@@ -1,6 +1,6 @@
 import json
 import server/scenarios { anonymous, kill, start }
-import ./helpers { logged_in, with_server }
+import ./helpers { add_small_grid, logged_in, with_server }
 
 with scenarios
 
@@ -24,5 +24,27 @@ test "a stranger, a blank name and an axis that's too long are refused" {
     most = json.object().put("locations", List.filled_by(2_000, i => "site {i}")).finish()
     expect root.post("/axes", most).status() == 200
     expect root.post("/axes", `{"locations":["one more"]}`).text_at("error") == "grid_too_large"
+  })
+}
+
+test "a new name adds cells, and leaves the others as they were" {
+  with_server(() => {
+    root = logged_in("root")
+    add_small_grid(root)
+    add_small_grid(root)  // This adds no name, so it makes no version.
+    _ = root.post("/axes", `{"quarters":["Q3"]}`)
+    expect root.get("/grid").int_at("cells.size") == 12
+    expect root.get("/grid?quarter=Q2").int_at("cells.0.origin.version") == 1
+    expect root.get("/grid?quarter=Q3").int_at("cells.0.origin.version") == 2
+  })
+}
+
+test "names that would make too many cells are all refused" {
+  with_server(() => {
+    root = logged_in("root")
+    names = List.filled_by(37, i => "{i}")
+    cube = json.object().put("departments", names).put("locations", names).put("quarters", names)
+    expect root.post("/axes", cube.finish()).text_at("error") == "grid_too_large"
+    expect root.get("/axes").int_at("departments.size") == 0
   })
 }

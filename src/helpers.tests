@@ -30,3 +30,9 @@ pub fn new_finance(admin: TestClient, name: Str) -> TestClient {
   expect admin.put("/planners/{id}/role", `{"role":"finance"}`).status() == 200
   logged_in(name)
 }
+
+// Adds eight blank cells, as version 1.
+pub fn add_small_grid(finance: TestClient) {
+  axes = `{"departments":["Eng","Sales"],"locations":["Oslo","Rome"],"quarters":["Q1","Q2"]}`
+  expect finance.post("/axes", axes).status() == 200
+}

@@ -12,11 +12,13 @@ import server/saved_state
 import ./access
 import ./accounts
 import ./axes
+import ./grid
 import ./state { database }
 
 fn add_routes(edit router: http.Router<Text>) {
   accounts.add_routes(edit router)
   axes.add_routes(edit router)
+  grid.add_routes(edit router)
   router.health("/healthz", () => true)
 }
 

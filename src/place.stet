@@ -1,6 +1,7 @@
 // How the parts of the grid are named.
 import json { Json }
 import unicode
+import server/http
 
 pub type Name = Text
   where is_name(it), "must have 1 to 100 bytes, on one line, with no space at either end"
@@ -26,6 +27,32 @@ pub fn Axes.along(self, axis: Axis) -> [Name] {
     :location => @locations
     :quarter => @quarters
   }
+}
+
+// Where one cell is.
+pub data Place is Json { department: Name, location: Name, quarter: Name }
+pub Place is Ordered
+
+// A part of the grid. An axis that's left out stands for all of its names.
+pub data Scope is Json { department: Name? = none, location: Name? = none, quarter: Name? = none }
+pub Scope is http.Query
+
+pub fn Scope.along(self, axis: Axis) -> Name? {
+  match axis {
+    :department => @department
+    :location => @location
+    :quarter => @quarter
+  }
+}
+
+pub fn Scope.covers(self, place: Place) -> Bool {
+  admits(@department, place.department)
+    and admits(@location, place.location)
+    and admits(@quarter, place.quarter)
+}
+
+fn admits(wanted: Name?, name: Name) -> Bool {
+  if wanted is some(only) { only == name } else { true }
 }
 
 expect Name.of("R&D / Zürich") is not none

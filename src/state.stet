@@ -1,12 +1,17 @@
 // The stored data, and the rules that it follows. Rows are kept in memory, and each change is
 // synced to a log on disk before its response is sent.
+import error
 import server/saved_state { Tx }
 import server/store
 import ./access
-import ./place { Axes, Axis, Name }
+import ./cell { Action, Cell, Change, Entry, Version }
+import ./place { Axes, Axis, Name, Place, Scope }
 
 pub type State {
   pub names: store.Table<(Text, Text), Name> = store.Table(),  // by axis and name
+  pub cells: store.Table<Place, Cell> = store.Table(),         // one for each combination of names
+  pub changes: store.Table<Int, Change> = store.Table(),       // by version
+  pub version: Version = 0,
 }
 
 pub State is store.Tables
@@ -23,15 +28,58 @@ pub fn State.axes(self) -> Axes {
 
 fn State.names_along(self, axis: Axis) -> List<Name> { @names.all().under(axis.name).values() }
 
+// Fails with 404 unless the grid has each name that the scope gives.
+pub fn State.check_names(self, scope: Scope) {
+  for axis in Axis.all {
+    if scope.along(axis) is some(name) and not @names.has((axis.name, name)) {
+      fail error.new(404, "the grid has no such {axis}", code: "unknown_name")
+    }
+  }
+}
+
+// The cells in a scope, in the order of their places.
+pub fn State.entries(self, scope: Scope) -> List<Entry> {
+  var found = List<Entry>()
+  for row in @cells.all() {
+    place = row.key()
+    if scope.covers(place) { found.push(Entry { place, cell: row.value() }) }
+  }
+
+  found
+}
+
+pub fn State.change(self, version: Version) -> Change {
+  @changes.get(version) else panic("a cell only refers to a change that was recorded")
+}
+
+// Begins the grid's next version, and records who made it and how.
+pub fn State.record(edit self, tx: Tx, take action: Action) -> Version {
+  planner = tx.members.get(tx.user_id) else panic("only a planner changes the grid")
+  @version += 1
+  @changes.insert(@version, Change {
+    planner_id: tx.user_id,
+    planner_name: planner.name,
+    at: tx.now,
+    action,
+  })
+
+  @version
+}
+
 pub State is saved_state.Stored {
   keeps_members = true
 
   // This runs after every change, whichever route made it. If a rule is broken, nothing is saved.
   fn rules(before: State, after: State, edit tx: Tx) {
     // A new table won't compile until it's listed here.
-    State { names } = after
+    State { names, cells: _, changes, version: _ } = after
 
     by_finance = access.is_finance(tx.role) or names.all_changes(before.names, (_, _, _) => false)
     tx.guard_rule("only finance changes the axes", by_finance)
+
+    tx.guard_rule(
+      "a recorded change is never altered",
+      changes.all_old_rows(before.changes, _ => false),
+    )
   }
 }

@@ -1,0 +1,20 @@
+// A cell, and the record of where its number came from.
+import ./place { Place }
+
+pub const max_people = 1_000_000_000
+pub type Headcount = Int where 0 <= it <= max_people
+
+// Each change to the grid makes a new version of it, and is known by that number.
+pub type Version = Int where it >= 0
+
+pub data Cell {
+  people: Headcount = 0,
+  set_in: Version,  // The change that `people` came from.
+}
+
+pub data Entry { place: Place, cell: Cell }
+
+pub type Action = add_names
+
+// The planner's name is kept here so that it outlasts their account.
+pub data Change { planner_id: Text, planner_name: Text, at: Moment, action: Action }
