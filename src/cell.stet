@@ -9,12 +9,13 @@ pub type Version = Int where it >= 0
 
 pub data Cell {
   people: Headcount = 0,
-  set_in: Version,  // The change that `people` came from.
+  set_in: Version,             // The change that `people` came from.
+  edited_in: Version? = none,  // The last time that a planner typed in this cell itself.
 }
 
 pub data Entry { place: Place, cell: Cell }
 
-pub type Action = add_names
+pub type Action = add_names | edit_cell(Place, Headcount)
 
 // The planner's name is kept here so that it outlasts their account.
 pub data Change { planner_id: Text, planner_name: Text, at: Moment, action: Action }

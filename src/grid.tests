@@ -1,5 +1,5 @@
-import server/scenarios { anonymous }
-import ./helpers { add_small_grid, logged_in, new_manager, with_server }
+import server/scenarios { anonymous, power_loss, start }
+import ./helpers { add_small_grid, logged_in, new_manager, numbers, type_cell, with_server }
 
 with scenarios
 
@@ -27,5 +27,38 @@ test "a query narrows the grid, and has to use its names" {
     expect part.text_at("cells.1.department") == "Sales"
       and part.text_at("cells.1.location") == "Rome"
     expect root.get("/grid?department=Oslo").status() == 404
+  })
+}
+
+test "a manager's edit changes one cell, says who made it, and survives a power loss" {
+  with_server(() => {
+    root = logged_in("root")
+    add_small_grid(root)
+    edited = type_cell(new_manager(root, "ann"), "Eng/Rome/Q1", 7)
+    expect numbers(edited) == [7]
+    expect edited.text_at("cells.0.origin.kind") == "manual"
+    expect edited.text_at("cells.0.origin.by") == "ann"
+    expect edited.int_at("cells.0.origin.version") == 2
+
+    power_loss()
+    start([])
+    expect numbers(root.get("/grid")) == [0, 0, 7, 0, 0, 0, 0, 0]
+  })
+}
+
+test "a cell takes only a whole number that isn't negative" {
+  with_server(() => {
+    root = logged_in("root")
+    add_small_grid(root)
+    for people in ["-1", "1.5", "null", `"3"`, "1000000001", "99999999999999999999"] {
+      body = `{"department":"Eng","location":"Oslo","quarter":"Q1","people":` + "{people}\}"
+      expect root.put("/cell", body).status() == 400
+    }
+
+    expect type_cell(root, "Eng/Oslo/*", 1).status() == 400
+    expect type_cell(root, "Eng/Oslo/Q9", 1).status() == 404
+    expect type_cell(anonymous(), "Eng/Oslo/Q1", 1).status() == 401
+    expect numbers(root.get("/grid")).sum() == 0
+    expect numbers(type_cell(root, "Eng/Oslo/Q1", 1_000_000_000)) == [1_000_000_000]
   })
 }

@@ -1,6 +1,6 @@
 // Steps for the tests that run the real server on a simulated network, disk and clock.
 import json
-import server/scenarios { TestClient, anonymous, as_user }
+import server/scenarios { Reply, TestClient, anonymous, as_user }
 import ./main
 
 pub fn with_server(scene: fn()) {
@@ -35,4 +35,25 @@ pub fn new_finance(admin: TestClient, name: Str) -> TestClient {
 pub fn add_small_grid(finance: TestClient) {
   axes = `{"departments":["Eng","Sales"],"locations":["Oslo","Rome"],"quarters":["Q1","Q2"]}`
   expect finance.post("/axes", axes).status() == 200
+}
+
+// Begins a body from a path such as "Eng/Oslo/Q1", or "Eng/*/*" for a total.
+pub fn body_for(path: Str) -> json.Writer {
+  var body = json.object()
+  for index, name in path.split('/').list() {
+    if name != "*" {
+      body = body.put(["department", "location", "quarter"][index], name)
+    }
+  }
+
+  body
+}
+
+pub fn type_cell(planner: TestClient, path: Str, people: Int) -> Reply {
+  planner.put("/cell", body_for(path).put("people", people).finish())
+}
+
+// The numbers in a reply's cells, in their order.
+pub fn numbers(reply: Reply) -> List<Int> {
+  List.filled_by(reply.int_at("cells.size"), i => reply.int_at("cells.{i}.people"))
 }

@@ -37,6 +37,10 @@ pub Place is Ordered
 pub data Scope is Json { department: Name? = none, location: Name? = none, quarter: Name? = none }
 pub Scope is http.Query
 
+pub fn Place.scope(self) -> Scope {
+  Scope { department: @department, location: @location, quarter: @quarter }
+}
+
 pub fn Scope.along(self, axis: Axis) -> Name? {
   match axis {
     :department => @department

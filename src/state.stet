@@ -37,6 +37,10 @@ pub fn State.check_names(self, scope: Scope) {
   }
 }
 
+pub fn State.cell(self, place: Place) -> Cell {
+  @cells.get(place) else fail error.new(404, "the grid has no such cell", code: "unknown_name")
+}
+
 // The cells in a scope, in the order of their places.
 pub fn State.entries(self, scope: Scope) -> List<Entry> {
   var found = List<Entry>()
@@ -72,7 +76,7 @@ pub State is saved_state.Stored {
   // This runs after every change, whichever route made it. If a rule is broken, nothing is saved.
   fn rules(before: State, after: State, edit tx: Tx) {
     // A new table won't compile until it's listed here.
-    State { names, cells: _, changes, version: _ } = after
+    State { names, cells, changes, version } = after
 
     by_finance = access.is_finance(tx.role) or names.all_changes(before.names, (_, _, _) => false)
     tx.guard_rule("only finance changes the axes", by_finance)
@@ -81,5 +85,12 @@ pub State is saved_state.Stored {
       "a recorded change is never altered",
       changes.all_old_rows(before.changes, _ => false),
     )
+
+    has_origin = cells.all_changes(before.cells, (_, old_cell, new_cell) => {
+      cell = new_cell else return true
+      old_cell?.people == cell.people or cell.set_in == version and version > before.version
+    })
+
+    tx.guard_rule("a new number names the change that it came from", has_origin)
   }
 }

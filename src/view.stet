@@ -14,7 +14,7 @@ pub data CellView is Json {
   origin: Origin,
 }
 
-pub type OriginKind = blank
+pub type OriginKind = blank | manual
 
 // Where a number came from.
 pub data Origin is Json { kind: OriginKind, version: Version, by: Text, at: Moment }
@@ -38,6 +38,7 @@ fn cell_origin(state: State, version: Version) -> Origin {
   change = state.change(version)
   kind: OriginKind = match change.action {
     :add_names => :blank
+    :edit_cell(_, _) => :manual
   }
 
   Origin { kind, version, by: change.planner_name, at: change.at }

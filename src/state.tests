@@ -1,0 +1,54 @@
+// These tests break each rule in `State.rules` on purpose. The routes never do, so nothing else
+// would notice if a rule were weakened or removed.
+
+const here = Place { department: "Eng", location: "Oslo", quarter: "Q1" }
+
+// Ann typed 5 here, as version 2.
+const edited = Cell { people: 5, set_in: 2, edited_in: 2 }
+
+fn State.add_change(edit self, take action: Action) {
+  @version += 1
+  @changes.put(@version, Change {
+    planner_id: "ann",
+    planner_name: "ann",
+    at: Moment.epoch(),
+    action,
+  })
+}
+
+// Returns the rule that stops this edit of a grid at version 2, which has just this cell.
+fn broken_rule(cell: Cell, role: access.Role, make_edit: fn(edit State)) -> Text? {
+  var before = State {}
+  before.add_change(:add_names)
+  before.add_change(:edit_cell(here, cell.people))
+  before.cells.put(here, cell)
+  var after = copy before, tx = saved_state.fake_tx("ann", Moment.epoch(), role.rank)
+  make_edit(edit after)
+  saved_state.run_rules(before, after, edit tx)
+  tx.broken_rule.map(broken => "{broken.text()}")
+}
+
+test "only finance changes the axes" {
+  expect broken_rule(edited, :finance, state => state.names.put(("quarter", "Q2"), "Q2")) is none
+  expect broken_rule(edited, :manager, state => state.names.put(("quarter", "Q2"), "Q2"))
+    == "only finance changes the axes"
+}
+
+test "a recorded change is never altered" {
+  expect broken_rule(edited, :finance, state => state.changes.remove(1))
+    == "a recorded change is never altered"
+}
+
+fn type_six(edit state: State, set_in: Version) {
+  state.add_change(:edit_cell(here, 6))
+  _ = state.cells.update(here, cell => {
+    cell.people = 6
+    cell.set_in = set_in
+  })
+}
+
+test "a new number names the change that it came from" {
+  expect broken_rule(edited, :manager, state => type_six(edit state, 3)) is none
+  expect broken_rule(edited, :manager, state => type_six(edit state, 2))
+    == "a new number names the change that it came from"
+}
