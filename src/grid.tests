@@ -1,5 +1,7 @@
 import server/scenarios { anonymous, power_loss, start }
-import ./helpers { add_small_grid, logged_in, new_manager, numbers, type_cell, with_server }
+import ./helpers {
+  add_small_grid, logged_in, new_manager, numbers, total_numbers, type_cell, with_server,
+}
 
 with scenarios
 
@@ -60,5 +62,21 @@ test "a cell takes only a whole number that isn't negative" {
     expect type_cell(anonymous(), "Eng/Oslo/Q1", 1).status() == 401
     expect numbers(root.get("/grid")).sum() == 0
     expect numbers(type_cell(root, "Eng/Oslo/Q1", 1_000_000_000)) == [1_000_000_000]
+  })
+}
+
+test "an edit's reply has the seven totals above its cell" {
+  with_server(() => {
+    root = logged_in("root")
+    add_small_grid(root)
+    _ = type_cell(root, "Sales/Oslo/Q1", 1)
+    _ = type_cell(root, "Eng/Rome/Q1", 2)
+    _ = type_cell(root, "Eng/Oslo/Q2", 4)
+    edited = type_cell(new_manager(root, "ann"), "Eng/Oslo/Q1", 8)
+    expect total_numbers(edited) == [15, 14, 13, 11, 12, 10, 9]
+    expect edited.text_at("totals.1.department") == "Eng"
+    expect edited.text_at("totals.1.origin.kind") == "sum"
+    expect edited.text_at("totals.1.origin.by") == "ann"
+    expect root.get("/grid").int_at("totals.size") == 1 + 3 * 2 + 3 * 4
   })
 }

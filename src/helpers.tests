@@ -57,3 +57,8 @@ pub fn type_cell(planner: TestClient, path: Str, people: Int) -> Reply {
 pub fn numbers(reply: Reply) -> List<Int> {
   List.filled_by(reply.int_at("cells.size"), i => reply.int_at("cells.{i}.people"))
 }
+
+// The numbers in a reply's totals, from the grand total down.
+pub fn total_numbers(reply: Reply) -> List<Int> {
+  List.filled_by(reply.int_at("totals.size"), i => reply.int_at("totals.{i}.people"))
+}

@@ -1,37 +1,46 @@
 // What a planner is shown of the grid.
+import format { Flat }
 import json { Json }
-import ./cell { Entry, Version }
-import ./place { Name, Scope }
+import ./cell { Change, Entry, Version }
+import ./place { Place, Scope }
 import ./state { State }
+import ./totals { Level, Sum }
 
-pub data View is Json { cells: List<CellView> }
+// The cells in a scope, and every total that one of them counts toward.
+pub data View is Json { cells: List<CellView>, totals: List<TotalView> }
 
-pub data CellView is Json {
-  department: Name,
-  location: Name,
-  quarter: Name,
-  people: Int,
-  origin: Origin,
-}
+pub data CellView is Json { place: Flat<Place>, people: Int, origin: Origin }
+pub data TotalView is Json { scope: Flat<Scope>, people: Int, origin: Origin }
 
-pub type OriginKind = blank | manual
+pub type OriginKind = blank | manual | sum
 
-// Where a number came from.
+// Where a number came from. For a sum, the change is the latest one beneath it.
 pub data Origin is Json { kind: OriginKind, version: Version, by: Text, at: Moment }
 
-pub fn of_scope(state: State, scope: Scope) -> View {
-  View { cells: state.entries(scope).map(entry => of_cell(state, entry)) }
+pub fn of_scope(state: State, shown: Scope) -> View {
+  grid = state.entries(Scope {})
+  var view = View { cells: [], totals: [] }
+  for entry in grid {
+    if shown.covers(entry.place) { view.cells.push(of_cell(state, entry)) }
+  }
+
+  for level in Level.all {
+    for scope, sum in totals.at_level(grid, level, shown) {
+      view.totals.push(of_total(state, scope, sum))
+    }
+  }
+
+  view
 }
 
 fn of_cell(state: State, entry: Entry) -> CellView {
   Entry { place, cell } = entry
-  CellView {
-    department: place.department,
-    location: place.location,
-    quarter: place.quarter,
-    people: cell.people,
-    origin: cell_origin(state, cell.set_in),
-  }
+  CellView { place: Flat(place), people: cell.people, origin: cell_origin(state, cell.set_in) }
+}
+
+fn of_total(state: State, scope: Scope, sum: Sum) -> TotalView {
+  change = state.change(sum.set_in)
+  TotalView { scope: Flat(scope), people: sum.people, origin: origin(:sum, sum.set_in, change) }
 }
 
 fn cell_origin(state: State, version: Version) -> Origin {
@@ -41,5 +50,9 @@ fn cell_origin(state: State, version: Version) -> Origin {
     :edit_cell(_, _) => :manual
   }
 
+  origin(kind, version, change)
+}
+
+fn origin(kind: OriginKind, version: Version, change: Change) -> Origin {
   Origin { kind, version, by: change.planner_name, at: change.at }
 }
