@@ -1,7 +1,9 @@
 // Who may do what. Every planner sees the whole grid, and each role includes those below it.
 import json { Json }
 import server/http
+import server/saved_state { Tx }
 import server/verbs
+import ./cell { Change }
 
 const finance_rank = 1
 
@@ -25,3 +27,7 @@ pub fn is_finance(rank: Int) -> Bool { rank >= finance_rank }
 pub fn role_of(rank: Int) -> Role {
   Role.all.first_where(role => role.rank == rank) else panic("ranks only come from Role")
 }
+
+pub fn holds_lock(tx: Tx, lock: Change) -> Bool { lock.planner_id == tx.user_id }
+
+pub fn may_unlock(tx: Tx, lock: Change) -> Bool { holds_lock(tx, lock) or is_finance(tx.role) }

@@ -11,11 +11,12 @@ pub data Cell {
   people: Headcount = 0,
   set_in: Version,             // The change that `people` came from.
   edited_in: Version? = none,  // The last time that a planner typed in this cell itself.
+  locked_in: Version? = none,
 }
 
 pub data Entry { place: Place, cell: Cell }
 
-pub type Action = add_names | edit_cell(Place, Headcount)
+pub type Action = add_names | edit_cell(Place, Headcount) | lock(Place) | unlock(Place)
 
 // The planner's name is kept here so that it outlasts their account.
 pub data Change { planner_id: Text, planner_name: Text, at: Moment, action: Action }

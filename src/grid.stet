@@ -1,11 +1,14 @@
 // The routes that read and change the grid's numbers.
+import error
 import format { Flat }
 import json { Json }
 import server/http { Request, Response, SignedIn }
+import server/saved_state { Tx }
 import server/verbs { Verbs }
+import ./access
 import ./cell { Headcount }
 import ./place { Place, Scope }
-import ./state { database }
+import ./state { database, State }
 import ./view { View }
 
 pub fn add_routes(edit router: http.Router<Text>) {
@@ -13,6 +16,9 @@ pub fn add_routes(edit router: http.Router<Text>) {
 
   // allow(mass-assignment): a Place is only a key to look up.
   router.write("PUT /cell", edit_cell)
+
+  // allow(mass-assignment): the same.
+  router.write("PUT /lock", set_lock)
 }
 
 fn show(_: SignedIn<Text>, request: Request, scope: Scope) -> View {
@@ -29,6 +35,7 @@ fn edit_cell(caller: SignedIn<Text>, request: Request, typed: CellEdit) -> Respo
   place = typed.place.value
   database.write(request, caller, (state, tx) => {
     var cell = state.cell(place)
+    if cell.locked_in is not none { fail locked() }
     version = state.record(tx, :edit_cell(place, typed.people))
     cell.people = typed.people
     cell.set_in = version
@@ -36,4 +43,40 @@ fn edit_cell(caller: SignedIn<Text>, request: Request, typed: CellEdit) -> Respo
     state.cells.put(place, cell)
     http.json_of(200, view.of_scope(state, place.scope()))
   })
+}
+
+fn locked() -> error.Error { error.conflict("the cell is locked", code: "locked") }
+
+data LockEdit is Json { place: Flat<Place>, locked: Bool }
+
+fn set_lock(caller: SignedIn<Text>, request: Request, wanted: LockEdit) -> Response {
+  place = wanted.place.value
+  database.write(request, caller, (state, tx) => {
+    if wanted.locked { lock(edit state, tx, place) } else { unlock(edit state, tx, place) }
+    http.json_of(200, view.of_scope(state, place.scope()))
+  })
+}
+
+fn lock(edit state: State, tx: Tx, place: Place) {
+  var cell = state.cell(place)
+  if cell.locked_in is some(version) {
+    // A success would let the caller rely on a lock that someone else can lift.
+    if not access.holds_lock(tx, state.change(version)) { fail locked() }
+    return
+  }
+
+  cell.locked_in = state.record(tx, :lock(place))
+  state.cells.put(place, cell)
+}
+
+fn unlock(edit state: State, tx: Tx, place: Place) {
+  var cell = state.cell(place)
+  version = cell.locked_in else return
+  if not access.may_unlock(tx, state.change(version)) {
+    fail error.forbidden("only finance can lift another planner's lock", code: "not_your_lock")
+  }
+
+  _ = state.record(tx, :unlock(place))
+  cell.locked_in = none
+  state.cells.put(place, cell)
 }

@@ -1,6 +1,7 @@
 import server/scenarios { anonymous, power_loss, start }
 import ./helpers {
-  add_small_grid, logged_in, new_manager, numbers, total_numbers, type_cell, with_server,
+  add_small_grid, logged_in, new_finance, new_manager, numbers, put_lock, total_numbers, type_cell,
+  with_server,
 }
 
 with scenarios
@@ -78,5 +79,39 @@ test "an edit's reply has the seven totals above its cell" {
     expect edited.text_at("totals.1.origin.kind") == "sum"
     expect edited.text_at("totals.1.origin.by") == "ann"
     expect root.get("/grid").int_at("totals.size") == 1 + 3 * 2 + 3 * 4
+  })
+}
+
+test "nobody can type in a locked cell" {
+  with_server(() => {
+    root = logged_in("root")
+    add_small_grid(root)
+    ann = new_manager(root, "ann")
+    _ = type_cell(ann, "Eng/Oslo/Q1", 3)
+    locked = put_lock(ann, "Eng/Oslo/Q1", true)
+    expect locked.text_at("cells.0.lock.by") == "ann"
+    expect locked.int_at("cells.0.origin.version") == 2
+    for planner in [ann, root] {
+      expect type_cell(planner, "Eng/Oslo/Q1", 4).text_at("error") == "locked"
+    }
+
+    expect numbers(put_lock(ann, "Eng/Oslo/Q1", false)) == [3]
+    expect numbers(type_cell(ann, "Eng/Oslo/Q1", 4)) == [4]
+  })
+}
+
+test "a lock has one holder, and only they or finance can lift it" {
+  with_server(() => {
+    root = logged_in("root")
+    add_small_grid(root)
+    (ann, bo, fay) = (new_manager(root, "ann"), new_manager(root, "bo"), new_finance(root, "fay"))
+    for _ in 0..2 {
+      expect put_lock(ann, "Eng/Oslo/Q1", true).int_at("cells.0.lock.version") == 2
+    }
+
+    expect put_lock(bo, "Eng/Oslo/Q1", true).status() == 409
+    expect put_lock(bo, "Eng/Oslo/Q1", false).status() == 403
+    for _ in 0..2 { expect put_lock(fay, "Eng/Oslo/Q1", false).status() == 200 }
+    expect put_lock(bo, "Eng/Oslo/Q1", true).int_at("cells.0.lock.version") == 4
   })
 }

@@ -62,3 +62,7 @@ pub fn numbers(reply: Reply) -> List<Int> {
 pub fn total_numbers(reply: Reply) -> List<Int> {
   List.filled_by(reply.int_at("totals.size"), i => reply.int_at("totals.{i}.people"))
 }
+
+pub fn put_lock(planner: TestClient, path: Str, is_locked: Bool) -> Reply {
+  planner.put("/lock", body_for(path).put("locked", is_locked).finish())
+}

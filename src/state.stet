@@ -92,5 +92,12 @@ pub State is saved_state.Stored {
     })
 
     tx.guard_rule("a new number names the change that it came from", has_origin)
+
+    locks_hold = cells.all_changes(before.cells, (_, old_cell, new_cell) => {
+      was = old_cell else return true
+      was.locked_in is none or new_cell?.people == was.people
+    })
+
+    tx.guard_rule("a locked cell keeps its number", locks_hold)
   }
 }

@@ -52,3 +52,12 @@ test "a new number names the change that it came from" {
   expect broken_rule(edited, :manager, state => type_six(edit state, 2))
     == "a new number names the change that it came from"
 }
+
+test "a locked cell keeps its number" {
+  locked = Cell { ..edited, locked_in: 2 }
+  expect broken_rule(locked, :finance, state => state.cells.put(here, edited)) is none
+  expect broken_rule(locked, :finance, state => type_six(edit state, 3))
+    == "a locked cell keeps its number"
+  expect broken_rule(locked, :finance, state => state.cells.remove(here))
+    == "a locked cell keeps its number"
+}
