@@ -1,5 +1,5 @@
 // A cell, and the record of where its number came from.
-import ./place { Place }
+import ./place { Place, Scope }
 
 pub const max_people = 1_000_000_000
 pub type Headcount = Int where 0 <= it <= max_people
@@ -15,6 +15,16 @@ pub data Cell {
 }
 
 pub data Entry { place: Place, cell: Cell }
+
+// What the sender of a total had in front of them: one part of the grid, at one version.
+pub data Seen { version: Version, scope: Scope }
+
+// A spread doesn't clear `edited_in`. So an edit still counts after someone who saw it has spread
+// over it, since the cell's number is then in proportion to what was typed.
+pub fn Entry.has_unseen_edit(self, seen: Seen) -> Bool {
+  version = @cell.edited_in else return false
+  version > seen.version or not seen.scope.covers(@place)
+}
 
 pub type Action = add_names | edit_cell(Place, Headcount) | lock(Place) | unlock(Place)
 
