@@ -26,7 +26,14 @@ pub fn Entry.has_unseen_edit(self, seen: Seen) -> Bool {
   version > seen.version or not seen.scope.covers(@place)
 }
 
-pub type Action = add_names | edit_cell(Place, Headcount) | lock(Place) | unlock(Place)
+pub data TotalEdit { scope: Scope, target: Int, seen: Seen }
+
+pub type Action =
+  | add_names
+  | edit_cell(Place, Headcount)
+  | edit_total(TotalEdit)
+  | lock(Place)
+  | unlock(Place)
 
 // The planner's name is kept here so that it outlasts their account.
 pub data Change { planner_id: Text, planner_name: Text, at: Moment, action: Action }

@@ -1,4 +1,4 @@
-// The routes that read and change the grid's numbers.
+// The routes that read the grid, and edit and lock its cells.
 import error
 import format { Flat }
 import json { Json }

@@ -66,3 +66,9 @@ pub fn total_numbers(reply: Reply) -> List<Int> {
 pub fn put_lock(planner: TestClient, path: Str, is_locked: Bool) -> Reply {
   planner.put("/lock", body_for(path).put("locked", is_locked).finish())
 }
+
+// Types over a total, as someone who is looking at the reply `view`.
+pub fn type_total(planner: TestClient, path: Str, people: Int, view: Reply) -> Reply {
+  seen = json.decode<json.RawJson>(view.json_at("seen"))
+  planner.put("/total", body_for(path).put("people", people).put("seen", seen).finish())
+}

@@ -13,12 +13,14 @@ import ./access
 import ./accounts
 import ./axes
 import ./grid
+import ./total_edits
 import ./state { database }
 
 fn add_routes(edit router: http.Router<Text>) {
   accounts.add_routes(edit router)
   axes.add_routes(edit router)
   grid.add_routes(edit router)
+  total_edits.add_routes(edit router)
   router.health("/healthz", () => true)
 }
 

@@ -34,8 +34,11 @@ pub data Place is Json { department: Name, location: Name, quarter: Name }
 pub Place is Ordered
 
 // A part of the grid. An axis that's left out stands for all of its names.
-pub data Scope is Json { department: Name? = none, location: Name? = none, quarter: Name? = none }
+pub data Scope { department: Name? = none, location: Name? = none, quarter: Name? = none }
 pub Scope is http.Query
+
+// A client that sends a null by mistake mustn't edit a wider total than it meant to.
+pub Scope is Json { null_is_none = false }
 
 pub fn Place.scope(self) -> Scope {
   Scope { department: @department, location: @location, quarter: @quarter }
@@ -48,6 +51,8 @@ pub fn Scope.along(self, axis: Axis) -> Name? {
     :quarter => @quarter
   }
 }
+
+pub fn Scope.is_one_cell(self) -> Bool { Axis.all.all(axis => @along(axis) is not none) }
 
 pub fn Scope.covers(self, place: Place) -> Bool {
   admits(@department, place.department)

@@ -99,5 +99,16 @@ pub State is saved_state.Stored {
     })
 
     tx.guard_rule("a locked cell keeps its number", locks_hold)
+
+    if version != before.version and changes.get(version)?.action is some(:edit_total(typed)) {
+      tx.guard_rule("only finance types over a total", access.is_finance(tx.role))
+
+      edits_hold = cells.all_changes(before.cells, (place, old_cell, new_cell) => {
+        was = old_cell else return true
+        not Entry { place, cell: was }.has_unseen_edit(typed.seen) or new_cell == was
+      })
+
+      tx.guard_rule("a total never overwrites an edit that its sender hadn't seen", edits_hold)
+    }
   }
 }

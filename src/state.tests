@@ -1,5 +1,6 @@
 // These tests break each rule in `State.rules` on purpose. The routes never do, so nothing else
 // would notice if a rule were weakened or removed.
+import ./cell { Seen, TotalEdit }
 
 const here = Place { department: "Eng", location: "Oslo", quarter: "Q1" }
 
@@ -60,4 +61,21 @@ test "a locked cell keeps its number" {
     == "a locked cell keeps its number"
   expect broken_rule(locked, :finance, state => state.cells.remove(here))
     == "a locked cell keeps its number"
+}
+
+fn spread_six(edit state: State, seen_version: Version) {
+  seen = Seen { version: seen_version, scope: Scope {} }
+  state.add_change(:edit_total(TotalEdit { scope: Scope {}, target: 6, seen }))
+  state.cells.put(here, Cell { ..edited, people: 6, set_in: 3 })
+}
+
+test "only finance types over a total" {
+  expect broken_rule(edited, :finance, state => spread_six(edit state, 2)) is none
+  expect broken_rule(edited, :manager, state => spread_six(edit state, 2))
+    == "only finance types over a total"
+}
+
+test "a total never overwrites an edit that its sender hadn't seen" {
+  expect broken_rule(edited, :finance, state => spread_six(edit state, 1))
+    == "a total never overwrites an edit that its sender hadn't seen"
 }

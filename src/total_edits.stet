@@ -1,0 +1,108 @@
+// The route by which finance types over a total.
+import error
+import format { Flat }
+import json { Json }
+import server/http { Request, Response }
+import server/saved_state { Tx }
+import server/verbs { Verbs }
+import ./access { Finance }
+import ./cell { Cell, Entry, Seen, TotalEdit, max_people }
+import ./place { Scope }
+import ./spread { Refusal }
+import ./state { database, State }
+import ./view { CellView, SeenView, View }
+
+pub fn add_routes(edit router: http.Router<Text>) {
+  // allow(mass-assignment): the sender is meant to choose every part of both scopes.
+  router.write("PUT /total", edit_total)
+}
+
+type Target = Int where it >= 0
+
+// `seen` has no default, since any default would guess at what the sender had seen.
+data Sent is Json { scope: Flat<Scope>, people: Target, seen: SeenView }
+
+data Spread is Json { view: Flat<View>, unseen_edits: List<CellView> }
+
+data NoRoom is Json {
+  error: Text = "no_room",
+  message: Text,
+  held: Int,
+  locks: List<CellView>,
+  unseen_edits: List<CellView>,
+}
+
+fn edit_total(finance: Finance, request: Request, sent: Sent) -> Response {
+  seen = Seen { version: sent.seen.version, scope: sent.seen.scope.value }
+  typed = TotalEdit { scope: sent.scope.value, target: sent.people, seen }
+  error.check(not typed.scope.is_one_cell(), "that's a cell, so use PUT /cell", code: "not_a_total")
+
+  database.write(request, finance.caller, (state, tx) => {
+    // A version from the future would pass for having seen every edit.
+    if seen.version > state.version {
+      fail error.conflict("the grid hasn't reached that version", code: "unknown_version")
+    }
+
+    state.check_names(typed.scope)
+    beneath = state.entries(typed.scope)
+    if beneath.is_empty() {
+      fail error.conflict("the grid has no cells yet", code: "empty_grid")
+    }
+
+    apply(edit state, tx, typed, beneath) catch Refusal(refusal) {
+      return refuse(state, refusal, beneath, seen)
+    }
+
+    view = Flat(view.of_scope(state, typed.scope))
+    http.json_of(200, Spread { view, unseen_edits: unseen_edits(state, beneath, seen) })
+  })
+}
+
+// A cell whose number stays the same keeps its origin too.
+fn apply(edit state: State, tx: Tx, typed: TotalEdit, beneath: [Entry]) {
+  numbers = spread.spread(beneath, typed.target, typed.seen)
+  if numbers == beneath.map(entry => entry.cell.people) { return }
+
+  version = state.record(tx, :edit_total(typed))
+  for index, entry in beneath {
+    if numbers[index] == entry.cell.people { continue }
+    state.cells.put(entry.place, Cell { ..entry.cell, people: numbers[index], set_in: version })
+  }
+}
+
+fn refuse(state: State, refusal: Refusal, beneath: [Entry], seen: Seen) -> Response {
+  match refusal {
+    :below_held(held) => {
+      // Freeing a cell that's already zero wouldn't make any room.
+      blockers = beneath.filter(entry => entry.cell.people > 0)
+      no_room(
+        state,
+        "locks and unseen edits already hold more people than that",
+        held,
+        blockers,
+        seen,
+      )
+    }
+    :all_held(held) =>
+      no_room(state, "every cell is locked or has an unseen edit", held, beneath, seen)
+    :too_many => fail error.bad_request(
+      "a total can spread at most {max_people} people",
+      code: "too_many_people",
+    )
+  }
+}
+
+fn no_room(state: State, message: Str, held: Int, cells: [Entry], seen: Seen) -> Response {
+  locks =
+    cells.filter(entry => entry.cell.locked_in is not none).map(entry => view.of_cell(state, entry))
+  http.json(409, json.encode(NoRoom {
+    message,
+    held,
+    locks,
+    unseen_edits: unseen_edits(state, cells, seen),
+  }))
+}
+
+fn unseen_edits(state: State, cells: [Entry], seen: Seen) -> List<CellView> {
+  cells.filter(entry => entry.has_unseen_edit(seen)).map(entry => view.of_cell(state, entry))
+}

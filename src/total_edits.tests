@@ -1,0 +1,118 @@
+import server/scenarios { TestClient }
+import ./helpers {
+  add_small_grid, logged_in, new_finance, new_manager, numbers, put_lock, total_numbers, type_cell,
+  type_total, with_server,
+}
+
+with scenarios
+
+// Ann, a manager, has typed 10, 20, 30 and 40 in Eng's four cells, which made version 5. Fay is in
+// finance.
+fn with_plan(scene: fn(TestClient, TestClient)) {
+  with_server(() => {
+    root = logged_in("root")
+    add_small_grid(root)
+    ann = new_manager(root, "ann")
+    for index, path in ["Eng/Oslo/Q1", "Eng/Oslo/Q2", "Eng/Rome/Q1", "Eng/Rome/Q2"] {
+      _ = type_cell(ann, path, 10 * (index + 1))
+    }
+
+    scene(ann, new_finance(root, "fay"))
+  })
+}
+
+test "a total spreads around a lock and an unseen edit, and each number has its origin" {
+  with_plan((ann, fay) => {
+    _ = put_lock(ann, "Eng/Oslo/Q1", true)
+    view = fay.get("/grid")
+    _ = type_cell(ann, "Eng/Oslo/Q2", 25)
+
+    reply = type_total(fay, "Eng/*/*", 112, view)
+    expect numbers(reply) == [10, 25, 33, 44]
+    expect total_numbers(reply)[..2] == [112, 112]
+    expect reply.int_at("unseen_edits.size") == 1 and reply.int_at("unseen_edits.0.people") == 25
+    expect [0, 1, 2].map(i => reply.text_at("cells.{i}.origin.kind"))
+      == ["manual", "manual", "spread"]
+    expect reply.text_at("cells.2.origin.by") == "fay"
+    expect reply.json_at("cells.2.origin.total") == `{"department":"Eng","people":112}`
+    expect [0, 1].map(i => reply.text_at("totals.{i}.origin.kind")) == ["sum", "typed"]
+
+    // That reply showed Fay the edit, so her next total may change it.
+    expect numbers(type_total(fay, "Eng/*/*", 214, reply)) == [10, 50, 66, 88]
+    expect type_cell(ann, "Eng/Rome/Q1", 1).text_at("totals.1.origin.kind") == "sum"
+  })
+}
+
+test "a total with no room names what's in its way, and changes nothing" {
+  with_plan((ann, fay) => {
+    _ = put_lock(fay, "Eng/Oslo/Q1", true)
+    _ = put_lock(fay, "Sales/Oslo/Q1", true)
+    view = fay.get("/grid")
+    _ = type_cell(ann, "Eng/Rome/Q1", 35)
+    before = fay.get("/grid")
+
+    low = type_total(fay, "*/*/Q1", 44, view)
+    expect low.status() == 409 and low.text_at("error") == "no_room" and low.int_at("held") == 45
+    expect low.int_at("locks.size") == 1 and low.text_at("locks.0.lock.by") == "fay"
+    expect low.int_at("unseen_edits.size") == 1
+      and low.text_at("unseen_edits.0.last_edit.by") == "ann"
+
+    high = type_total(fay, "*/Oslo/Q1", 11, view)
+    expect high.status() == 409 and high.int_at("locks.size") == 2
+    expect fay.get("/grid").body == before.body
+  })
+}
+
+test "entering a total's existing value changes nothing, not even an origin or the version" {
+  with_plan((_, fay) => {
+    before = fay.get("/grid")
+    expect type_total(fay, "Eng/*/*", 100, before).status() == 200
+    expect type_total(fay, "Sales/*/*", 0, before).status() == 200
+    expect fay.get("/grid").body == before.body
+  })
+}
+
+test "an edit stays unseen after someone else has spread over it" {
+  with_plan((ann, fay) => {
+    stale = fay.get("/grid")
+    _ = type_cell(ann, "Eng/Oslo/Q1", 20)
+    expect numbers(type_total(fay, "Eng/Oslo/*", 44, fay.get("/grid"))) == [22, 22]
+    expect numbers(type_total(fay, "Eng/Oslo/*", 30, stale)) == [22, 8]
+  })
+}
+
+test "a later reply about other cells doesn't count as having seen an edit" {
+  with_plan((_, fay) => {
+    sales = type_cell(fay, "Sales/Oslo/Q1", 5)
+    expect numbers(type_total(fay, "*/Oslo/Q1", 30, sales)) == [10, 20]
+  })
+}
+
+test "a total that's unclear, out of range or not from finance is refused" {
+  with_plan((ann, fay) => {
+    view = fay.get("/grid")
+    expect type_total(ann, "Eng/*/*", 5, view).status() == 403
+    expect type_total(fay, "Legal/*/*", 5, view).status() == 404
+    expect type_total(fay, "Eng/Oslo/Q1", 5, view).text_at("error") == "not_a_total"
+    expect type_total(fay, "Eng/*/*", -1, view).status() == 400
+    expect type_total(fay, "Eng/*/*", max_people + 1, view).text_at("error") == "too_many_people"
+    expect fay.put("/total", `{"people":5,"seen":{"version":6}}`).text_at("error")
+      == "unknown_version"
+    for body in [
+      `{"people":5}`,
+      `{"people":5,"seen":{"version":5},"departmnet":"Eng"}`,
+      `{"people":5,"seen":{"version":5},"department":null}`,
+    ] {
+      expect fay.put("/total", body).status() == 400
+    }
+
+    expect fay.get("/grid").body == view.body
+  })
+}
+
+test "a grid with no cells has no totals" {
+  with_server(() => {
+    root = logged_in("root")
+    expect type_total(root, "*/*/*", 5, root.get("/grid")).text_at("error") == "empty_grid"
+  })
+}
