@@ -1,10 +1,11 @@
 // The routes that shape the grid, by naming its departments, locations and quarters.
 import error
+import json { Json }
 import server/http { Request, Response, SignedIn }
 import server/verbs { Verbs }
 import ./access { Finance }
 import ./cell { Cell, Version }
-import ./place { Axes, Axis, Place }
+import ./place { Axes, Axis, Name, Place }
 import ./state { database, State }
 
 const max_names_per_axis = 2_000
@@ -14,6 +15,7 @@ const max_cells = 50_000
 
 pub fn add_routes(edit router: http.Router<Text>) {
   router.read("GET /axes", show)
+  router.write("POST /axes/remove", remove_name)
 
   // This leaves room for a full axis of the longest names.
   router.with(http.Options { max_body: 1 << 20 }, group => group.write("POST /axes", add_names))
@@ -60,4 +62,26 @@ fn add_missing_cells(edit state: State, axes: Axes, version: Version) {
       }
     }
   }
+}
+
+data Removal is Json { axis: Axis, name: Name }
+
+// Only a name with no people can go, so a removal never moves a total that remains.
+fn remove_name(finance: Finance, request: Request, removal: Removal) -> Response {
+  Removal { axis, name } = removal
+  database.write(request, finance.caller, (state, tx) => {
+    scope = axis.scope(name)
+    state.check_names(scope)
+    _ = state.record(tx, :remove_name(axis, name))
+    state.names.remove((axis.name, name))
+    for entry in state.entries(scope) {
+      if entry.cell.people > 0 or entry.cell.locked_in is not none {
+        fail error.conflict("some of its cells have people, or are locked", code: "name_in_use")
+      }
+
+      state.cells.remove(entry.place)
+    }
+
+    http.json_of(200, state.axes())
+  })
 }

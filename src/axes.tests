@@ -1,6 +1,8 @@
 import json
 import server/scenarios { anonymous, kill, start }
-import ./helpers { add_small_grid, logged_in, with_server }
+import ./helpers {
+  add_small_grid, logged_in, new_manager, numbers, put_lock, type_cell, with_server,
+}
 
 with scenarios
 
@@ -46,5 +48,27 @@ test "names that would make too many cells are all refused" {
     cube = json.object().put("departments", names).put("locations", names).put("quarters", names)
     expect root.post("/axes", cube.finish()).text_at("error") == "grid_too_large"
     expect root.get("/axes").int_at("departments.size") == 0
+  })
+}
+
+test "finance can remove a name once its cells are zero and unlocked" {
+  with_server(() => {
+    root = logged_in("root")
+    add_small_grid(root)
+    rome = `{"axis":"location","name":"Rome"}`
+    _ = type_cell(root, "Eng/Oslo/Q1", 3)
+    _ = type_cell(root, "Sales/Rome/Q2", 1)
+    expect root.post("/axes/remove", rome).text_at("error") == "name_in_use"
+
+    _ = type_cell(root, "Sales/Rome/Q2", 0)
+    _ = put_lock(root, "Sales/Rome/Q2", true)
+    expect root.post("/axes/remove", rome).text_at("error") == "name_in_use"
+    expect root.get("/grid").int_at("cells.size") == 8
+
+    _ = put_lock(root, "Sales/Rome/Q2", false)
+    expect new_manager(root, "ann").post("/axes/remove", rome).status() == 403
+    expect root.post("/axes/remove", rome).json_at("locations") == `["Oslo"]`
+    expect numbers(root.get("/grid")) == [3, 0, 0, 0]
+    expect root.post("/axes/remove", rome).status() == 404
   })
 }

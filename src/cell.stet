@@ -1,5 +1,5 @@
 // A cell, and the record of where its number came from.
-import ./place { Place, Scope }
+import ./place { Axis, Name, Place, Scope }
 
 pub const max_people = 1_000_000_000
 pub type Headcount = Int where 0 <= it <= max_people
@@ -30,6 +30,7 @@ pub data TotalEdit { scope: Scope, target: Int, seen: Seen }
 
 pub type Action =
   | add_names
+  | remove_name(Axis, Name)
   | edit_cell(Place, Headcount)
   | edit_total(TotalEdit)
   | lock(Place)

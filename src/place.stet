@@ -13,6 +13,7 @@ fn is_name(text: Str) -> Bool {
 }
 
 pub type Axis = department | location | quarter
+pub Axis is Json
 
 // The names along each axis of the grid.
 pub data Axes is Json {
@@ -42,6 +43,15 @@ pub Scope is Json { null_is_none = false }
 
 pub fn Place.scope(self) -> Scope {
   Scope { department: @department, location: @location, quarter: @quarter }
+}
+
+// All of the cells that have this name.
+pub fn Axis.scope(self, name: Name) -> Scope {
+  match self {
+    :department => Scope { department: name }
+    :location => Scope { location: name }
+    :quarter => Scope { quarter: name }
+  }
 }
 
 pub fn Scope.along(self, axis: Axis) -> Name? {

@@ -90,7 +90,7 @@ fn cell_origin(state: State, version: Version) -> Origin {
       stamp: made,
       total: TypedTotal { scope: Flat(typed.scope), people: typed.target },
     }
-    :lock(_) | :unlock(_) => panic("this change sets no number")
+    :remove_name(_, _) | :lock(_) | :unlock(_) => panic("this change sets no number")
   }
 }
 
