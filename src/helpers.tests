@@ -69,6 +69,6 @@ pub fn put_lock(planner: TestClient, path: Str, is_locked: Bool) -> Reply {
 
 // Types over a total, as someone who is looking at the reply `view`.
 pub fn type_total(planner: TestClient, path: Str, people: Int, view: Reply) -> Reply {
-  seen = json.decode<json.RawJson>(view.json_at("seen"))
+  seen = json.try_decode<json.RawJson>(view.json_at("seen")) else panic("a view has `seen`")
   planner.put("/total", body_for(path).put("people", people).put("seen", seen).finish())
 }

@@ -1,0 +1,105 @@
+// Tests of the whole server: callers who act at the same time, failures, and who may use a route.
+import json
+import tasks
+import server/access_test { Customer }
+import server/request_search
+import server/scenarios { Reply, TestClient }
+import ./helpers {
+  add_planner, add_small_grid, logged_in, new_finance, new_manager, numbers, put_lock, type_cell,
+  type_total, with_server,
+}
+
+with scenarios
+
+test "an edit that races with two totals is kept, in whatever order they arrive" {
+  with_server(() => {
+    root = logged_in("root")
+    add_small_grid(root)
+    (ann, fay) = (new_manager(root, "ann"), new_finance(root, "fay"))
+    view = type_total(fay, "*/*/*", 80, fay.get("/grid"))
+
+    replies = simulate(only: [], () => tasks.map_index(3, i => match i {
+      0 => type_cell(ann, "Eng/Oslo/Q1", 7)
+      1 => type_total(fay, "Eng/*/*", 100, view)
+      else => type_total(root, "*/*/Q1", 60, view)
+    }))
+
+    expect replies.map(reply => numbers(reply).sum()) == [7, 100, 60]
+    expect numbers(root.get("/grid"))[0] == 7
+  })
+}
+
+test "a lock that races with a total keeps the number that its reply showed" {
+  with_server(() => {
+    root = logged_in("root")
+    add_small_grid(root)
+    ann = new_manager(root, "ann")
+    view = root.get("/grid")
+
+    (locked, _) = simulate(
+      only: [],
+      () => tasks.all(
+        () => put_lock(ann, "Eng/Oslo/Q1", true),
+        () => type_total(root, "*/*/*", 80, view),
+      ),
+    )
+
+    after = numbers(root.get("/grid"))
+    expect after[0] == numbers(locked)[0] and after.sum() == 80
+  })
+}
+
+test "whatever fails, a spread is saved whole or not at all, and a retry doesn't repeat it" {
+  with_server(() => {
+    root = logged_in("root")
+    add_small_grid(root)
+    view = root.get("/grid")
+    keyed = root.with_header("idempotency-key", "k")
+
+    reply = simulate(() => type_total(keyed, "*/*/*", 16, view))
+    after = numbers(root.get("/grid"))
+    expect after == List.filled(8, 2)
+      or (after == List.filled(8, 0) and reply.end is not :status(200))
+
+    expect type_total(keyed, "*/*/*", 16, view).status() == 200
+    _ = type_cell(root, "Eng/Oslo/Q1", 9)
+    expect type_total(keyed, "*/*/*", 16, view).status() == 200
+    expect numbers(root.get("/grid")) == [9, 2, 2, 2, 2, 2, 2, 2]
+  })
+}
+
+// Sends each route a request that works, for the next two tests to copy and vary.
+fn set_up_team(name: Str) -> Customer {
+  root = logged_in("root")
+  (finance, manager) = (new_finance(root, "{name}-finance"), new_manager(root, "{name}-manager"))
+  _ = add_planner(root, "{name}-spare")
+  axes = json.object()
+    .put("departments", ["{name}", "{name} old"])
+    .put("locations", ["Oslo"])
+    .put("quarters", ["Q1", "Q2"])
+  _ = finance.post("/axes", axes.finish())
+  _ = finance.post(
+    "/axes/remove",
+    json.object().put("axis", "department").put("name", "{name} old").finish(),
+  )
+  _ = type_cell(manager, "{name}/Oslo/Q1", 2)
+  _ = put_lock(manager, "{name}/Oslo/Q1", true)
+  _ = type_total(finance, "{name}/*/*", 5, finance.get("/grid"))
+  _ = put_lock(manager, "{name}/Oslo/Q1", false)
+  Customer {
+    people: [finance, manager],
+    staff: [root],
+    staff_only: ["/planners/*"],
+    refused: [(manager, "POST PUT /axes/* /total")],
+  }
+}
+
+test "a stranger gets nothing, and each role is kept to its routes" {
+  set_time_limit(5m)
+  access_test.run(with_server, set_up_team, [:shared("/*")])
+}
+
+test "no sequence of requests breaks a rule" (seed: request_search.Seed) {
+  set_time_limit(5m)
+  request_search.run(with_server, seed, set_up_team)
+}
