@@ -18,9 +18,14 @@ import ./state { database }
 
 fn add_routes(edit router: http.Router<Text>) {
   accounts.add_routes(edit router)
-  axes.add_routes(edit router)
-  grid.add_routes(edit router)
-  total_edits.add_routes(edit router)
+
+  // The default limits are too low to spread the grand total of the largest grid, and to show it.
+  router.with(http.Options { cpu: 10s, memory: 1 << 30 }, group => {
+    axes.add_routes(edit group)
+    grid.add_routes(edit group)
+    total_edits.add_routes(edit group)
+  })
+
   router.health("/healthz", () => true)
 }
 

@@ -1,4 +1,5 @@
-// Tries the built server, for what a simulation can't show: real sockets, files and signals.
+// Tries the built server, for what a simulation can't show: real sockets, files and signals, and
+// the time and memory that the largest grid takes.
 import exec
 import json { Json }
 import settings
@@ -6,7 +7,9 @@ import web
 
 data Login is Json { name: Text, password: Text }
 data Session is Json { token: Text }
-data Axes is Json { departments: List<Text> = [] }
+data Number is Json { people: Int }
+data Seen is Json { version: Int }
+data View is Json { seen: Seen, cells: List<Number>, totals: List<Number> }
 
 const admin = Login { name: "root", password: "a long password" }
 
@@ -28,15 +31,58 @@ fn start() -> exec.Child {
   server
 }
 
+// Names of the greatest length, and mostly of quotes, which take twice the room in JSON.
+fn names(count: Size) -> List<Text> { List.filled_by(count, i => "{i}".pad_start(100, '"')) }
+
+fn send(api: web.Client, method: Str, path: Url, body: Str) -> List<u8> {
+  request = web.Request {
+    method,
+    body: if body.is_empty() { :empty } else { :bytes("application/json", body.bytes) },
+    max_body: 200 << 20,
+  }
+
+  api.request(path, request).body
+}
+
+fn type_grand_total(api: web.Client, people: Int, seen: Seen) -> View {
+  body = json.object().put("people", people).put("seen", seen).finish()
+  view = json.decode<View>(send(api, "PUT", "/total", body))
+  check_grand_total(view, people)
+  view
+}
+
+fn check_grand_total(view: View, people: Int) {
+  if view.cells.size != 50_000 { panic("some cells are missing") }
+  if view.cells.sum(cell => cell.people) != people { panic("the cells miss the target") }
+  if view.totals[0].people != people { panic("the grand total misses the target") }
+}
+
 fn main() {
   url = settings.url("URL") else panic("URL isn't set")
   var api = web.Client { site: web.site(url) }, server = start()
   token = api.post_json<Session>("/login", json.encode(admin)).token
   api.auth = web.bearer_from_secret(copy token, url)
-  axes = api.post_json<Axes>("/axes", json.encode(Axes { departments: ["Eng"] }))
+
+  // This shape has the most cells, and the most totals too.
+  axes = json.object()
+    .put("departments", names(2_000))
+    .put("locations", names(25))
+    .put("quarters", names(1))
+  _ = send(api, "POST", "/axes", axes.finish())
+  removal = json.object().put("axis", "quarter").put("name", names(1)[0])
+  _ = send(api, "POST", "/axes/remove", removal.finish())
+  _ = send(api, "POST", "/axes", json.object().put("quarters", names(1)).finish())
+  seen = type_grand_total(api, 1_234_567, Seen { version: 3 }).seen
+
+  name = names(1)[0]
+  place = json.object().put("department", name).put("location", name).put("quarter", name)
+  _ = send(api, "PUT", "/cell", (copy place).put("people", 3).finish())
+  if type_grand_total(api, 1_000_000_000, seen).cells[0].people != 3 { panic("the edit is lost") }
+
+  _ = send(api, "PUT", "/lock", place.put("locked", true).finish())
 
   _ = exec.stop(server, :kill, 0s)
   server = start()
-  if api.post_json<Axes>("/axes", json.encode(Axes {})) != axes { panic("the names are lost") }
+  check_grand_total(json.decode<View>(send(api, "GET", "/grid", "")), 1_000_000_000)
   if exec.stop(server, :term, 10s) is not :exited(0) { panic("the server didn't stop cleanly") }
 }
