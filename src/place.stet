@@ -65,9 +65,18 @@ pub fn Scope.along(self, axis: Axis) -> Name? {
 pub fn Scope.is_one_cell(self) -> Bool { Axis.all.all(axis => @along(axis) is not none) }
 
 pub fn Scope.covers(self, place: Place) -> Bool {
+  claim result == @has(place)
+
   admits(@department, place.department)
     and admits(@location, place.location)
     and admits(@quarter, place.quarter)
+}
+
+// The claims' own words for `covers`.
+pub spec fn Scope.has(self, place: Place) -> Bool {
+  (@department is none or @department == place.department)
+    and (@location is none or @location == place.location)
+    and (@quarter is none or @quarter == place.quarter)
 }
 
 fn admits(wanted: Name?, name: Name) -> Bool {

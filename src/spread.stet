@@ -1,5 +1,5 @@
 // Works out what the cells beneath a total become when someone types over it.
-import ./cell { Entry, Headcount, Seen }
+import ./cell { Entry, Headcount, Seen, max_people }
 
 pub type Refusal =
   | below_held(held: Int)  // The held cells alone have more people than the target.
@@ -14,6 +14,61 @@ pub fn is_held(entry: Entry, seen: Seen) -> Bool {
 // Returns a new number for each cell, so that they add up to `target`. The free cells share what
 // the held ones leave, in proportion to their present numbers, or equally if those are all zero.
 pub fn spread(entries: [Entry], target: Int, seen: Seen) -> List<Headcount> {
+  claim if succeeds { result.size == entries.size and result.sum() == target }
+
+  // A locked cell, and one that was edited later than or outside of what was seen, is left alone.
+  claim if succeeds {
+    every i, entry in entries {
+      if must_keep(entry, seen) { result[i] == entry.cell.people }
+    }
+  }
+
+  // The total's present value is always accepted, and changes nothing.
+  claim if target == people_in(entries) {
+    succeeds and every i, entry in entries { result[i] == entry.cell.people }
+  }
+
+  // Any other target is refused just when there's no room for it.
+  claim if target != people_in(entries) {
+    fails
+      == (not (0 <= target - kept_people(entries, seen) <= max_people)
+        or every entry in entries { must_keep(entry, seen) })
+  }
+
+  // Each free cell is less than one person away from its exact share.
+  claim if succeeds {
+    every i, entry in entries {
+      if not must_keep(entry, seen) and free_people(entries, seen) > 0 {
+        is_share(
+          result[i],
+          target - kept_people(entries, seen),
+          entry.cell.people,
+          free_people(entries, seen),
+        )
+      }
+    }
+  }
+
+  // If the free cells are all zero, they end up within one person of each other.
+  claim if succeeds and free_people(entries, seen) == 0 {
+    every i, a in entries {
+      every j, b in entries {
+        if not must_keep(a, seen) and not must_keep(b, seen) { result[i] <= result[j] + 1 }
+      }
+    }
+  }
+
+  // Raising a total takes nobody out of a cell, and cutting one adds nobody.
+  claim if succeeds {
+    every i, entry in entries {
+      if target >= people_in(entries) {
+        result[i] >= entry.cell.people
+      } else {
+        result[i] <= entry.cell.people
+      }
+    }
+  }
+
   current = entries.sum(entry => Int(entry.cell.people))
   if target == current { return entries.map(entry => entry.cell.people) }
 
@@ -22,10 +77,23 @@ pub fn spread(entries: [Entry], target: Int, seen: Seen) -> List<Headcount> {
   if entries.all(entry => is_held(entry, seen)) { fail Refusal.all_held(held) }
   room = Headcount.of(target - held) else fail Refusal.too_many
 
-  shares = share_out(room, entries.map(entry => weight(entry, seen, is_even: current == held)))
+  weights = entries.map(entry => weight(entry, seen, is_even: current == held))
+  prove current == people_in(entries) and held == kept_people(entries, seen)
+  prove if current != held { weights.sum() == current - held }
+  shares = share_out(room, weights)
   var numbers = List<Headcount>()
   for index, entry in entries {
+    invariant numbers.size == index and every i in 0..index {
+      numbers[i] == if must_keep(entries[i], seen) { entries[i].cell.people } else { shares[i] }
+    }
+
     numbers.push(if is_held(entry, seen) { entry.cell.people } else { shares[index] })
+  }
+
+  prove every i, entry in entries {
+    if not must_keep(entry, seen) and current > held {
+      is_share(numbers[i], room, entry.cell.people, current - held)
+    }
   }
 
   numbers
@@ -40,6 +108,32 @@ type Whole = Decimal(0)
 // Each share is rounded down, and the people who are left over go to the largest fractions, or to
 // the earlier of two equal ones.
 fn share_out(people: Headcount, weights: [Int]) -> List<Headcount> {
+  proved require weights.sum() > 0 and every weight in weights { weight >= 0 }
+  claim result.size == weights.size and result.sum() == people
+  claim every i, share in result { is_share(share, people, weights[i], weights.sum()) }
+
   shares = Whole.units(people).split_by_weights(weights) else panic("a free cell has some weight")
   shares.map(share => share.units)
+}
+
+// The claims' own words for `is_held`, so that a slip in one isn't also in the other.
+spec fn must_keep(entry: Entry, seen: Seen) -> Bool {
+  entry.cell.locked_in is not none
+    or (entry.cell.edited_in is some(version)
+      and not (version <= seen.version and seen.scope.has(entry.place)))
+}
+
+spec fn people_in(entries: [Entry]) -> Int { entries.sum(entry => Int(entry.cell.people)) }
+
+spec fn kept_people(entries: [Entry], seen: Seen) -> Int {
+  entries.sum(entry => if must_keep(entry, seen) { Int(entry.cell.people) } else { 0 })
+}
+
+spec fn free_people(entries: [Entry], seen: Seen) -> Int {
+  people_in(entries) - kept_people(entries, seen)
+}
+
+// Whether `share` is `people * part / whole`, rounded up or down.
+spec fn is_share(share: Int, people: Int, part: Int, whole: Int) -> Bool {
+  (share - 1) * whole < people * part < (share + 1) * whole
 }

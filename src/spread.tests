@@ -1,4 +1,4 @@
-import ./cell { Cell, max_people }
+import ./cell { Cell }
 import ./place { Place, Scope }
 
 // The sender saw the whole grid at version 5.

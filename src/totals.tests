@@ -1,4 +1,5 @@
 import ./cell { Cell }
+import ./place { Place }
 
 const grid: List<Entry> = [
   Entry {
