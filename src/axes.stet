@@ -5,7 +5,7 @@ import server/http { Request, Response, SignedIn }
 import server/verbs { Verbs }
 import ./access { Finance }
 import ./cell { Cell, Version }
-import ./place { Axes, Axis, Name, Place }
+import ./place { Axes, Axis, Name, Place, Scope }
 import ./state { database, State }
 
 const max_names_per_axis = 2_000
@@ -54,6 +54,8 @@ fn check_size(axes: Axes) {
 }
 
 fn add_missing_cells(edit state: State, axes: Axes, version: Version) {
+  claim state.keeps_locked_cells(old state)
+
   for department in axes.departments {
     for location in axes.locations {
       for quarter in axes.quarters {
@@ -74,14 +76,22 @@ fn remove_name(finance: Finance, request: Request, removal: Removal) -> Response
     state.check_names(scope)
     _ = state.record(tx, :remove_name(axis, name))
     state.names.remove((axis.name, name))
-    for entry in state.entries(scope) {
-      if entry.cell.people > 0 or entry.cell.locked_in is not none {
-        fail error.conflict("some of its cells have people, or are locked", code: "name_in_use")
-      }
-
-      state.cells.remove(entry.place)
-    }
-
+    remove_cells(edit state, scope)
     http.json_of(200, state.axes())
   })
+}
+
+fn remove_cells(edit state: State, scope: Scope) {
+  claim state.keeps_locked_cells(old state)
+
+  entries = state.entries(scope)
+  if entries.any(entry => entry.cell.people > 0 or entry.cell.locked_in is not none) {
+    fail error.conflict("some of its cells have people, or are locked", code: "name_in_use")
+  }
+
+  for entry in entries {
+    invariant state.keeps_locked_cells(old state)
+
+    state.cells.remove(entry.place)
+  }
 }

@@ -117,7 +117,7 @@ fn share_out(people: Headcount, weights: [Int]) -> List<Headcount> {
 }
 
 // The claims' own words for `is_held`, so that a slip in one isn't also in the other.
-spec fn must_keep(entry: Entry, seen: Seen) -> Bool {
+pub spec fn must_keep(entry: Entry, seen: Seen) -> Bool {
   entry.cell.locked_in is not none
     or (entry.cell.edited_in is some(version)
       and not (version <= seen.version and seen.scope.has(entry.place)))

@@ -43,6 +43,20 @@ pub fn State.cell(self, place: Place) -> Cell {
 
 // The cells in a scope, in the order of their places.
 pub fn State.entries(self, scope: Scope) -> List<Entry> {
+  claim every entry in result {
+    scope.has(entry.place) and @cells.row(entry.place) == entry.cell
+  }
+
+  claim every place: Place {
+    if scope.has(place) and @cells.row(place) is not none {
+      any entry in result { entry.place == place }
+    }
+  }
+
+  claim every i in 0..result.size {
+    every j in 0..i { result[j].place != result[i].place }
+  }
+
   var found = List<Entry>()
   for row in @cells.all() {
     place = row.key()
@@ -68,6 +82,14 @@ pub fn State.record(edit self, tx: Tx, take action: Action) -> Version {
   })
 
   @version
+}
+
+pub spec fn State.keeps_locked_cells(self, before: State) -> Bool {
+  every place: Place {
+    if before.cells.row(place) is some(was) and was.locked_in is not none {
+      @cells.row(place) == was
+    }
+  }
 }
 
 pub State is saved_state.Stored {
@@ -98,7 +120,8 @@ pub State is saved_state.Stored {
       was.locked_in is none or new_cell?.people == was.people
     })
 
-    tx.guard_rule("a locked cell keeps its number", locks_hold)
+    kept_locks = tx.keeps_rule("a locked cell keeps its number", locks_hold)
+    proved require kept_locks
 
     if version != before.version and changes.get(version)?.action is some(:edit_total(typed)) {
       tx.guard_rule("only finance types over a total", access.is_finance(tx.role))
@@ -108,7 +131,9 @@ pub State is saved_state.Stored {
         not Entry { place, cell: was }.has_unseen_edit(typed.seen) or new_cell == was
       })
 
-      tx.guard_rule("a total never overwrites an edit that its sender hadn't seen", edits_hold)
+      kept_edits =
+        tx.keeps_rule("a total never overwrites an edit that its sender hadn't seen", edits_hold)
+      proved require kept_edits
     }
   }
 }

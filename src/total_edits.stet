@@ -7,7 +7,7 @@ import server/saved_state { Tx }
 import server/verbs { Verbs }
 import ./access { Finance }
 import ./cell { Cell, Entry, Seen, TotalEdit, max_people }
-import ./place { Scope }
+import ./place { Place, Scope }
 import ./spread { Refusal }
 import ./state { database, State }
 import ./view { CellView, SeenView, View }
@@ -60,13 +60,49 @@ fn edit_total(finance: Finance, request: Request, sent: Sent) -> Response {
 
 // A cell whose number stays the same keeps its origin too.
 fn apply(edit state: State, tx: Tx, typed: TotalEdit, beneath: [Entry]) {
+  proved require every entry in beneath { state.cells.row(entry.place) == entry.cell }
+  proved require every i in 0..beneath.size {
+    every j in 0..i { beneath[j].place != beneath[i].place }
+  }
+
+  // The cells that are saved add up to the target.
+  claim if succeeds {
+    beneath.sum(entry => saved_people(state, entry.place)) == typed.target
+  }
+
+  claim keeps_held_cells(old state, state, typed.seen)
+  claim state.version == (old state).version
+    or state.changes.row(state.version)?.action == :edit_total(typed)
+
+  // A total's existing value, and one that's refused, save nothing at all.
+  claim if typed.target == beneath.sum(entry => Int(entry.cell.people)) {
+    succeeds and identical(state, old state)
+  }
+
+  claim if fails { identical(state, old state) }
+
   numbers = spread.spread(beneath, typed.target, typed.seen)
   if numbers == beneath.map(entry => entry.cell.people) { return }
 
   version = state.record(tx, :edit_total(typed))
   for index, entry in beneath {
+    invariant keeps_held_cells(old state, state, typed.seen)
+    invariant every i, other in beneath {
+      saved_people(state, other.place) == if i < index { numbers[i] } else { other.cell.people }
+    }
+
     if numbers[index] == entry.cell.people { continue }
     state.cells.put(entry.place, Cell { ..entry.cell, people: numbers[index], set_in: version })
+  }
+}
+
+spec fn saved_people(state: State, place: Place) -> Int { state.cells.row(place)?.people else 0 }
+
+spec fn keeps_held_cells(before: State, after: State, seen: Seen) -> Bool {
+  every place: Place {
+    if before.cells.row(place) is some(cell) and spread.must_keep(Entry { place, cell }, seen) {
+      after.cells.row(place) == cell
+    }
   }
 }
 

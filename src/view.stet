@@ -37,6 +37,12 @@ pub data TypedTotal is Json { scope: Flat<Scope>, people: Int }
 pub data Stamp is Json { version: Version, by: Text, at: Moment }
 
 pub fn of_scope(state: State, shown: Scope) -> View {
+  claim every total in result.totals {
+    total.people == totals.people_beneath(state.entries(Scope {}), total.scope.value)
+  }
+
+  claim every cell in result.cells { state.cells.row(cell.place.value)?.people == cell.people }
+
   grid = state.entries(Scope {})
   var view = View {
     seen: SeenView { version: state.version, scope: Flat(shown) },
