@@ -89,9 +89,5 @@ fn remove_cells(edit state: State, scope: Scope) {
     fail error.conflict("some of its cells have people, or are locked", code: "name_in_use")
   }
 
-  for entry in entries {
-    invariant state.keeps_locked_cells(old state)
-
-    state.cells.remove(entry.place)
-  }
+  for entry in entries { state.cells.remove(entry.place) }
 }

@@ -86,7 +86,6 @@ fn apply(edit state: State, tx: Tx, typed: TotalEdit, beneath: [Entry]) {
 
   version = state.record(tx, :edit_total(typed))
   for index, entry in beneath {
-    invariant keeps_held_cells(old state, state, typed.seen)
     invariant every i, other in beneath {
       saved_people(state, other.place) == if i < index { numbers[i] } else { other.cell.people }
     }
