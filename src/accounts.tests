@@ -64,3 +64,15 @@ test "a new role and a removal apply from the next request" {
     expect ann.post("/axes", `{"quarters":["Q2"]}`).status() == 401
   })
 }
+
+test "a new password needs the old one, and ends the old sessions" {
+  with_server(() => {
+    root = logged_in("root")
+    expect root.put("/password", `{"old_password":"a guess","new_password":"another one"}`).status()
+      == 403
+
+    changed = root.put("/password", `{"old_password":"root password","new_password":"another one"}`)
+    expect root.get("/grid").status() == 401
+    expect root.with_login(changed).get("/grid").status() == 200
+  })
+}
