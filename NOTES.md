@@ -15,3 +15,22 @@
 5. Entering the value that a total already has changes nothing.
 6. A total that's accepted is met exactly, and in proportion. One that's refused changes nothing, and names the locks and edits in its way.
 7. A change that was acknowledged is never lost, and only planners can see or change the grid.
+
+## Other rules
+
+- A total's "existing value" is its value now. If someone re-enters an older value that they're still looking at, that's a new target, and it's spread around the edits that they hadn't seen.
+- Only `seen` says whether an edit was seen, even for the sender's own edits.
+- An edit stays unseen even if someone else, who saw it, has since spread over it. The cell is held at its present number.
+- A cell that's zero gets nobody from a spread, unless all of the free cells are zero.
+- A cell whose number a spread leaves the same keeps its origin.
+- When the held cells have too many people, the refusal leaves out those that are zero. A cell that's both locked and edited unseen is in both lists.
+- Typing the number that a cell already has counts as an edit. Of two edits of one cell, the later wins.
+- Nobody can type in a locked cell (409 `locked`). A lock has one holder, and only they or finance can lift it. Locking a cell that someone else has locked also gets 409.
+- A total's `seen` is required, and a version that the grid hasn't reached gets 409 `unknown_version`.
+- Names are compared exactly, and ordered by their bytes, so write quarters as in 2027-Q1. A name has 1 to 100 bytes, with no control characters and no space at either end. Adding one again does nothing.
+- A name can be removed only while all of its cells are zero and unlocked. It can't be renamed.
+- The grid has at most 50,000 cells, and 2,000 names on an axis. A cell has at most a billion people, and one spread shares out at most a billion.
+- A write that repeats an `idempotency-key` within a day gets its first reply, or 409 `already_done` if that was over 1 MiB.
+- An invitation works once, within a week, and inviting the same name again replaces it. Whoever has the code can use it, so give a role once its owner has joined. For a forgotten password, remove the planner and invite them again.
+- Admins come only from `ADMIN_NAME`, and one can't remove another.
+- The record of changes is kept for good. A removed planner's name stays in it, and their locks stay too.

@@ -1,3 +1,70 @@
 # Headcount grid
 
-An HTTP service where planners edit both the cells and the totals of one staffing grid.
+An HTTP service for one staffing grid, by department, location and quarter. Managers edit and lock cells. Finance types over a total, and the difference is spread in whole people over the cells beneath it, around those that are locked or were edited without the sender seeing it.
+
+## Running it
+
+Build it with `stet release`, and start it with a first account:
+
+    ADMIN_NAME=root ADMIN_PASSWORD='a long password' out/main
+
+It listens on `HOST` and `PORT` (127.0.0.1:8080), and keeps its data in the folder `DATA` (data/). From another shell:
+
+    TOKEN=$(curl -s 127.0.0.1:8080/login --json '{"name":"root","password":"a long password"}' | sed 's/.*"token":"\([^"]*\)".*/\1/')
+    api() { curl -s -X "$1" "127.0.0.1:8080$2" -H "Authorization: Bearer $TOKEN" ${3:+--json "$3"}; echo; }
+
+    api POST /axes '{"departments":["Eng"],"locations":["Lima","Oslo","Pune","Rome"],"quarters":["2027-Q1"]}'
+    api PUT /total '{"department":"Eng","people":40,"seen":{"version":1}}'   # 10 10 10 10, as version 2
+    api PUT /lock '{"department":"Eng","location":"Lima","quarter":"2027-Q1","locked":true}'
+    api PUT /cell '{"department":"Eng","location":"Oslo","quarter":"2027-Q1","people":14}'
+    api PUT /total '{"department":"Eng","people":51,"seen":{"version":2}}'   # 10 14 14 13
+    api PUT /total '{"department":"Eng","people":20,"seen":{"version":2}}'   # 409, naming Lima and Oslo
+    api GET '/grid?location=Rome'
+
+## Routes
+
+Each role may also do what those above it may.
+
+| Who | Route | Body or query |
+|-|-|-|
+| Anyone | `POST /join` | `code` from an invitation, and a new `password` |
+| | `POST /login` | `name`, `password`. The reply has a bearer `token` |
+| | `GET /healthz` | |
+| Manager | `GET /grid` | any of `department`, `location` and `quarter`, to see a part |
+| | `GET /axes` | |
+| | `PUT /cell` | `department`, `location`, `quarter`, `people` |
+| | `PUT /lock` | `department`, `location`, `quarter`, `locked` |
+| | `PUT /password` | `old_password`, `new_password` |
+| | `POST /logout` | |
+| Finance | `PUT /total` | up to two of `department`, `location` and `quarter`, with `people` and `seen` |
+| | `POST /axes` | lists of `departments`, `locations` and `quarters` to add |
+| | `POST /axes/remove` | `axis`, such as `"quarter"`, and `name` |
+| Admin | `POST /planners` | `name`. It invites a manager, and the reply has their `code` |
+| | `PUT /planners/:id/role` | `role`, which is `"manager"` or `"finance"` |
+| | `GET /planners`, `DELETE /planners/:id` | |
+
+`/grid`, `/cell`, `/lock` and `/total` reply with a view of the part that they name:
+
+- `cells` has each cell's names, `people` and `origin`, and its `lock` and `last_edit` if it has them.
+- `totals` has every total that one of those cells counts toward, from the grand total down. A total adds up the axes that it doesn't name.
+- An `origin` has the `version`, `by` and `at` of a change, and a `kind`. A cell's is `blank`, `manual` or `spread`, with the `total` that it came down from. A total's is `typed` until a number beneath it is set again, and is otherwise `sum`, with the latest change beneath it.
+- `seen` has the grid's version, and the part that the view shows.
+
+**With a total, send back the `seen` of the view that the planner was looking at.** A cell that was edited after that view, or outside it, is held as a locked one is, and the reply lists it in `unseen_edits`. The free cells share the rest in proportion to their numbers, or equally if those are all zero. Shares are rounded down, and whoever is left over goes to the largest fractions, or to the earlier cell in a tie.
+
+If the held cells have more people than the target, or no cell is free, the reply is 409 with `"error":"no_room"`, the number of people `held`, and the `locks` and `unseen_edits` in the way. Other errors have an `error` code and a `message`.
+
+## What's proved, and what's only tested
+
+Proved, taking the store on trust:
+
+- Each total in a view is the sum of the stored cells beneath it, and each cell shows its stored number.
+- No route changes a locked cell's number, or removes the cell.
+- A total never changes a cell that's marked as edited later than, or outside of, its `seen`. That an edit marks its cell is only tested.
+- After a total is accepted, the cells that are saved add up to it exactly. A refusal, or the total's existing value, changes nothing.
+- A spread refuses a new target just when there's no room for it, or it would give the free cells over a billion people.
+- A spread leaves each free cell less than one person from its exact share. Raising a total never lowers a cell, and cutting one never raises a cell.
+
+Checked at run time: a cell's type allows only whole numbers from 0 to a billion. A change is rolled back if it alters the record of earlier changes, gives a number no origin, or lets a manager type over a total or change the axes.
+
+Only tested: which cells get the people who are left over, which totals a view lists, origins, the lists in a refusal, reading and writing JSON, accounts and who may lift a lock. Those tests include a plain model of the grid, racing callers, crashes and disk faults, and the largest grid on the built server.
