@@ -23,7 +23,7 @@ It listens on `HOST` and `PORT` (127.0.0.1:8080), and keeps its data in the fold
 
 ## Routes
 
-Each role may also do what those above it may.
+Finance may also do all that a manager may, and an admin may do everything.
 
 | Who | Route | Body or query |
 |-|-|-|
@@ -47,7 +47,7 @@ Each role may also do what those above it may.
 
 - `cells` has each cell's names, `people` and `origin`, and its `lock` and `last_edit` if it has them.
 - `totals` has every total that one of those cells counts toward, from the grand total down. A total adds up the axes that it doesn't name.
-- An `origin` has the `version`, `by` and `at` of a change, and a `kind`. A cell's is `blank`, `manual` or `spread`, with the `total` that it came down from. A total's is `typed` until a number beneath it is set again, and is otherwise `sum`, with the latest change beneath it.
+- An `origin` has the `version`, `by` and `at` of a change, and a `kind`. A cell's is `blank`, `manual` or `spread`, with the `total` that it came down from. A total's is `typed` until a cell beneath it is set or added, and is otherwise `sum`, with the latest change beneath it.
 - `seen` has the grid's version, and the part that the view shows.
 
 **With a total, send back the `seen` of the view that the planner was looking at.** A cell that was edited after that view, or outside it, is held as a locked one is, and the reply lists it in `unseen_edits`. The free cells share the rest in proportion to their numbers, or equally if those are all zero. Shares are rounded down, and whoever is left over goes to the largest fractions, or to the earlier cell in a tie.
