@@ -54,7 +54,12 @@ fn check_size(axes: Axes) {
 }
 
 fn add_missing_cells(edit state: State, axes: Axes, version: Version) {
-  claim state.keeps_locked_cells(old state)
+  // It only adds blank cells.
+  claim every place: Place {
+    state.cells.row(place) == (old state).cells.row(place)
+      or ((old state).cells.row(place) is none
+        and state.cells.row(place) == Cell { set_in: version })
+  }
 
   for department in axes.departments {
     for location in axes.locations {

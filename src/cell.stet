@@ -22,8 +22,15 @@ pub data Seen { version: Version, scope: Scope }
 // A spread doesn't clear `edited_in`. So an edit still counts after someone who saw it has spread
 // over it, since the cell's number is then in proportion to what was typed.
 pub fn Entry.has_unseen_edit(self, seen: Seen) -> Bool {
+  claim result == @is_edited_beyond(seen)
+
   version = @cell.edited_in else return false
   version > seen.version or not seen.scope.covers(@place)
+}
+
+// The claims' own words for `has_unseen_edit`.
+pub spec fn Entry.is_edited_beyond(self, seen: Seen) -> Bool {
+  @cell.edited_in is some(version) and not (version <= seen.version and seen.scope.has(@place))
 }
 
 pub data TotalEdit { scope: Scope, target: Int, seen: Seen }

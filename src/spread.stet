@@ -118,9 +118,7 @@ fn share_out(people: Headcount, weights: [Int]) -> List<Headcount> {
 
 // The claims' own words for `is_held`, so that a slip in one isn't also in the other.
 pub spec fn must_keep(entry: Entry, seen: Seen) -> Bool {
-  entry.cell.locked_in is not none
-    or (entry.cell.edited_in is some(version)
-      and not (version <= seen.version and seen.scope.has(entry.place)))
+  entry.cell.locked_in is not none or entry.is_edited_beyond(seen)
 }
 
 spec fn people_in(entries: [Entry]) -> Int { entries.sum(entry => Int(entry.cell.people)) }

@@ -6,6 +6,7 @@ import server/store
 import ./access
 import ./cell { Action, Cell, Change, Entry, Version }
 import ./place { Axes, Axis, Name, Place, Scope }
+import ./rules
 
 pub type State {
   pub names: store.Table<(Text, Text), Name> = store.Table(),  // by axis and name
@@ -98,42 +99,42 @@ pub State is saved_state.Stored {
   // This runs after every change, whichever route made it. If a rule is broken, nothing is saved.
   fn rules(before: State, after: State, edit tx: Tx) {
     // A new table won't compile until it's listed here.
-    State { names, cells, changes, version } = after
+    State { names, cells: _, changes, version: _ } = after
 
     by_finance = access.is_finance(tx.role) or names.all_changes(before.names, (_, _, _) => false)
     tx.guard_rule("only finance changes the axes", by_finance)
 
-    tx.guard_rule(
-      "a recorded change is never altered",
-      changes.all_old_rows(before.changes, _ => false),
-    )
-
-    has_origin = cells.all_changes(before.cells, (_, old_cell, new_cell) => {
-      cell = new_cell else return true
-      old_cell?.people == cell.people or cell.set_in == version and version > before.version
-    })
-
-    tx.guard_rule("a new number names the change that it came from", has_origin)
-
-    locks_hold = cells.all_changes(before.cells, (_, old_cell, new_cell) => {
-      was = old_cell else return true
-      was.locked_in is none or new_cell?.people == was.people
-    })
-
-    kept_locks = tx.keeps_rule("a locked cell keeps its number", locks_hold)
-    proved require kept_locks
-
-    if version != before.version and changes.get(version)?.action is some(:edit_total(typed)) {
+    if rules.new_action(before, after) is some(:edit_total(_)) {
       tx.guard_rule("only finance types over a total", access.is_finance(tx.role))
-
-      edits_hold = cells.all_changes(before.cells, (place, old_cell, new_cell) => {
-        was = old_cell else return true
-        not Entry { place, cell: was }.has_unseen_edit(typed.seen) or new_cell == was
-      })
-
-      kept_edits =
-        tx.keeps_rule("a total never overwrites an edit that its sender hadn't seen", edits_hold)
-      proved require kept_edits
     }
+
+    is_fixed = changes.all_old_rows(before.changes, _ => false)
+    kept_record = tx.keeps_rule("a recorded change is never altered", is_fixed)
+    proved require kept_record
+
+    is_one_step = rules.is_one_step(before, after)
+    kept_step = tx.keeps_rule("the version goes up by one recorded change at a time", is_one_step)
+    proved require kept_step
+
+    has_origins = rules.gives_origins(before, after)
+    kept_origins = tx.keeps_rule("a new number names the change that it came from", has_origins)
+    proved require kept_origins
+
+    numbers_hold = rules.keeps_locked_numbers(before, after)
+    kept_numbers = tx.keeps_rule("a locked cell keeps its number", numbers_hold)
+    proved require kept_numbers
+
+    is_marked = rules.marks_its_edit(before, after)
+    kept_edit = tx.keeps_rule("an edit is saved and marked in its cell", is_marked)
+    proved require kept_edit
+
+    marks_hold = rules.keeps_other_marks(before, after)
+    kept_marks = tx.keeps_rule("only an edit of a cell changes its mark", marks_hold)
+    proved require kept_marks
+
+    edits_hold = rules.keeps_unseen_edits(before, after)
+    kept_edits =
+      tx.keeps_rule("a total never overwrites an edit that its sender hadn't seen", edits_hold)
+    proved require kept_edits
   }
 }

@@ -3,6 +3,7 @@
 import ./cell { Seen, TotalEdit }
 
 const here = Place { department: "Eng", location: "Oslo", quarter: "Q1" }
+const elsewhere = Place { ..here, quarter: "Q2" }
 
 // Ann typed 5 here, as version 2.
 const edited = Cell { people: 5, set_in: 2, edited_in: 2 }
@@ -40,11 +41,22 @@ test "a recorded change is never altered" {
     == "a recorded change is never altered"
 }
 
+test "the version goes up by one recorded change at a time" {
+  rule = "the version goes up by one recorded change at a time"
+  expect broken_rule(edited, :finance, state => state.add_change(:add_names)) is none
+  expect broken_rule(edited, :finance, state => state.version = 1) == rule
+  expect broken_rule(edited, :finance, state => state.version = 3) == rule
+  expect broken_rule(edited, :finance, state => {
+    for _ in 0..2 { state.add_change(:add_names) }
+  }) == rule
+}
+
 fn type_six(edit state: State, set_in: Version) {
   state.add_change(:edit_cell(here, 6))
   _ = state.cells.update(here, cell => {
     cell.people = 6
     cell.set_in = set_in
+    cell.edited_in = 3
   })
 }
 
@@ -52,6 +64,38 @@ test "a new number names the change that it came from" {
   expect broken_rule(edited, :manager, state => type_six(edit state, 3)) is none
   expect broken_rule(edited, :manager, state => type_six(edit state, 2))
     == "a new number names the change that it came from"
+}
+
+// Returns the rule that stops a change from recording `action` and turning `was` into `cell`.
+fn rule_against(was: Cell, role: access.Role, action: Action, cell: Cell) -> Text? {
+  broken_rule(was, role, state => {
+    state.add_change(action)
+    state.cells.put(here, cell)
+  })
+}
+
+test "a number can't come from a change that's about something else" {
+  seen = Seen { version: 2, scope: Scope {} }
+  sales = TotalEdit { scope: Scope { department: "Sales" }, target: 6, seen }
+  action = each(Action.add_names, :edit_cell(elsewhere, 6), :edit_total(sales), :unlock(here))
+  expect rule_against(edited, :finance, action, Cell { ..edited, people: each(5, 6), set_in: 3 })
+    == "a new number names the change that it came from"
+}
+
+test "an edit is saved and marked in its cell" {
+  marked = Cell { people: 6, set_in: 3, edited_in: 3 }
+  expect rule_against(edited, :manager, :edit_cell(here, 6), marked) is none
+  for cell in [Cell { ..marked, edited_in: 2 }, Cell { ..marked, people: 7 }, edited] {
+    expect rule_against(edited, :manager, :edit_cell(here, 6), cell)
+      == "an edit is saved and marked in its cell"
+  }
+}
+
+test "only an edit of a cell changes its mark" {
+  for cell in [Cell { ..edited, edited_in: none }, Cell { ..edited, edited_in: 1 }] {
+    expect rule_against(edited, :finance, :add_names, cell)
+      == "only an edit of a cell changes its mark"
+  }
 }
 
 test "a locked cell keeps its number" {
