@@ -28,6 +28,13 @@ pub fn role_of(rank: Int) -> Role {
   Role.all.first_where(role => role.rank == rank) else panic("ranks only come from Role")
 }
 
-pub fn holds_lock(tx: Tx, lock: Change) -> Bool { lock.planner_id == tx.user_id }
+pub fn is_caller(tx: Tx, planner_id: Str) -> Bool { planner_id == tx.user_id }
 
-pub fn may_unlock(tx: Tx, lock: Change) -> Bool { holds_lock(tx, lock) or is_finance(tx.role) }
+pub fn holds_lock(tx: Tx, lock: Change) -> Bool { is_caller(tx, lock.planner_id) }
+
+// The route and the rule both ask this, so it has a claim of its own.
+pub fn may_unlock(tx: Tx, lock: Change) -> Bool {
+  claim result == (lock.planner_id == tx.user_id or tx.role > Role.manager.rank)
+
+  holds_lock(tx, lock) or is_finance(tx.role)
+}

@@ -6,7 +6,7 @@ import server/http { Request, Response, SignedIn }
 import server/saved_state { Tx }
 import server/verbs { Verbs }
 import ./access
-import ./cell { Headcount }
+import ./cell { Change, Entry, Headcount, Seen }
 import ./place { Place, Scope }
 import ./state { database, State }
 import ./view { View }
@@ -30,19 +30,32 @@ fn show(_: SignedIn<Text>, request: Request, scope: Scope) -> View {
 
 data CellEdit is Json { place: Flat<Place>, people: Headcount }
 
-// Typing the number that a cell already has is an edit too, since it's how a manager confirms one.
 fn edit_cell(caller: SignedIn<Text>, request: Request, typed: CellEdit) -> Response {
   place = typed.place.value
   database.write(request, caller, (state, tx) => {
-    var cell = state.cell(place)
-    if cell.locked_in is not none { fail locked() }
-    version = state.record(tx, :edit_cell(place, typed.people))
-    cell.people = typed.people
-    cell.set_in = version
-    cell.edited_in = version
-    state.cells.put(place, cell)
+    type_in(edit state, tx, place, typed.people)
     http.json_of(200, view.of_scope(state, place.scope()))
   })
+}
+
+// Typing the number that a cell already has is an edit too, since it's how a manager confirms one.
+fn type_in(edit state: State, tx: Tx, place: Place, people: Headcount) {
+  claim succeeds == is_unlocked(old state, place)
+
+  // No view from before the edit passes for having shown it.
+  claim if succeeds {
+    state.cells.row(place) is some(saved) and saved.people == people and every seen: Seen {
+      if seen.version <= (old state).version { Entry { place, cell: saved }.is_edited_beyond(seen) }
+    }
+  }
+
+  var cell = state.cell(place)
+  if cell.locked_in is not none { fail locked() }
+  version = state.record(tx, :edit_cell(place, people))
+  cell.people = people
+  cell.set_in = version
+  cell.edited_in = version
+  state.cells.put(place, cell)
 }
 
 fn locked() -> error.Error { error.conflict("the cell is locked", code: "locked") }
@@ -58,6 +71,9 @@ fn set_lock(caller: SignedIn<Text>, request: Request, wanted: LockEdit) -> Respo
 }
 
 fn lock(edit state: State, tx: Tx, place: Place) {
+  claim if is_unlocked(old state, place) { succeeds }
+  claim if succeeds { lock_on(state, place)?.planner_id == tx.user_id }
+
   var cell = state.cell(place)
   if cell.locked_in is some(version) {
     // A success would let the caller rely on a lock that someone else can lift.
@@ -70,6 +86,9 @@ fn lock(edit state: State, tx: Tx, place: Place) {
 }
 
 fn unlock(edit state: State, tx: Tx, place: Place) {
+  claim if lock_on(old state, place) is some(held) { succeeds == access.may_unlock(tx, held) }
+  claim if succeeds { is_unlocked(state, place) }
+
   var cell = state.cell(place)
   version = cell.locked_in else return
   if not access.may_unlock(tx, state.change(version)) {
@@ -79,4 +98,13 @@ fn unlock(edit state: State, tx: Tx, place: Place) {
   _ = state.record(tx, :unlock(place))
   cell.locked_in = none
   state.cells.put(place, cell)
+}
+
+spec fn is_unlocked(state: State, place: Place) -> Bool {
+  state.cells.row(place) is some(cell) and cell.locked_in is none
+}
+
+// The change that locked a cell.
+spec fn lock_on(state: State, place: Place) -> Change? {
+  state.changes.row(try state.cells.row(place)?.locked_in)
 }

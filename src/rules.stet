@@ -1,5 +1,7 @@
 // The conditions that `State.rules` puts on every change. Each compares the state before the change
 // with the state after it.
+import server/saved_state { Tx }
+import ./access
 import ./cell { Action, Entry }
 import ./state { State }
 
@@ -34,6 +36,26 @@ pub fn keeps_locked_numbers(before: State, after: State) -> Bool {
   after.cells.all_changes(before.cells, (_, old_cell, new_cell) => {
     was = old_cell else return true
     was.locked_in is none or new_cell?.people == was.people
+  })
+}
+
+// A lock's holder is whoever made the change that `locked_in` names.
+pub fn signs_new_locks(before: State, after: State) -> Bool {
+  action = new_action(before, after)
+  after.cells.all_changes(before.cells, (place, old_cell, new_cell) => {
+    version = new_cell?.locked_in else return true
+    old_cell?.locked_in == version or (version == after.version and action == :lock(place))
+  })
+}
+
+pub fn keeps_locks(before: State, after: State, tx: Tx) -> Bool {
+  action = new_action(before, after)
+  after.cells.all_changes(before.cells, (place, old_cell, new_cell) => {
+    version = old_cell?.locked_in else return true
+    if new_cell?.locked_in == version { return true }
+    action == :unlock(place)
+      and before.changes.get(version) is some(lock)
+      and access.may_unlock(tx, lock)
   })
 }
 

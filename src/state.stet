@@ -112,6 +112,14 @@ pub State is saved_state.Stored {
     kept_record = tx.keeps_rule("a recorded change is never altered", is_fixed)
     proved require kept_record
 
+    is_signed = changes.all_new_values(
+      before.changes,
+      change => change.planner_id,
+      id => access.is_caller(tx, id),
+    )
+    kept_maker = tx.keeps_rule("a change is recorded as its maker's", is_signed)
+    proved require kept_maker
+
     is_one_step = rules.is_one_step(before, after)
     kept_step = tx.keeps_rule("the version goes up by one recorded change at a time", is_one_step)
     proved require kept_step
@@ -123,6 +131,15 @@ pub State is saved_state.Stored {
     numbers_hold = rules.keeps_locked_numbers(before, after)
     kept_numbers = tx.keeps_rule("a locked cell keeps its number", numbers_hold)
     proved require kept_numbers
+
+    has_holder = rules.signs_new_locks(before, after)
+    kept_holder = tx.keeps_rule("a new lock is its maker's", has_holder)
+    proved require kept_holder
+
+    locks_hold = rules.keeps_locks(before, after, tx)
+    kept_locks =
+      tx.keeps_rule("a lock ends only by an unlock from its holder or finance", locks_hold)
+    proved require kept_locks
 
     is_marked = rules.marks_its_edit(before, after)
     kept_edit = tx.keeps_rule("an edit is saved and marked in its cell", is_marked)

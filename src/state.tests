@@ -5,14 +5,16 @@ import ./cell { Seen, TotalEdit }
 const here = Place { department: "Eng", location: "Oslo", quarter: "Q1" }
 const elsewhere = Place { ..here, quarter: "Q2" }
 
-// Ann typed 5 here, as version 2.
+// Bo made version 1, and Ann typed 5 here as version 2. Each test's change is Ann's.
 const edited = Cell { people: 5, set_in: 2, edited_in: 2 }
+const locked = Cell { ..edited, locked_in: 2 }
+const locked_by_bo = Cell { ..edited, locked_in: 1 }
 
-fn State.add_change(edit self, take action: Action) {
+fn State.add_change(edit self, take action: Action, planner: Str = "ann") {
   @version += 1
   @changes.put(@version, Change {
-    planner_id: "ann",
-    planner_name: "ann",
+    planner_id: planner,
+    planner_name: planner,
     at: Moment.epoch(),
     action,
   })
@@ -21,7 +23,7 @@ fn State.add_change(edit self, take action: Action) {
 // Returns the rule that stops this edit of a grid at version 2, which has just this cell.
 fn broken_rule(cell: Cell, role: access.Role, make_edit: fn(edit State)) -> Text? {
   var before = State {}
-  before.add_change(:add_names)
+  before.add_change(:add_names, "bo")
   before.add_change(:edit_cell(here, cell.people))
   before.cells.put(here, cell)
   var after = copy before, tx = saved_state.fake_tx("ann", Moment.epoch(), role.rank)
@@ -39,6 +41,11 @@ test "only finance changes the axes" {
 test "a recorded change is never altered" {
   expect broken_rule(edited, :finance, state => state.changes.remove(1))
     == "a recorded change is never altered"
+}
+
+test "a change is recorded as its maker's" {
+  expect broken_rule(edited, :finance, state => state.add_change(:add_names, "bo"))
+    == "a change is recorded as its maker's"
 }
 
 test "the version goes up by one recorded change at a time" {
@@ -99,12 +106,29 @@ test "only an edit of a cell changes its mark" {
 }
 
 test "a locked cell keeps its number" {
-  locked = Cell { ..edited, locked_in: 2 }
-  expect broken_rule(locked, :finance, state => state.cells.put(here, edited)) is none
+  expect rule_against(locked, :finance, :unlock(here), edited) is none
   expect broken_rule(locked, :finance, state => type_six(edit state, 3))
     == "a locked cell keeps its number"
   expect broken_rule(locked, :finance, state => state.cells.remove(here))
     == "a locked cell keeps its number"
+}
+
+test "a new lock is its maker's" {
+  rule = "a new lock is its maker's"
+  newly_locked = Cell { ..edited, locked_in: 3 }
+  expect rule_against(edited, :manager, :lock(here), newly_locked) is none
+  expect rule_against(edited, :manager, :lock(here), locked_by_bo) == rule
+  expect rule_against(edited, :manager, :lock(elsewhere), newly_locked) == rule
+}
+
+test "a lock ends only by an unlock from its holder or finance" {
+  rule = "a lock ends only by an unlock from its holder or finance"
+  expect rule_against(locked, :manager, :unlock(here), edited) is none
+  expect rule_against(locked_by_bo, :finance, :unlock(here), edited) is none
+  expect rule_against(locked_by_bo, :manager, :unlock(here), edited) == rule
+  expect rule_against(locked, :finance, :unlock(elsewhere), edited) == rule
+  expect rule_against(locked_by_bo, :finance, :lock(here), Cell { ..edited, locked_in: 3 }) == rule
+  expect broken_rule(locked, :finance, state => state.cells.put(here, edited)) == rule
 }
 
 fn spread_six(edit state: State, seen_version: Version) {
