@@ -80,3 +80,8 @@ pub fn keeps_unseen_edits(before: State, after: State) -> Bool {
     not Entry { place, cell: was }.has_unseen_edit(typed.seen) or new_cell == was
   })
 }
+
+pub spec fn meets_its_total(before: State, after: State) -> Bool {
+  some(:edit_total(typed)) = new_action(before, after) else return true
+  after.people_in(typed.scope) == typed.target
+}

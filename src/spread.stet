@@ -121,7 +121,7 @@ pub spec fn must_keep(entry: Entry, seen: Seen) -> Bool {
   entry.cell.locked_in is not none or entry.is_edited_beyond(seen)
 }
 
-spec fn people_in(entries: [Entry]) -> Int { entries.sum(entry => Int(entry.cell.people)) }
+pub spec fn people_in(entries: [Entry]) -> Int { entries.sum(entry => Int(entry.cell.people)) }
 
 spec fn kept_people(entries: [Entry], seen: Seen) -> Int {
   entries.sum(entry => if must_keep(entry, seen) { Int(entry.cell.people) } else { 0 })

@@ -1,5 +1,7 @@
 // The stored data, and the rules that it follows. Rows are kept in memory, and each change is
 // synced to a log on disk before its response is sent.
+part proofs/state
+
 import error
 import server/saved_state { Tx }
 import server/store
@@ -44,19 +46,8 @@ pub fn State.cell(self, place: Place) -> Cell {
 
 // The cells in a scope, in the order of their places.
 pub fn State.entries(self, scope: Scope) -> List<Entry> {
-  claim every entry in result {
-    scope.has(entry.place) and @cells.row(entry.place) == entry.cell
-  }
-
-  claim every place: Place {
-    if scope.has(place) and @cells.row(place) is not none {
-      any entry in result { entry.place == place }
-    }
-  }
-
-  claim every i in 0..result.size {
-    every j in 0..i { result[j].place != result[i].place }
-  }
+  claim @is_listed_by(result, scope)
+  claim result.sum(entry => Int(entry.cell.people)) == @people_in(scope)
 
   var found = List<Entry>()
   for row in @cells.all() {
@@ -64,7 +55,28 @@ pub fn State.entries(self, scope: Scope) -> List<Entry> {
     if scope.covers(place) { found.push(Entry { place, cell: row.value() }) }
   }
 
+  proof listing_adds_up(self, found, scope)
   found
+}
+
+// Whether a list has each stored cell of a scope once, and nothing else.
+pub spec fn State.is_listed_by(self, entries: [Entry], scope: Scope) -> Bool {
+  (every entry in entries {
+    scope.has(entry.place) and @cells.row(entry.place) == entry.cell
+  })
+    and (every place: Place {
+      if scope.has(place) and @cells.row(place) is not none {
+        any entry in entries { entry.place == place }
+      }
+    })
+    and every i in 0..entries.size {
+      every j in 0..i { entries[j].place != entries[i].place }
+    }
+}
+
+// A total, as the sum of every stored cell that's beneath it.
+pub spec fn State.people_in(self, scope: Scope) -> Int {
+  @cells.entries().sum(row => if scope.has(row.0) { Int(row.1.people) } else { 0 })
 }
 
 pub fn State.change(self, version: Version) -> Change {
@@ -153,5 +165,10 @@ pub State is saved_state.Stored {
     kept_edits =
       tx.keeps_rule("a total never overwrites an edit that its sender hadn't seen", edits_hold)
     proved require kept_edits
+
+    // This is only proved, since a guard would have to read the whole grid.
+    if not tx.skips_proof {
+      proved require rules.meets_its_total(before, after)
+    }
   }
 }

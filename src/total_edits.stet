@@ -6,7 +6,7 @@ import server/http { Request, Response }
 import server/saved_state { Tx }
 import server/verbs { Verbs }
 import ./access { Finance }
-import ./cell { Cell, Entry, Seen, TotalEdit, max_people }
+import ./cell { Cell, Entry, Headcount, Seen, TotalEdit, Version, max_people }
 import ./place { Place, Scope }
 import ./spread { Refusal }
 import ./state { database, State }
@@ -58,16 +58,19 @@ fn edit_total(finance: Finance, request: Request, sent: Sent) -> Response {
   })
 }
 
-// A cell whose number stays the same keeps its origin too.
 fn apply(edit state: State, tx: Tx, typed: TotalEdit, beneath: [Entry]) {
-  proved require every entry in beneath { state.cells.row(entry.place) == entry.cell }
-  proved require every i in 0..beneath.size {
-    every j in 0..i { beneath[j].place != beneath[i].place }
+  proved require state.is_listed_by(beneath, typed.scope)
+  proved require spread.people_in(beneath) == state.people_in(typed.scope)
+
+  // The stored cells beneath the total add up to the target, and no other cell changes.
+  claim if succeeds { state.people_in(typed.scope) == typed.target }
+  claim every place: Place {
+    typed.scope.has(place) or state.cells.row(place) == (old state).cells.row(place)
   }
 
-  // The cells that are saved add up to the target.
-  claim if succeeds {
-    beneath.sum(entry => saved_people(state, entry.place)) == typed.target
+  // It saves just what `spread` works out, so all of that function's claims are true of the store.
+  claim if spread.spread(beneath, typed.target, typed.seen) returns shares {
+    succeeds and every i, entry in beneath { saved_people(state, entry.place) == shares[i] }
   }
 
   claim keeps_held_cells(old state, state, typed.seen)
@@ -75,7 +78,7 @@ fn apply(edit state: State, tx: Tx, typed: TotalEdit, beneath: [Entry]) {
     or state.changes.row(state.version)?.action == :edit_total(typed)
 
   // A total's existing value, and one that's refused, save nothing at all.
-  claim if typed.target == beneath.sum(entry => Int(entry.cell.people)) {
+  claim if typed.target == (old state).people_in(typed.scope) {
     succeeds and identical(state, old state)
   }
 
@@ -85,14 +88,42 @@ fn apply(edit state: State, tx: Tx, typed: TotalEdit, beneath: [Entry]) {
   if numbers == beneath.map(entry => entry.cell.people) { return }
 
   version = state.record(tx, :edit_total(typed))
+  save(edit state, beneath, numbers, version)
+}
+
+// A cell whose number stays the same keeps its origin too.
+fn save(edit state: State, beneath: [Entry], numbers: [Headcount], version: Version) {
+  proved require numbers.size == beneath.size and are_stored_once(state, beneath)
+  claim every i, entry in beneath { saved_people(state, entry.place) == numbers[i] }
+  claim every scope: Scope {
+    if every entry in beneath { scope.has(entry.place) } {
+      state.people_in(scope) - (old state).people_in(scope)
+        == numbers.sum() - spread.people_in(beneath)
+    }
+  }
+
   for index, entry in beneath {
     invariant every i, other in beneath {
       saved_people(state, other.place) == if i < index { numbers[i] } else { other.cell.people }
     }
 
+    invariant every scope: Scope {
+      if every other in beneath { scope.has(other.place) } {
+        state.people_in(scope) - (old state).people_in(scope)
+          == numbers[..index].sum() - spread.people_in(beneath[..index])
+      }
+    }
+
     if numbers[index] == entry.cell.people { continue }
     state.cells.put(entry.place, Cell { ..entry.cell, people: numbers[index], set_in: version })
   }
+}
+
+spec fn are_stored_once(state: State, entries: [Entry]) -> Bool {
+  (every entry in entries { state.cells.row(entry.place) == entry.cell })
+    and every i in 0..entries.size {
+      every j in 0..i { entries[j].place != entries[i].place }
+    }
 }
 
 spec fn saved_people(state: State, place: Place) -> Int { state.cells.row(place)?.people else 0 }
