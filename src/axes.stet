@@ -87,7 +87,12 @@ fn remove_name(finance: Finance, request: Request, removal: Removal) -> Response
 }
 
 fn remove_cells(edit state: State, scope: Scope) {
-  claim state.keeps_locked_cells(old state)
+  // It only removes cells that are zero and unlocked.
+  claim every place: Place {
+    state.cells.row(place) == (old state).cells.row(place)
+      or (state.cells.row(place) is none
+        and (old state).cells.row(place) is some(Cell { people: 0, locked_in: none, .. }))
+  }
 
   entries = state.entries(scope)
   if entries.any(entry => entry.cell.people > 0 or entry.cell.locked_in is not none) {

@@ -1,8 +1,8 @@
-// The conditions that `State.rules` puts on every change. Each compares the state before the change
-// with the state after it.
+// The conditions that `State.rules` puts on every change.
 import server/saved_state { Tx }
 import ./access
-import ./cell { Action, Entry }
+import ./cell { Action, Cell, Entry, Version }
+import ./place { Place }
 import ./state { State }
 
 // What a change says that it did, if it made a version.
@@ -16,72 +16,80 @@ pub fn is_one_step(before: State, after: State) -> Bool {
     or (after.version - 1 == before.version and after.changes.has(after.version))
 }
 
-// Without this, a route could get round the rules for totals by recording some other action.
-pub fn gives_origins(before: State, after: State) -> Bool {
-  action = new_action(before, after)
-  after.cells.all_changes(before.cells, (place, old_cell, new_cell) => {
-    cell = new_cell else return true
-    if old_cell?.people == cell.people and old_cell?.set_in == cell.set_in { return true }
-
-    cell.set_in == after.version and match action {
-      some(:add_names) => old_cell is none and cell.people == 0
-      some(:edit_cell(edited, _)) => edited == place
-      some(:edit_total(typed)) => typed.scope.covers(place)
-      some(:remove_name(_, _) | :lock(_) | :unlock(_)) | none => false
-    }
-  })
-}
-
-pub fn keeps_locked_numbers(before: State, after: State) -> Bool {
-  after.cells.all_changes(before.cells, (_, old_cell, new_cell) => {
-    was = old_cell else return true
-    was.locked_in is none or new_cell?.people == was.people
-  })
-}
-
-// A lock's holder is whoever made the change that `locked_in` names.
-pub fn signs_new_locks(before: State, after: State) -> Bool {
-  action = new_action(before, after)
-  after.cells.all_changes(before.cells, (place, old_cell, new_cell) => {
-    version = new_cell?.locked_in else return true
-    old_cell?.locked_in == version or (version == after.version and action == :lock(place))
-  })
-}
-
-pub fn keeps_locks(before: State, after: State, tx: Tx) -> Bool {
-  action = new_action(before, after)
-  after.cells.all_changes(before.cells, (place, old_cell, new_cell) => {
-    version = old_cell?.locked_in else return true
-    if new_cell?.locked_in == version { return true }
-    action == :unlock(place)
-      and before.changes.get(version) is some(lock)
-      and access.may_unlock(tx, lock)
-  })
-}
-
 pub fn marks_its_edit(before: State, after: State) -> Bool {
   some(:edit_cell(place, people)) = new_action(before, after) else return true
   after.cells.get(place) is some(cell) and cell.people == people and cell.edited_in == after.version
 }
 
-pub fn keeps_other_marks(before: State, after: State) -> Bool {
-  action = new_action(before, after)
-  after.cells.all_changes(before.cells, (place, old_cell, new_cell) => {
-    cell = new_cell else return true
-    cell.edited_in == old_cell?.edited_in
-      or (action is some(:edit_cell(edited, _)) and edited == place)
-  })
-}
-
-pub fn keeps_unseen_edits(before: State, after: State) -> Bool {
-  some(:edit_total(typed)) = new_action(before, after) else return true
-  after.cells.all_changes(before.cells, (place, old_cell, new_cell) => {
-    was = old_cell else return true
-    not Entry { place, cell: was }.has_unseen_edit(typed.seen) or new_cell == was
-  })
-}
-
 pub spec fn meets_its_total(before: State, after: State) -> Bool {
   some(:edit_total(typed)) = new_action(before, after) else return true
   after.people_in(typed.scope) == typed.target
+}
+
+// What a change did to one cell. `was` is none if it added the cell, and `now` if it removed it.
+pub data CellChange { place: read Place, was: Cell?, now: Cell? }
+
+// These rules are tested together, since a pass over a large spread for each of them is slow.
+pub fn CellChange.broken_rule(
+  self,
+  before: State,
+  tx: Tx,
+  version: Version,
+  action: Action?,
+) -> Literal? {
+  if not @has_origin(version, action) { return "a new number names the change that it came from" }
+  if not @keeps_locked_number() { return "a locked cell keeps its number" }
+  if not @signs_new_lock(version, action) { return "a new lock is its maker's" }
+  if not @keeps_lock(before, tx, action) {
+    return "a lock ends only by an unlock from its holder or finance"
+  }
+
+  if not @keeps_mark(action) { return "only an edit of a cell changes its mark" }
+  if not @keeps_unseen_edit(action) {
+    return "a total never overwrites an edit that its sender hadn't seen"
+  }
+
+  none
+}
+
+// Without this, a route could get round the rules for totals by recording some other action.
+fn CellChange.has_origin(self, version: Version, action: Action?) -> Bool {
+  cell = @now else return true
+  if @was?.people == cell.people and @was?.set_in == cell.set_in { return true }
+
+  cell.set_in == version and match action {
+    some(:add_names) => @was is none and cell.people == 0
+    some(:edit_cell(place, _)) => place == @place
+    some(:edit_total(typed)) => typed.scope.covers(@place)
+    some(:remove_name(_, _) | :lock(_) | :unlock(_)) | none => false
+  }
+}
+
+fn CellChange.keeps_locked_number(self) -> Bool {
+  @was?.locked_in is none or @now?.people == @was?.people
+}
+
+// A lock's holder is whoever made the change that `locked_in` names.
+fn CellChange.signs_new_lock(self, version: Version, action: Action?) -> Bool {
+  locked_in = @now?.locked_in else return true
+  @was?.locked_in == locked_in or (locked_in == version and action == :lock(@place))
+}
+
+fn CellChange.keeps_lock(self, before: State, tx: Tx, action: Action?) -> Bool {
+  locked_in = @was?.locked_in else return true
+  if @now?.locked_in == locked_in { return true }
+  action == :unlock(@place)
+    and before.changes.get(locked_in) is some(lock)
+    and access.may_unlock(tx, lock)
+}
+
+fn CellChange.keeps_mark(self, action: Action?) -> Bool {
+  cell = @now else return true
+  cell.edited_in == @was?.edited_in or (action is some(:edit_cell(place, _)) and place == @place)
+}
+
+fn CellChange.keeps_unseen_edit(self, action: Action?) -> Bool {
+  some(:edit_total(typed)) = action else return true
+  cell = @was else return true
+  not Entry { place: @place, cell }.has_unseen_edit(typed.seen) or @now == cell
 }

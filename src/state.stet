@@ -8,7 +8,7 @@ import server/store
 import ./access
 import ./cell { Action, Cell, Change, Entry, Version }
 import ./place { Axes, Axis, Name, Place, Scope }
-import ./rules
+import ./rules { CellChange }
 
 pub type State {
   pub names: store.Table<(Text, Text), Name> = store.Table(),  // by axis and name
@@ -97,26 +97,19 @@ pub fn State.record(edit self, tx: Tx, take action: Action) -> Version {
   @version
 }
 
-pub spec fn State.keeps_locked_cells(self, before: State) -> Bool {
-  every place: Place {
-    if before.cells.row(place) is some(was) and was.locked_in is not none {
-      @cells.row(place) == was
-    }
-  }
-}
-
 pub State is saved_state.Stored {
   keeps_members = true
 
   // This runs after every change, whichever route made it. If a rule is broken, nothing is saved.
   fn rules(before: State, after: State, edit tx: Tx) {
     // A new table won't compile until it's listed here.
-    State { names, cells: _, changes, version: _ } = after
+    State { names, cells, changes, version } = after
+    action = rules.new_action(before, after)
 
     by_finance = access.is_finance(tx.role) or names.all_changes(before.names, (_, _, _) => false)
     tx.guard_rule("only finance changes the axes", by_finance)
 
-    if rules.new_action(before, after) is some(:edit_total(_)) {
+    if action is some(:edit_total(_)) {
       tx.guard_rule("only finance types over a total", access.is_finance(tx.role))
     }
 
@@ -136,35 +129,19 @@ pub State is saved_state.Stored {
     kept_step = tx.keeps_rule("the version goes up by one recorded change at a time", is_one_step)
     proved require kept_step
 
-    has_origins = rules.gives_origins(before, after)
-    kept_origins = tx.keeps_rule("a new number names the change that it came from", has_origins)
-    proved require kept_origins
+    var cell_rule: Literal = "each cell keeps its rules"
+    cells_hold = cells.all_changes(before.cells, (place, was, now) => {
+      cell_rule =
+        CellChange { place, was, now }.broken_rule(before, tx, version, action) else return true
+      false
+    })
 
-    numbers_hold = rules.keeps_locked_numbers(before, after)
-    kept_numbers = tx.keeps_rule("a locked cell keeps its number", numbers_hold)
-    proved require kept_numbers
-
-    has_holder = rules.signs_new_locks(before, after)
-    kept_holder = tx.keeps_rule("a new lock is its maker's", has_holder)
-    proved require kept_holder
-
-    locks_hold = rules.keeps_locks(before, after, tx)
-    kept_locks =
-      tx.keeps_rule("a lock ends only by an unlock from its holder or finance", locks_hold)
-    proved require kept_locks
+    kept_cells = tx.keeps_rule(cell_rule, cells_hold)
+    proved require kept_cells
 
     is_marked = rules.marks_its_edit(before, after)
     kept_edit = tx.keeps_rule("an edit is saved and marked in its cell", is_marked)
     proved require kept_edit
-
-    marks_hold = rules.keeps_other_marks(before, after)
-    kept_marks = tx.keeps_rule("only an edit of a cell changes its mark", marks_hold)
-    proved require kept_marks
-
-    edits_hold = rules.keeps_unseen_edits(before, after)
-    kept_edits =
-      tx.keeps_rule("a total never overwrites an edit that its sender hadn't seen", edits_hold)
-    proved require kept_edits
 
     // This is only proved, since a guard would have to read the whole grid.
     if not tx.skips_proof {

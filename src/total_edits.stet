@@ -6,7 +6,7 @@ import server/http { Request, Response }
 import server/saved_state { Tx }
 import server/verbs { Verbs }
 import ./access { Finance }
-import ./cell { Cell, Entry, Headcount, Seen, TotalEdit, Version, max_people }
+import ./cell { Cell, Entry, Headcount, Seen, TotalEdit, max_people }
 import ./place { Place, Scope }
 import ./spread { Refusal }
 import ./state { database, State }
@@ -65,7 +65,10 @@ fn apply(edit state: State, tx: Tx, typed: TotalEdit, beneath: [Entry]) {
   // The stored cells beneath the total add up to the target, and no other cell changes.
   claim if succeeds { state.people_in(typed.scope) == typed.target }
   claim every place: Place {
-    typed.scope.has(place) or state.cells.row(place) == (old state).cells.row(place)
+    state.cells.row(place) == (old state).cells.row(place)
+      or (typed.scope.has(place)
+        and state.version > (old state).version
+        and is_renumbered(old state, state, place))
   }
 
   // It saves just what `spread` works out, so all of that function's claims are true of the store.
@@ -87,14 +90,19 @@ fn apply(edit state: State, tx: Tx, typed: TotalEdit, beneath: [Entry]) {
   numbers = spread.spread(beneath, typed.target, typed.seen)
   if numbers == beneath.map(entry => entry.cell.people) { return }
 
-  version = state.record(tx, :edit_total(typed))
-  save(edit state, beneath, numbers, version)
+  _ = state.record(tx, :edit_total(typed))
+  save(edit state, beneath, numbers)
 }
 
 // A cell whose number stays the same keeps its origin too.
-fn save(edit state: State, beneath: [Entry], numbers: [Headcount], version: Version) {
+fn save(edit state: State, beneath: [Entry], numbers: [Headcount]) {
   proved require numbers.size == beneath.size and are_stored_once(state, beneath)
   claim every i, entry in beneath { saved_people(state, entry.place) == numbers[i] }
+  claim every place: Place {
+    state.cells.row(place) == (old state).cells.row(place)
+      or (is_renumbered(old state, state, place) and any entry in beneath { entry.place == place })
+  }
+
   claim every scope: Scope {
     if every entry in beneath { scope.has(entry.place) } {
       state.people_in(scope) - (old state).people_in(scope)
@@ -115,7 +123,11 @@ fn save(edit state: State, beneath: [Entry], numbers: [Headcount], version: Vers
     }
 
     if numbers[index] == entry.cell.people { continue }
-    state.cells.put(entry.place, Cell { ..entry.cell, people: numbers[index], set_in: version })
+    state.cells.put(entry.place, Cell {
+      ..entry.cell,
+      people: numbers[index],
+      set_in: state.version,
+    })
   }
 }
 
@@ -124,6 +136,14 @@ spec fn are_stored_once(state: State, entries: [Entry]) -> Bool {
     and every i in 0..entries.size {
       every j in 0..i { entries[j].place != entries[i].place }
     }
+}
+
+// Whether a cell has a new number from the latest change, and is otherwise as it was.
+spec fn is_renumbered(before: State, after: State, place: Place) -> Bool {
+  before.cells.row(place) is some(was)
+    and after.cells.row(place) is some(now)
+    and now.people != was.people
+    and now == Cell { ..was, people: now.people, set_in: after.version }
 }
 
 spec fn saved_people(state: State, place: Place) -> Int { state.cells.row(place)?.people else 0 }
