@@ -79,6 +79,10 @@ pub spec fn Scope.has(self, place: Place) -> Bool {
     and (@quarter is none or @quarter == place.quarter)
 }
 
+pub spec fn Scope.is_total_above(self, place: Place) -> Bool {
+  @has(place) and (@department is none or @location is none or @quarter is none)
+}
+
 fn admits(wanted: Name?, name: Name) -> Bool {
   if wanted is some(only) { only == name } else { true }
 }

@@ -14,7 +14,7 @@ pub table Level           | has_department: Bool | has_location: Bool | has_quar
 }
 
 // Forgets the names that this level adds up.
-fn Level.widen(self, scope: Scope) -> Scope {
+pub fn Level.widen(self, scope: Scope) -> Scope {
   Scope {
     department: if @has_department { scope.department } else { none },
     location: if @has_location { scope.location } else { none },

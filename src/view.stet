@@ -3,7 +3,7 @@ import format { Flat }
 import json { Json }
 import ./cell { Entry, Version }
 import ./place { Place, Scope }
-import ./state { State }
+import ./state { State, listing_adds_up }
 import ./totals { Level, Sum }
 
 // The cells in a scope, and every total that one of them counts toward.
@@ -37,33 +37,82 @@ pub data TypedTotal is Json { scope: Flat<Scope>, people: Int }
 pub data Stamp is Json { version: Version, by: Text, at: Moment }
 
 pub fn of_scope(state: State, shown: Scope) -> View {
-  claim every total in result.totals {
-    total.people == totals.people_beneath(state.entries(Scope {}), total.scope.value)
+  // It has each cell of the scope once, as it's stored, and `seen` stands for no more than that.
+  claim result.seen.version == state.version and result.seen.scope.value == shown
+  claim every cell in result.cells { shown.has(cell.place.value) and cell.is_stored_in(state) }
+  claim every place: Place {
+    if shown.has(place) and state.cells.row(place) is not none { lists(result.cells, place) }
   }
 
-  claim every cell in result.cells { state.cells.row(cell.place.value)?.people == cell.people }
+  claim result.cells.all_distinct(cell => cell.place.value)
 
-  grid = state.entries(Scope {})
-  var view = View {
-    seen: SeenView { version: state.version, scope: Flat(shown) },
-    cells: [],
-    totals: [],
-  }
-
-  for entry in grid {
-    if shown.covers(entry.place) { view.cells.push(of_cell(state, entry)) }
-  }
-
-  for level in Level.all {
-    for scope, sum in totals.at_level(grid, level, shown) {
-      view.totals.push(of_total(state, scope, sum))
+  // It has every total above those cells, and each counts the cells that aren't shown too.
+  claim every total in result.totals { total.people == state.people_in(total.scope.value) }
+  claim every cell in result.cells {
+    every scope: Scope {
+      if scope.is_total_above(cell.place.value) { has_total(result.totals, scope) }
     }
   }
 
-  view
+  grid = state.entries(Scope {})
+  prove every scope: Scope { totals.people_beneath(grid, scope) == state.people_in(scope) } by {
+    listing_adds_up(state, grid.filter(entry => scope.has(entry.place)), scope)
+  }
+
+  prove every entry in grid {
+    every scope: Scope {
+      if scope.is_total_above(entry.place) {
+        any level in Level.all { level.widen(entry.place.scope()) == scope }
+      }
+    }
+  }
+
+  View {
+    seen: SeenView { version: state.version, scope: Flat(shown) },
+    cells: cells_within(state, grid, shown),
+    totals: totals_above(state, grid, shown),
+  }
+}
+
+fn cells_within(state: State, grid: [Entry], shown: Scope) -> List<CellView> {
+  proved require state.is_listed_by(grid, Scope {})
+  claim every cell in result { shown.has(cell.place.value) and cell.is_stored_in(state) }
+  claim every entry in grid {
+    if shown.has(entry.place) { lists(result, entry.place) }
+  }
+
+  claim result.all_distinct(cell => cell.place.value)
+
+  grid.filter_map(entry => if shown.covers(entry.place) { of_cell(state, entry) } else { none })
+}
+
+fn totals_above(state: State, grid: [Entry], shown: Scope) -> List<TotalView> {
+  claim every total in result {
+    total.people == totals.people_beneath(grid, total.scope.value)
+  }
+
+  claim every level in Level.all { has_level(result, grid, level, shown) }
+
+  var found = List<TotalView>()
+  for done, level in Level.all {
+    invariant every i in 0..done { has_level(found, grid, Level.all[i], shown) }
+
+    sums = totals.at_level(grid, level, shown)
+    for scope, sum in sums {
+      invariant every i in 0..done { has_level(found, grid, Level.all[i], shown) }
+      invariant every other, _ in sums { _rest.has(other) or has_total(found, other) }
+
+      found.push(of_total(state, scope, sum))
+    }
+  }
+
+  found
 }
 
 pub fn of_cell(state: State, entry: Entry) -> CellView {
+  claim result.place.value == entry.place
+  claim if state.cells.row(entry.place) == entry.cell { result.is_stored_in(state) }
+
   Entry { place, cell } = entry
   CellView {
     place: Flat(place),
@@ -103,4 +152,34 @@ fn cell_origin(state: State, version: Version) -> Origin {
 fn stamp(state: State, version: Version) -> Stamp {
   change = state.change(version)
   Stamp { version, by: change.planner_name, at: change.at }
+}
+
+pub spec fn lists(cells: [CellView], place: Place) -> Bool {
+  any cell in cells { cell.place.value == place }
+}
+
+spec fn has_total(listed: [TotalView], scope: Scope) -> Bool {
+  any total in listed { total.scope.value == scope }
+}
+
+// Whether it has that level's total above each cell that's shown.
+spec fn has_level(listed: [TotalView], grid: [Entry], level: Level, shown: Scope) -> Bool {
+  every entry in grid {
+    if shown.has(entry.place) { has_total(listed, level.widen(entry.place.scope())) }
+  }
+}
+
+// Whether it shows a stored cell's number, and who set, edited and locked it.
+pub spec fn CellView.is_stored_in(self, state: State) -> Bool {
+  state.cells.row(@place.value) is some(cell)
+    and @people == cell.people
+    and is_stamp_of(state, @origin.stamp.value, cell.set_in)
+    and is_stamp_of(state, @last_edit, cell.edited_in)
+    and is_stamp_of(state, @lock, cell.locked_in)
+}
+
+spec fn is_stamp_of(state: State, shown: Stamp?, stored: Version?) -> Bool {
+  version = stored else return shown is none
+  state.changes.row(version) is some(change)
+    and shown == Stamp { version, by: change.planner_name, at: change.at }
 }

@@ -1,7 +1,7 @@
 part of state
 
 // A proof doesn't know the order of a walk, so this shows that the order makes no difference.
-proof fn listing_adds_up(state: State, entries: [Entry], scope: Scope) {
+pub proof fn listing_adds_up(state: State, entries: [Entry], scope: Scope) {
   require state.is_listed_by(entries, scope)
   claim entries.sum(entry => Int(entry.cell.people)) == state.people_in(scope)
 
