@@ -35,6 +35,8 @@ pub fn spread(entries: [Entry], target: Int, seen: Seen) -> List<Headcount> {
         or every entry in entries { must_keep(entry, seen) })
   }
 
+  claim if fails refusal { refusal.is_true_of(entries, target, seen) }
+
   // Each free cell is less than one person away from its exact share.
   claim if succeeds {
     every i, entry in entries {
@@ -121,9 +123,20 @@ pub spec fn must_keep(entry: Entry, seen: Seen) -> Bool {
   entry.cell.locked_in is not none or entry.is_edited_beyond(seen)
 }
 
+pub spec fn Refusal.is_true_of(self, entries: [Entry], target: Int, seen: Seen) -> Bool {
+  kept = kept_people(entries, seen)
+  match self {
+    :below_held(held) => held == kept and target < kept
+    :all_held(held) => held == kept
+      and target > kept
+      and every entry in entries { must_keep(entry, seen) }
+    :too_many => target - kept > max_people
+  }
+}
+
 pub spec fn people_in(entries: [Entry]) -> Int { entries.sum(entry => Int(entry.cell.people)) }
 
-spec fn kept_people(entries: [Entry], seen: Seen) -> Int {
+pub spec fn kept_people(entries: [Entry], seen: Seen) -> Int {
   entries.sum(entry => if must_keep(entry, seen) { Int(entry.cell.people) } else { 0 })
 }
 

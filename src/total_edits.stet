@@ -6,7 +6,8 @@ import server/http { Request, Response }
 import server/saved_state { Tx }
 import server/verbs { Verbs }
 import ./access { Finance }
-import ./cell { Cell, Entry, Headcount, Seen, TotalEdit, max_people }
+import ./cell { Cell, Entry, Headcount, Seen, TotalEdit }
+import ./obstacles
 import ./place { Place, Scope }
 import ./spread { Refusal }
 import ./state { database, State }
@@ -23,14 +24,6 @@ type Target = Int where it >= 0
 data Sent is Json { scope: Flat<Scope>, people: Target, seen: SeenView }
 
 data Spread is Json { view: Flat<View>, unseen_edits: List<CellView> }
-
-data NoRoom is Json {
-  error: Text = "no_room",
-  message: Text,
-  held: Int,
-  locks: List<CellView>,
-  unseen_edits: List<CellView>,
-}
 
 fn edit_total(finance: Finance, request: Request, sent: Sent) -> Response {
   seen = Seen { version: sent.seen.version, scope: sent.seen.scope.value }
@@ -50,11 +43,11 @@ fn edit_total(finance: Finance, request: Request, sent: Sent) -> Response {
     }
 
     apply(edit state, tx, typed, beneath) catch Refusal(refusal) {
-      return refuse(state, refusal, beneath, seen)
+      return http.json(409, json.encode(obstacles.explain(state, refusal, typed, beneath)))
     }
 
     view = Flat(view.of_scope(state, typed.scope))
-    http.json_of(200, Spread { view, unseen_edits: unseen_edits(state, beneath, seen) })
+    http.json_of(200, Spread { view, unseen_edits: obstacles.unseen_edits(state, beneath, seen) })
   })
 }
 
@@ -86,6 +79,7 @@ fn apply(edit state: State, tx: Tx, typed: TotalEdit, beneath: [Entry]) {
   }
 
   claim if fails { identical(state, old state) }
+  claim if fails refusal { refusal.is_true_of(beneath, typed.target, typed.seen) }
 
   numbers = spread.spread(beneath, typed.target, typed.seen)
   if numbers == beneath.map(entry => entry.cell.people) { return }
@@ -154,41 +148,4 @@ spec fn keeps_held_cells(before: State, after: State, seen: Seen) -> Bool {
       after.cells.row(place) == cell
     }
   }
-}
-
-fn refuse(state: State, refusal: Refusal, beneath: [Entry], seen: Seen) -> Response {
-  match refusal {
-    :below_held(held) => {
-      // Freeing a cell that's already zero wouldn't make any room.
-      blockers = beneath.filter(entry => entry.cell.people > 0)
-      no_room(
-        state,
-        "locks and unseen edits already hold more people than that",
-        held,
-        blockers,
-        seen,
-      )
-    }
-    :all_held(held) =>
-      no_room(state, "every cell is locked or has an unseen edit", held, beneath, seen)
-    :too_many => fail error.bad_request(
-      "a total can spread at most {max_people} people",
-      code: "too_many_people",
-    )
-  }
-}
-
-fn no_room(state: State, message: Str, held: Int, cells: [Entry], seen: Seen) -> Response {
-  locks =
-    cells.filter(entry => entry.cell.locked_in is not none).map(entry => view.of_cell(state, entry))
-  http.json(409, json.encode(NoRoom {
-    message,
-    held,
-    locks,
-    unseen_edits: unseen_edits(state, cells, seen),
-  }))
-}
-
-fn unseen_edits(state: State, cells: [Entry], seen: Seen) -> List<CellView> {
-  cells.filter(entry => entry.has_unseen_edit(seen)).map(entry => view.of_cell(state, entry))
 }

@@ -1,4 +1,5 @@
-import server/scenarios { TestClient }
+import server/scenarios { Reply, TestClient }
+import ./cell { max_people }
 import ./helpers {
   add_small_grid, logged_in, new_finance, new_manager, numbers, put_lock, total_numbers, type_cell,
   type_total, with_server,
@@ -60,6 +61,48 @@ test "a total with no room names what's in its way, and changes nothing" {
     high = type_total(fay, "*/Oslo/Q1", 11, view)
     expect high.status() == 409 and high.int_at("locks.size") == 2
     expect fay.get("/grid").body == before.body
+  })
+}
+
+// The places of the cells in one of a reply's lists.
+fn places(reply: Reply, list: Str) -> List<Text> {
+  List.filled_by(reply.int_at("{list}.size"), i => {
+    ["department", "location", "quarter"].map(axis => reply.text_at("{list}.{i}.{axis}")).join("/")
+  })
+}
+
+test "a cell that's both locked and edited unseen is in both lists, and is counted once" {
+  with_plan((ann, fay) => {
+    view = fay.get("/grid")
+    _ = type_cell(ann, "Eng/Oslo/Q1", 15)
+    _ = put_lock(ann, "Eng/Oslo/Q1", true)
+    _ = put_lock(ann, "Eng/Oslo/Q2", true)
+    _ = type_cell(ann, "Eng/Rome/Q1", 0)
+    _ = type_cell(ann, "Sales/Rome/Q1", 7)
+
+    refused = type_total(fay, "Eng/*/*", 34, view)
+    expect refused.status() == 409 and refused.int_at("held") == 35
+    expect places(refused, "locks") == ["Eng/Oslo/Q1", "Eng/Oslo/Q2"]
+    expect places(refused, "unseen_edits") == ["Eng/Oslo/Q1"]
+
+    // Unlocking it isn't enough, since Fay still hasn't seen the edit.
+    _ = put_lock(fay, "Eng/Oslo/Q1", false)
+    expect type_total(fay, "Eng/*/*", 34, view).int_at("held") == 35
+    expect numbers(type_total(fay, "Eng/*/*", 34, fay.get("/grid"))) == [4, 20, 0, 10]
+  })
+}
+
+test "when unseen edits leave no cell free, they're all named, even one that's zero" {
+  with_plan((ann, fay) => {
+    view = fay.get("/grid")
+    _ = type_cell(ann, "Eng/Oslo/Q1", 0)
+    _ = type_cell(ann, "Eng/Oslo/Q2", 20)
+
+    refused = type_total(fay, "Eng/Oslo/*", 30, view)
+    expect refused.status() == 409 and refused.int_at("held") == 20
+    expect places(refused, "locks").is_empty()
+    expect places(refused, "unseen_edits") == ["Eng/Oslo/Q1", "Eng/Oslo/Q2"]
+    expect numbers(type_total(fay, "Eng/Oslo/*", 20, view)) == [0, 20]
   })
 }
 
