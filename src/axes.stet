@@ -27,20 +27,36 @@ fn show(_: SignedIn<Text>, request: Request) -> Axes {
 
 fn add_names(finance: Finance, request: Request, added: Axes) -> Response {
   database.write(request, finance.caller, (state, tx) => {
-    names_before = state.names.size()
-    for axis in Axis.all {
-      for name in added.along(axis) { state.names.put((axis.name, name), name) }
-    }
-
+    has_new_name = put_names(edit state, added)
     axes = state.axes()
     check_size(axes)
-    if state.names.size() > names_before {
+    if has_new_name {
       version = state.record(tx, :add_names)
       add_missing_cells(edit state, axes, version)
     }
 
     http.json_of(200, axes)
   })
+}
+
+// Returns whether any of them is new.
+fn put_names(edit state: State, added: Axes) -> Bool {
+  claim if (old state).names_match_keys() { state.names_match_keys() }
+  claim every key: (Text, Text) {
+    state.names.row(key) == (old state).names.row(key)
+      or (result and (old state).names.row(key) is none)
+  }
+
+  var has_new_name = false
+  for axis in Axis.all {
+    for name in added.along(axis) {
+      if state.names.has((axis.name, name)) { continue }
+      state.names.insert((axis.name, name), name)
+      has_new_name = true
+    }
+  }
+
+  has_new_name
 }
 
 fn check_size(axes: Axes) {
@@ -61,14 +77,46 @@ fn add_missing_cells(edit state: State, axes: Axes, version: Version) {
         and state.cells.row(place) == Cell { set_in: version })
   }
 
-  for department in axes.departments {
-    for location in axes.locations {
-      for quarter in axes.quarters {
+  claim every place: Place {
+    (state.cells.row(place) is not none)
+      == ((old state).cells.row(place) is not none or axes.has(place))
+  }
+
+  for d, department in axes.departments {
+    invariant has_added(old state, state, axes, d, 0, 0)
+
+    for l, location in axes.locations {
+      invariant has_added(old state, state, axes, d, l, 0)
+
+      for q, quarter in axes.quarters {
+        invariant has_added(old state, state, axes, d, l, q)
+
         place = Place { department, location, quarter }
         if not state.cells.has(place) { state.cells.insert(place, Cell { set_in: version }) }
       }
     }
   }
+}
+
+// Whether the cells that were added are those before department `d`, location `l` and quarter `q`.
+spec fn has_added(before: State, after: State, axes: Axes, d: Int, l: Int, q: Int) -> Bool {
+  every place: Place {
+    (after.cells.row(place) is not none)
+      == (before.cells.row(place) is not none or comes_before(place, axes, d, l, q))
+  }
+}
+
+spec fn comes_before(place: Place, axes: Axes, d: Int, l: Int, q: Int) -> Bool {
+  in_department = axes.departments.get(d) == place.department
+  in_location = in_department and axes.locations.get(l) == place.location
+  axes.has(place)
+    and (is_among(axes.departments, d, place.department)
+      or (in_department and is_among(axes.locations, l, place.location))
+      or (in_location and is_among(axes.quarters, q, place.quarter)))
+}
+
+spec fn is_among(names: [Name], count: Int, name: Name) -> Bool {
+  any i in 0..names.size { i < count and names[i] == name }
 }
 
 data Removal is Json { axis: Axis, name: Name }
@@ -94,10 +142,23 @@ fn remove_cells(edit state: State, scope: Scope) {
         and (old state).cells.row(place) is some(Cell { people: 0, locked_in: none, .. }))
   }
 
+  claim if succeeds {
+    every place: Place {
+      state.cells.row(place) == if scope.has(place) { none } else { (old state).cells.row(place) }
+    }
+  }
+
   entries = state.entries(scope)
   if entries.any(entry => entry.cell.people > 0 or entry.cell.locked_in is not none) {
     fail error.conflict("some of its cells have people, or are locked", code: "name_in_use")
   }
 
-  for entry in entries { state.cells.remove(entry.place) }
+  for done, entry in entries {
+    invariant every i in 0..done { state.cells.row(entries[i].place) is none }
+    invariant every place: Place {
+      scope.has(place) or state.cells.row(place) == (old state).cells.row(place)
+    }
+
+    state.cells.remove(entry.place)
+  }
 }

@@ -30,6 +30,12 @@ pub fn Axes.along(self, axis: Axis) -> [Name] {
   }
 }
 
+pub spec fn Axes.has(self, place: Place) -> Bool {
+  @departments.has(place.department)
+    and @locations.has(place.location)
+    and @quarters.has(place.quarter)
+}
+
 // Where one cell is.
 pub data Place is Json { department: Name, location: Name, quarter: Name }
 pub Place is Ordered

@@ -39,6 +39,7 @@ pub fn CellChange.broken_rule(
 ) -> Literal? {
   if not @has_origin(version, action) { return "a new number names the change that it came from" }
   if not @keeps_locked_number() { return "a locked cell keeps its number" }
+  if not @keeps_people() { return "only a cell with no people is removed" }
   if not @signs_new_lock(version, action) { return "a new lock is its maker's" }
   if not @keeps_lock(before, tx, action) {
     return "a lock ends only by an unlock from its holder or finance"
@@ -68,6 +69,8 @@ fn CellChange.has_origin(self, version: Version, action: Action?) -> Bool {
 fn CellChange.keeps_locked_number(self) -> Bool {
   @was?.locked_in is none or @now?.people == @was?.people
 }
+
+fn CellChange.keeps_people(self) -> Bool { @now is not none or @was?.people == 0 }
 
 // A lock's holder is whoever made the change that `locked_in` names.
 fn CellChange.signs_new_lock(self, version: Version, action: Action?) -> Bool {

@@ -22,6 +22,10 @@ pub State is store.Tables
 pub const database = saved_state.Database<State>.new()
 
 pub fn State.axes(self) -> Axes {
+  claim if @names_match_keys() {
+    every place: Place { result.has(place) == @has_names_of(place) }
+  }
+
   Axes {
     departments: @names_along(:department),
     locations: @names_along(:location),
@@ -29,7 +33,39 @@ pub fn State.axes(self) -> Axes {
   }
 }
 
-fn State.names_along(self, axis: Axis) -> List<Name> { @names.all().under(axis.name).values() }
+fn State.names_along(self, axis: Axis) -> List<Name> {
+  claim if @names_match_keys() { @are_names_along(axis, result) }
+
+  @names.all().under(axis.name).values()
+}
+
+// There's a cell for each combination of names, and no other.
+pub spec fn State.is_complete(self) -> Bool {
+  @names_match_keys()
+    and every place: Place { (@cells.row(place) is not none) == @has_names_of(place) }
+}
+
+pub proof fn new_state_is_complete() { claim State {}.is_complete() }
+
+pub spec fn State.names_match_keys(self) -> Bool {
+  every key: (Text, Text) {
+    if @names.row(key) is some(name) { name == key.1 }
+  }
+}
+
+pub spec fn State.has_name(self, axis: Axis, name: Name) -> Bool {
+  @names.row((axis.name, name)) is not none
+}
+
+pub spec fn State.has_names_of(self, place: Place) -> Bool {
+  @has_name(:department, place.department)
+    and @has_name(:location, place.location)
+    and @has_name(:quarter, place.quarter)
+}
+
+spec fn State.are_names_along(self, axis: Axis, listed: [Name]) -> Bool {
+  every name: Name { listed.has(name) == @has_name(axis, name) }
+}
 
 // Fails with 404 unless the grid has each name that the scope gives.
 pub fn State.check_names(self, scope: Scope) {
@@ -143,9 +179,10 @@ pub State is saved_state.Stored {
     kept_edit = tx.keeps_rule("an edit is saved and marked in its cell", is_marked)
     proved require kept_edit
 
-    // This is only proved, since a guard would have to read the whole grid.
+    // These are only proved, since a guard would have to read the whole grid.
     if not tx.skips_proof {
       proved require rules.meets_its_total(before, after)
+      proved require if before.is_complete() { after.is_complete() }
     }
   }
 }

@@ -113,6 +113,13 @@ test "a locked cell keeps its number" {
     == "a locked cell keeps its number"
 }
 
+test "only a cell with no people is removed" {
+  expect broken_rule(Cell { ..edited, people: 0 }, :finance, state => state.cells.remove(here))
+    is none
+  expect broken_rule(edited, :finance, state => state.cells.remove(here))
+    == "only a cell with no people is removed"
+}
+
 test "a new lock is its maker's" {
   rule = "a new lock is its maker's"
   newly_locked = Cell { ..edited, locked_in: 3 }
