@@ -1,179 +1,147 @@
-// Runs generated steps on the real server and on a slow, plain model, which is written from the
-// spec's words and shares no code with the server.
+// Runs generated steps on the real server and on a plain model, and compares their replies.
 import json
-import server/scenarios { Reply, kill, start }
+import server/scenarios { Reply, TestClient, kill, start }
 import ./helpers {
-  add_small_grid, logged_in, numbers, put_lock, type_cell, type_total, with_server,
+  add_small_grid, logged_in, new_finance, new_manager, put_lock, type_cell, type_total, with_server,
 }
+import ./plain_grid { Answer, Grid, Part, Planner }
 
-// A cell of the small grid. Its three bits choose its names.
-type Index = Int where 0 <= it < 8
+// One of the cells that the grid has at the time, counting round and round.
+type Index = Int where 0 <= it < 27
 type People = Int where 0 <= it <= 40
 
 // A total or a view, by the axes whose bits are in `named`, and one cell that it has.
-data Part { named: Int where 0 <= it < 7, cell: Index }
+data Area { named: Int where 0 <= it < 7, cell: Index }
+
+// The third name sorts first, and is the same on every axis.
+table Axis   | names: [Str; 3] {
+  department | ["Eng", "Sales", "Any"]
+  location   | ["Oslo", "Rome", "Any"]
+  quarter    | ["Q1", "Q2", "Any"]
+}
+
+type NameIndex = Int where 0 <= it < 3
 
 type Step =
   | edit_cell(Index, People)
-  | toggle_lock(Index)
-  | look(Part)
-  | edit_total(Part, People)
-  | retype_total(Part)
+  | lock(Index)
+  | unlock(Index)
+  | look(Area)
+  | edit_total(Area, People)
+  | edit_total_and_look(Area, People)
+  | retype_total(Area)
+  | add_name(Axis, NameIndex)
+  | remove_name(Axis, NameIndex)
   | crash
 
-type Steps = List<Step> where it.size <= 24
+type Steps = List<(Planner, Step)> where it.size <= 24
 
-const axes = [
-  ("department", "Eng", "Sales", 4),
-  ("location", "Oslo", "Rome", 2),
-  ("quarter", "Q1", "Q2", 1),
-]
+// Each planner has a client, and a reply that they're looking at.
+data Office { model: Grid, clients: List<TestClient>, views: List<Reply> }
 
-const all_cells = [0, 1, 2, 3, 4, 5, 6, 7]
-
-fn names(named: Int, cell: Int) -> List<Text> {
-  axes.map(((_, first, second, bit)) => {
-    if (named & bit) == 0 { "*" } else if (cell & bit) == 0 { "{first}" } else { "{second}" }
+fn Office.new() -> Office {
+  root = logged_in("root")
+  add_small_grid(root)
+  var model = Grid {}
+  _ = model.add_names(:root, [["Eng", "Sales"], ["Oslo", "Rome"], ["Q1", "Q2"]])
+  clients = Planner.all.map(planner => match planner {
+    :root => root
+    :fay => new_finance(root, planner.name)
+    :ann | :bo => new_manager(root, planner.name)
   })
+
+  Office { model, views: clients.map(client => client.get("/grid")), clients }
 }
 
-fn cell_path(cell: Int) -> Text { names(7, cell).join("/") }
-fn Part.path(self) -> Text { names(@named, @cell).join("/") }
+fn Office.cell(self, index: Index) -> Part {
+  if @model.cells.is_empty() {
+    return Part { department: "Eng", location: "Oslo", quarter: "Q1" }
+  }
 
-fn Part.cells(self) -> List<Int> {
-  all_cells.filter(cell => (cell & @named) == (@cell & @named))
+  @model.cells[index % @model.cells.size].part.value
 }
 
-fn Part.url(self) -> Text {
+fn Office.part(self, area: Area) -> Part { @cell(area.cell).widened(area.named) }
+
+fn url_of(part: Part) -> Text {
   var url = "/grid?"
-  for i, name in names(@named, @cell) {
-    if name != "*" { url.add("{axes[i].0}={name}&") }
+  for i, name in part.names() {
+    if name != "*" { url.add("{Axis.all[i]}={name}&") }
   }
 
   url
 }
 
-// `is_unseen` is true of an edited cell until a view has shown finance that edit.
-data ModelCell {
-  people: Int = 0,
-  is_locked: Bool = false,
-  is_edited: Bool = false,
-  is_unseen: Bool = false,
-  origin: Text = "blank",
+fn expect_answer(reply: Reply, expected: Answer) {
+  var answer = json.try_decode<Answer>(reply.body) else panic("a reply has the wrong shape")
+  answer.status = reply.status()
+  answer.totals.sort_by(total => total.part.value.path())
+  expect answer == expected
 }
 
-data Model { cells: List<ModelCell> = List.filled(8, ModelCell {}) }
-
-fn Model.sum(self, cells: [Int]) -> Int { cells.sum(cell => @cells[cell].people) }
-
-fn Model.look(edit self, part: Part) {
-  for index, edit cell in @cells {
-    cell.is_unseen = cell.is_edited and not part.cells().has(index)
-  }
+fn Office.edit_total(edit self, planner: Planner, area: Area, people: Int) -> (Reply, Answer) {
+  part = @part(area)
+  reply = type_total(@clients[Int(planner)], part.path(), people, @views[Int(planner)])
+  (reply, @model.edit_total(planner, part, people))
 }
 
-// Hands out one person at a time, to the free cell that's furthest below its exact share. Returns
-// false if there's no room.
-fn Model.edit_total(edit self, part: Part, target: Int) -> Bool {
-  if target == @sum(part.cells()) { return true }
-  free = part.cells().filter(cell => not @cells[cell].is_locked and not @cells[cell].is_unseen)
-  room = target - (@sum(part.cells()) - @sum(free))
-  if room < 0 or free.is_empty() { return false }
-
-  weights = free.map(cell => if @sum(free) == 0 { 1 } else { @cells[cell].people })
-  var given = List.filled(free.size, 0)
-  for _ in 0..room {
-    shortfalls = List.filled_by(free.size, i => room * weights[i] - given[i] * weights.sum())
-    most = shortfalls.max() else panic("some cell is free")
-    given[shortfalls.find(most) else panic("it's in the list")] += 1
-  }
-
-  for i, index in free {
-    edit cell = @cells[index]
-    if cell.people != given[i] { cell.origin = "spread" }
-    cell.people = given[i]
-  }
-
-  true
+fn Office.set_lock(edit self, planner: Planner, index: Index, is_locked: Bool) -> (Reply, Answer) {
+  cell = @cell(index)
+  (
+    put_lock(@clients[Int(planner)], cell.path(), is_locked),
+    @model.set_lock(planner, cell, is_locked),
+  )
 }
 
-fn Model.expect_shown(self, reply: Reply, cells: [Int]) {
-  expect numbers(reply) == cells.map(cell => @cells[cell].people)
-  for i, cell in cells {
-    expect reply.text_at("cells.{i}.origin.kind") == @cells[cell].origin
-  }
-
-  var expected = Map<Text, Int>(), shown = Map<Text, Int>()
-  for named in 0..7 {
-    for cell in cells {
-      total = Part { named, cell }
-      expected[total.path()] = @sum(total.cells())
+// Returns the server's reply, and the model's.
+fn Office.take_step(edit self, planner: Planner, step: Step) -> (Reply, Answer) {
+  client = @clients[Int(planner)]
+  match step {
+    :edit_cell(index, people) => {
+      cell = @cell(index)
+      (type_cell(client, cell.path(), people), @model.edit_cell(planner, cell, people))
+    }
+    :lock(index) => @set_lock(planner, index, true)
+    :unlock(index) => @set_lock(planner, index, false)
+    :look(area) => (client.get(url_of(@part(area))), @model.view(@part(area)))
+    :edit_total(area, people) | :edit_total_and_look(area, people) =>
+      @edit_total(planner, area, people)
+    :retype_total(area) =>
+      @edit_total(planner, area, @model.beneath(@part(area)).sum(cell => cell.people))
+    :add_name(axis, index) => {
+      names: List<Text> = [axis.names[index]]
+      reply = client.post("/axes", json.object().put("{axis}s", names).finish())
+      (
+        reply,
+        @model.add_names(planner, Axis.all.map(other => if other == axis { names } else { [] })),
+      )
+    }
+    :remove_name(axis, index) => {
+      name = axis.names[index]
+      body = json.object().put("axis", axis.name).put("name", name).finish()
+      (client.post("/axes/remove", body), @model.remove_name(planner, Int(axis), name))
+    }
+    :crash => {
+      kill()
+      start([])
+      (client.get("/axes"), @model.names())
     }
   }
-
-  body = json.parse(reply.body)
-  for total in body.at("totals").items() {
-    path = axes.map(axis => "{total.at(axis.0).opt_text() else "*"}").join("/")
-    shown[path] = total.at("people").int()
-  }
-
-  expect shown == expected
 }
 
-fn play(steps: [Step]) {
+fn play(steps: [(Planner, Step)]) {
   with_server(() => {
-    root = logged_in("root")
-    add_small_grid(root)
-    var model = Model {}, view = root.get("/grid")
-    for step in steps {
-      match step {
-        :edit_cell(index, people) => {
-          reply = type_cell(root, cell_path(index), people)
-          if model.cells[index].is_locked {
-            expect reply.status() == 409
-          } else {
-            model.cells[index] = ModelCell {
-              people,
-              is_edited: true,
-              is_unseen: true,
-              origin: "manual",
-            }
-
-            model.expect_shown(reply, [index])
-          }
-        }
-        :toggle_lock(index) => {
-          model.cells[index].is_locked = not model.cells[index].is_locked
-          model.expect_shown(put_lock(root, cell_path(index), model.cells[index].is_locked), [
-            index,
-          ])
-        }
-        :look(part) => {
-          view = root.get(part.url())
-          model.look(part)
-          model.expect_shown(view, part.cells())
-        }
-        :edit_total(part, people) => {
-          reply = type_total(root, part.path(), people, view)
-          if model.edit_total(part, people) {
-            model.expect_shown(reply, part.cells())
-          } else {
-            expect reply.status() == 409 and reply.text_at("error") == "no_room"
-          }
-        }
-        :retype_total(part) => {
-          before = root.get("/grid")
-          expect type_total(root, part.path(), model.sum(part.cells()), view).status() == 200
-          expect root.get("/grid").body == before.body
-        }
-        :crash => {
-          kill()
-          start([])
-        }
+    var office = Office()
+    for (planner, step) in steps {
+      (reply, expected) = office.take_step(planner, step)
+      expect_answer(reply, expected)
+      if step is :look(_) | :edit_total_and_look(_, _) and expected.status == 200 {
+        office.views[Int(planner)] = reply
+        office.model.look_at(planner, expected)
       }
-    }
 
-    model.expect_shown(root.get("/grid"), all_cells)
+      expect_answer(office.clients[Int(planner)].get("/grid"), office.model.view(Part {}))
+    }
   })
 }
 
@@ -186,6 +154,7 @@ test "the server agrees with a plain model" (steps: Steps) with scenarios {
 test "the server agrees with the model on a full grid" (start_with: [People; 8], steps: Steps)
     with scenarios {
   set_time_limit(120s)
-  filling = all_cells.map(index => Step.edit_cell(index, start_with[index]))
-  play(filling + [Step.look(Part { named: 0, cell: 0 })] + steps)
+  filling = List.filled_by(8, index => (Planner.ann, Step.edit_cell(index, start_with[index])))
+  looking = Planner.all.map(planner => (planner, Step.look(Area { named: 0, cell: 0 })))
+  play(filling + looking + steps)
 }
