@@ -1,5 +1,6 @@
 // Runs generated steps on the real server and on a plain model, and compares their replies.
 import json
+import random
 import server/scenarios { Reply, TestClient, kill, start }
 import ./helpers {
   add_small_grid, logged_in, new_finance, new_manager, put_lock, type_cell, type_total, with_server,
@@ -129,25 +130,27 @@ fn Office.take_step(edit self, planner: Planner, step: Step) -> (Reply, Answer) 
   }
 }
 
-fn play(steps: [(Planner, Step)]) {
-  with_server(() => {
-    var office = Office()
-    for (planner, step) in steps {
-      (reply, expected) = office.take_step(planner, step)
-      expect_answer(reply, expected)
-      if step is :look(_) | :edit_total_and_look(_, _) and expected.status == 200 {
-        office.views[Int(planner)] = reply
-        office.model.look_at(planner, expected)
-      }
-
-      expect_answer(office.clients[Int(planner)].get("/grid"), office.model.view(Part {}))
+// Returns the replies, once the server and the model have agreed on them.
+fn play(steps: [(Planner, Step)]) -> List<Answer> {
+  var office = Office(), answers = List<Answer>()
+  for (planner, step) in steps {
+    (reply, expected) = office.take_step(planner, step)
+    expect_answer(reply, expected)
+    if step is :look(_) | :edit_total_and_look(_, _) and expected.status == 200 {
+      office.views[Int(planner)] = reply
+      office.model.look_at(planner, expected)
     }
-  })
+
+    expect_answer(office.clients[Int(planner)].get("/grid"), office.model.view(Part {}))
+    answers.push(expected)
+  }
+
+  answers
 }
 
 test "the server agrees with a plain model" (steps: Steps) with scenarios {
   set_time_limit(120s)
-  play(steps)
+  with_server(() => _ = play(steps))
 }
 
 // Generated steps seldom fill the grid, and uneven cells are what make rounding matter.
@@ -156,5 +159,57 @@ test "the server agrees with the model on a full grid" (start_with: [People; 8],
   set_time_limit(120s)
   filling = List.filled_by(8, index => (Planner.ann, Step.edit_cell(index, start_with[index])))
   looking = Planner.all.map(planner => (planner, Step.look(Area { named: 0, cell: 0 })))
-  play(filling + looking + steps)
+  with_server(() => _ = play(filling + looking + steps))
+}
+
+// Generated lists are short, and it takes many steps for locks and unseen edits to pile up.
+fn long_session(seed: u64, size: Size) -> List<(Planner, Step)> {
+  var rng = random.new(seed)
+  List.filled_by(size, _ => {
+    cell = rng.below(27)
+    area = Area { named: rng.below(7), cell }
+    people = if rng.chance(0.3) { 0 } else { rng.below(41) }
+    (axis, name) = (Axis.all[rng.below(3)], rng.below(3))
+    steps = [
+      Step.edit_cell(cell, people / 2),
+      :lock(cell),
+      :unlock(cell),
+      :look(area),
+      :edit_total(area, people),
+      :edit_total_and_look(area, people),
+      :retype_total(area),
+      :add_name(axis, name),
+      :remove_name(axis, name),
+      :crash,
+    ]
+
+    weights = [6.0, 3.0, 6.0, 3.0, 6.0, 3.0, 1.0, 0.5, 3.0, 0.5]
+    (Planner.all[rng.below(4)], steps[rng.weighted(weights) else panic("the weights are positive")])
+  })
+}
+
+test "the server agrees with the model through a long session" (seed: u64) with scenarios {
+  set_time_limit(120s)
+  with_server(() => _ = play(long_session(seed, 60)))
+}
+
+test "a long session reaches each of the model's refusals and origins" with scenarios {
+  set_time_limit(120s)
+  with_server(() => {
+    answers = play(long_session(1, 500))
+    errors = answers.filter_map(answer => answer.error)
+    expect errors.count(error => error == "no_room") >= 10
+    for error in ["locked", "not_your_lock", "forbidden", "unknown_name", "name_in_use"] {
+      expect errors.has(error)
+    }
+
+    expect answers.any(answer => answer.locks.any(cell => answer.unseen_edits.has(cell)))
+    expect answers.any(
+      answer => answer.status == 409 and answer.unseen_edits.any(cell => cell.people == 0)
+    )
+    expect answers.any(
+      answer => answer.totals.any(total => total.origin.kind == "typed")
+        and not answer.unseen_edits.is_empty()
+    )
+  })
 }
