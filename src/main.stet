@@ -17,6 +17,12 @@ import ./total_edits
 import ./state { database }
 
 fn add_routes(edit router: http.Router<Text>) {
+  // Every other route is only for planners who have signed in.
+  claim before http.Router.adds(_, route, _) {
+    route.entry is :credential | :staff
+      or route.text is "POST /join" | "POST /login" | "GET /healthz"
+  }
+
   accounts.add_routes(edit router)
 
   // The default limits are too low to spread the grand total of the largest grid, and to show it.

@@ -3,7 +3,8 @@ import json
 import tasks
 import server/access_test { Customer }
 import server/request_search
-import server/scenarios { Reply, TestClient }
+import server/scenarios { Reply, TestClient, anonymous, power_loss, start }
+import server/two_worlds
 import ./helpers {
   add_planner, add_small_grid, logged_in, new_finance, new_manager, numbers, put_lock, type_cell,
   type_total, with_server,
@@ -49,6 +50,81 @@ test "a lock that races with a total keeps the number that its reply showed" {
   })
 }
 
+test "of planners who race for a lock, just one is told that they have it" {
+  with_server(() => {
+    root = logged_in("root")
+    add_small_grid(root)
+    names = ["ann", "bo", "cy"]
+    managers = names.map(name => new_manager(root, name))
+
+    statuses = simulate(
+      only: [],
+      () => tasks.map_index(3, i => put_lock(managers[i], "Eng/Oslo/Q1", true).status()),
+    )
+
+    holder = root.get("/grid").text_at("cells.0.lock.by")
+    expect statuses == names.map(name => if name == holder { 200 } else { 409 })
+  })
+}
+
+test "when an edit races with the removal of its name, just one of them is accepted" {
+  with_server(() => {
+    root = logged_in("root")
+    add_small_grid(root)
+    ann = new_manager(root, "ann")
+
+    (edited, removed) = simulate(
+      only: [],
+      () => tasks.all(
+        () => type_cell(ann, "Eng/Rome/Q1", 7).status(),
+        () => root.post("/axes/remove", `{"axis":"location","name":"Rome"}`).status(),
+      ),
+    )
+
+    after = numbers(root.get("/grid"))
+    expect (edited, removed, after.size, after.sum()) is (200, 409, 8, 7) | (404, 200, 4, 0)
+  })
+}
+
+test "a total that races with its sender's demotion is saved only if it's accepted" {
+  with_server(() => {
+    root = logged_in("root")
+    add_small_grid(root)
+    id = add_planner(root, "fay")
+    _ = root.put("/planners/{id}/role", `{"role":"finance"}`)
+    (fay, view) = (logged_in("fay"), root.get("/grid"))
+
+    (_, status) = simulate(
+      only: [],
+      () => tasks.all(
+        () => root.put("/planners/{id}/role", `{"role":"manager"}`),
+        () => type_total(fay, "*/*/*", 80, view).status(),
+      ),
+    )
+
+    expect (status, numbers(root.get("/grid")).sum()) is (200, 80) | (403, 0)
+  })
+}
+
+test "whatever fails, an edit and a lock that were acknowledged still hold their cells" {
+  with_server(() => {
+    root = logged_in("root")
+    add_small_grid(root)
+    view = root.get("/grid")
+
+    (edited, locked) =
+      simulate(() => (type_cell(root, "Eng/Oslo/Q1", 3), put_lock(root, "Eng/Oslo/Q2", true)))
+    power_loss()
+    start([])
+
+    _ = type_total(root, "*/*/*", 80, view)
+    after = numbers(root.get("/grid"))
+    expect after.sum() == 80
+    expect after[0] == 3 or edited.end is not :status(200)
+    expect after[1] == 0 or locked.end is not :status(200)
+  })
+}
+
 test "whatever fails, a spread is saved whole or not at all, and a retry doesn't repeat it" {
   with_server(() => {
     root = logged_in("root")
@@ -65,6 +141,24 @@ test "whatever fails, a spread is saved whole or not at all, and a retry doesn't
     _ = type_cell(root, "Eng/Oslo/Q1", 9)
     expect type_total(keyed, "*/*/*", 16, view).status() == 200
     expect numbers(root.get("/grid")) == [9, 2, 2, 2, 2, 2, 2, 2]
+  })
+}
+
+test "neither a stranger nor a removed planner can tell what's in a cell" {
+  set_time_limit(5m)
+  two_worlds.run(with_server, worlds => {
+    root = logged_in("root")
+    add_small_grid(root)
+    id = add_planner(root, "ann")
+    ann = logged_in("ann")
+    expect root.delete("/planners/{id}").status() == 204
+
+    _ = worlds.secretly_either(
+      owner: root,
+      outsiders: [ann, anonymous()],
+      () => type_cell(root, "Eng/Oslo/Q1", 3),
+      () => type_cell(root, "Eng/Oslo/Q1", 4),
+    )
   })
 }
 
