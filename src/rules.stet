@@ -21,6 +21,12 @@ pub fn marks_its_edit(before: State, after: State) -> Bool {
   after.cells.get(place) is some(cell) and cell.people == people and cell.edited_in == after.version
 }
 
+// A version from the future would pass for having seen every edit.
+pub fn has_real_view(before: State, after: State) -> Bool {
+  some(:edit_total(typed)) = new_action(before, after) else return true
+  typed.seen.version <= before.version
+}
+
 pub spec fn meets_its_total(before: State, after: State) -> Bool {
   some(:edit_total(typed)) = new_action(before, after) else return true
   after.people_in(typed.scope) == typed.target

@@ -179,6 +179,10 @@ pub State is saved_state.Stored {
     kept_edit = tx.keeps_rule("an edit is saved and marked in its cell", is_marked)
     proved require kept_edit
 
+    has_real_view = rules.has_real_view(before, after)
+    kept_view = tx.keeps_rule("a total's sender saw a version that exists", has_real_view)
+    proved require kept_view
+
     // These are only proved, since a guard would have to read the whole grid.
     if not tx.skips_proof {
       proved require rules.meets_its_total(before, after)

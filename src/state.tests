@@ -154,3 +154,8 @@ test "a total never overwrites an edit that its sender hadn't seen" {
   expect broken_rule(edited, :finance, state => spread_six(edit state, 1))
     == "a total never overwrites an edit that its sender hadn't seen"
 }
+
+test "a total's sender saw a version that exists" {
+  expect broken_rule(edited, :finance, state => spread_six(edit state, 3))
+    == "a total's sender saw a version that exists"
+}

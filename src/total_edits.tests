@@ -124,6 +124,16 @@ test "an edit stays unseen after someone else has spread over it" {
   })
 }
 
+test "an edit stays unseen through a lock, an unlock and a change of the axes" {
+  with_plan((ann, fay) => {
+    stale = fay.get("/grid")
+    _ = type_cell(ann, "Eng/Oslo/Q1", 15)
+    for is_locked in [true, false] { _ = put_lock(ann, "Eng/Oslo/Q1", is_locked) }
+    _ = fay.post("/axes", `{"quarters":["Q1","Q3"]}`)
+    expect numbers(type_total(fay, "Eng/Oslo/*", 70, stale)) == [15, 55, 0]
+  })
+}
+
 test "a later reply about other cells doesn't count as having seen an edit" {
   with_plan((_, fay) => {
     sales = type_cell(fay, "Sales/Oslo/Q1", 5)
@@ -145,6 +155,8 @@ test "a total that's unclear, out of range or not from finance is refused" {
       `{"people":5}`,
       `{"people":5,"seen":{"version":5},"departmnet":"Eng"}`,
       `{"people":5,"seen":{"version":5},"department":null}`,
+      `{"people":5,"seen":{"version":5,"department":null}}`,
+      `{"people":5,"seen":{"version":5,"departmnet":"Eng"}}`,
     ] {
       expect fay.put("/total", body).status() == 400
     }
