@@ -1,7 +1,8 @@
-import server/scenarios { anonymous, power_loss, start }
+import time
+import server/scenarios { anonymous, power_loss, start, wait }
 import ./helpers {
-  add_small_grid, logged_in, new_finance, new_manager, numbers, put_lock, total_numbers, type_cell,
-  with_server,
+  add_planner, add_small_grid, logged_in, new_finance, new_manager, numbers, put_lock,
+  total_numbers, type_cell, with_server,
 }
 
 with scenarios
@@ -113,5 +114,34 @@ test "a lock has one holder, and only they or finance can lift it" {
     expect put_lock(bo, "Eng/Oslo/Q1", false).status() == 403
     for _ in 0..2 { expect put_lock(fay, "Eng/Oslo/Q1", false).status() == 200 }
     expect put_lock(bo, "Eng/Oslo/Q1", true).int_at("cells.0.lock.version") == 4
+  })
+}
+
+test "a removed planner's lock stays, and doesn't pass to the next one of that name" {
+  with_server(() => {
+    root = logged_in("root")
+    add_small_grid(root)
+    id = add_planner(root, "ann")
+    _ = put_lock(logged_in("ann"), "Eng/Oslo/Q1", true)
+    expect root.delete("/planners/{id}").status() == 204
+
+    expect put_lock(new_manager(root, "ann"), "Eng/Oslo/Q1", false).status() == 403
+    expect root.get("/grid").text_at("cells.0.lock.by") == "ann"
+    expect put_lock(root, "Eng/Oslo/Q1", false).status() == 200
+  })
+}
+
+test "an origin has the time of its change" {
+  with_server(() => {
+    root = logged_in("root")
+    add_small_grid(root)
+    wait(1h)
+    sent = Clock.now()
+    _ = type_cell(root, "Eng/Oslo/Q1", 3)
+    answered = Clock.now()
+    wait(1h)
+
+    at = time.parse(root.get("/grid").text_at("cells.0.origin.at")) else panic("it isn't a time")
+    expect sent.ms() <= at.ms() <= answered.ms()
   })
 }

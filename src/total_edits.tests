@@ -141,6 +141,33 @@ test "a later reply about other cells doesn't count as having seen an edit" {
   })
 }
 
+test "a total's origin comes from the cells that it has now" {
+  with_plan((ann, fay) => {
+    typed = type_total(fay, "*/*/*", 200, fay.get("/grid")).json_at("totals.0.origin")
+    _ = fay.post("/axes", `{"quarters":["Q3"]}`)
+    expect fay.get("/grid").text_at("totals.0.origin.kind") == "sum"
+    _ = fay.post("/axes/remove", `{"axis":"quarter","name":"Q3"}`)
+    expect fay.get("/grid").json_at("totals.0.origin") == typed
+
+    // What's left all came from that total, but no longer adds up to what was typed.
+    for path in ["Eng/Rome/Q1", "Eng/Rome/Q2"] { _ = type_cell(ann, path, 0) }
+    _ = fay.post("/axes/remove", `{"axis":"location","name":"Rome"}`)
+    left = fay.get("/grid")
+    expect left.int_at("totals.0.people") == 60 and left.int_at("totals.0.origin.version") == 6
+    expect left.text_at("totals.0.origin.kind") == "sum"
+  })
+}
+
+test "a name that's removed and added again has blank cells, with no edits to hold" {
+  with_plan((ann, fay) => {
+    stale = fay.get("/grid")
+    _ = type_cell(ann, "Sales/Oslo/Q1", 0)
+    _ = fay.post("/axes/remove", `{"axis":"department","name":"Sales"}`)
+    _ = fay.post("/axes", `{"departments":["Sales"]}`)
+    expect numbers(type_total(fay, "Sales/*/*", 8, stale)) == [2, 2, 2, 2]
+  })
+}
+
 test "a total that's unclear, out of range or not from finance is refused" {
   with_plan((ann, fay) => {
     view = fay.get("/grid")
