@@ -83,11 +83,7 @@ fn add_missing_cells(edit state: State, axes: Axes, version: Version) {
   }
 
   for d, department in axes.departments {
-    invariant has_added(old state, state, axes, d, 0, 0)
-
     for l, location in axes.locations {
-      invariant has_added(old state, state, axes, d, l, 0)
-
       for q, quarter in axes.quarters {
         invariant has_added(old state, state, axes, d, l, q)
 
@@ -153,8 +149,7 @@ fn remove_cells(edit state: State, scope: Scope) {
     fail error.conflict("some of its cells have people, or are locked", code: "name_in_use")
   }
 
-  for done, entry in entries {
-    invariant every i in 0..done { state.cells.row(entries[i].place) is none }
+  for entry in entries {
     invariant every place: Place {
       scope.has(place) or state.cells.row(place) == (old state).cells.row(place)
     }

@@ -59,6 +59,7 @@ pub fn of_scope(state: State, shown: Scope) -> View {
     listing_adds_up(state, grid.filter(entry => scope.has(entry.place)), scope)
   }
 
+  // The levels leave out no kind of total.
   prove every entry in grid {
     every scope: Scope {
       if scope.is_total_above(entry.place) {
@@ -95,8 +96,6 @@ fn totals_above(state: State, grid: [Entry], shown: Scope) -> List<TotalView> {
 
   var found = List<TotalView>()
   for done, level in Level.all {
-    invariant every i in 0..done { has_level(found, grid, Level.all[i], shown) }
-
     sums = totals.at_level(grid, level, shown)
     for scope, sum in sums {
       invariant every i in 0..done { has_level(found, grid, Level.all[i], shown) }

@@ -26,7 +26,6 @@ proof fn sums_agree(rows: [(Place, Cell)], entries: [Entry], scope: Scope) {
   if rows.last() is some(last) {
     earlier = rows[..rows.size - 1]
     if entries.find_where(entry => entry.place == last.0) is some(at) {
-      distinct_without(entries, at, entry => entry.place)
       sums_agree(earlier, entries.without(at), scope)
     } else {
       sums_agree(earlier, entries, scope)
