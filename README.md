@@ -56,15 +56,31 @@ If the held cells have more people than the target, or no cell is free, the repl
 
 ## What's proved, and what's only tested
 
-Proved, taking the store on trust:
+The proofs take the store and the server library on trust. They don't rule out a panic, which fails one request and saves nothing.
 
-- Each total in a view is the sum of the stored cells beneath it, and each cell shows its stored number.
-- No route changes a locked cell's number, or removes the cell.
-- A total never changes a cell that's marked as edited later than, or outside of, its `seen`. That an edit marks its cell is only tested.
-- After a total is accepted, the cells that are saved add up to it exactly. A refusal, or the total's existing value, changes nothing.
-- A spread refuses a new target just when there's no room for it, or it would give the free cells over a billion people.
+**Proved of every route,** including any that's added later:
+
+- A locked cell keeps its number, and isn't removed. A lock belongs to the planner who made it, and ends only by an unlock from them, finance or an admin.
+- A cell's number changes only by a recorded edit of that cell, or a recorded total above it. A cell is removed only if it's zero.
+- An edit marks its cell with a new version, and the mark stays until the cell is edited again or removed. The version never goes back.
+- A total never changes a cell that's marked later than, or outside of, its `seen`, which can't be from the future.
+- When a total is recorded, all of the stored cells beneath it add up to it exactly.
+- There's a cell for each combination of names, and no other. That's true of a new store and each change keeps it true, but it isn't checked when saved data is loaded.
+- A change is recorded under its maker's account, and the record is never altered.
+- Only `/join`, `/login` and `/healthz` can be called without signing in.
+
+**Proved of the functions that today's routes call:**
+
+- A view has each stored cell of its part once, with its number and who set, edited and locked it. Its `seen` is that part and the grid's version. It has every total above those cells, and each total is the sum of the stored cells beneath it.
+- An unlocked cell can be edited or locked, and a lock's holder or finance can lift it.
+- A total's existing value is accepted and changes nothing. A spread refuses a new target just when there's no room for it, or it would give the free cells over a billion people, and then it changes nothing.
 - A spread leaves each free cell less than one person from its exact share. Raising a total never lowers a cell, and cutting one never raises a cell.
+- A `no_room` refusal has the number of people who are held. It names just the locks and unseen edits in its way, and always at least one.
 
-Checked at run time: a cell's type allows only whole numbers from 0 to a billion. A change is rolled back if it alters the record of earlier changes, gives a number no origin, or lets a manager type over a total or change the axes.
+Those proofs start after a request has been read, and stop before the reply is written. So it's only tested that a route passes on the names, the number and the `seen` that were sent, that its earlier checks let a good request through, and that it sends what was worked out. Nothing can check that a client's `seen` is truthful.
 
-Only tested: which cells get the people who are left over, which totals a view lists, origins, the lists in a refusal, reading and writing JSON, accounts and who may lift a lock. Those tests include a plain model of the grid, racing callers, crashes and disk faults, and the largest grid on the built server.
+**Checked at run time:** a cell's type allows only whole numbers from 0 to a billion. A change is rolled back if it lets a manager type over a total or change the axes.
+
+**Only tested:** which cells get the people who are left over; the order of a reply's lists, and that a view has no extra totals; an origin's `kind` and `total`, a total's origin, and the name and time that are recorded; the `unseen_edits` of an accepted total; which names are added or removed; accounts; that an acknowledged change outlasts a crash; and that a stranger learns nothing about a cell.
+
+The tests compare replies with a plain model of the service, as four planners edit, lock, spread and change the axes. They also try racing callers, crashes and disk faults, and the largest grid on the built server.
