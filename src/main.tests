@@ -3,7 +3,7 @@ import json
 import tasks
 import server/access_test { Customer }
 import server/request_search
-import server/scenarios { Reply, TestClient, anonymous, power_loss, start }
+import server/scenarios { Reply, TestClient, anonymous, kill, main_host, power_loss, start }
 import server/two_worlds
 import ./helpers {
   add_planner, add_small_grid, logged_in, new_finance, new_manager, numbers, put_lock, type_cell,
@@ -141,6 +141,32 @@ test "whatever fails, a spread is saved whole or not at all, and a retry doesn't
     _ = type_cell(root, "Eng/Oslo/Q1", 9)
     expect type_total(keyed, "*/*/*", 16, view).status() == 200
     expect numbers(root.get("/grid")) == [9, 2, 2, 2, 2, 2, 2, 2]
+  })
+}
+
+// Takes a backup, runs `lost`, and then starts the server again from that backup.
+fn undone_by_restore(lost: fn() -> Reply) -> Reply {
+  kill()
+  backup = main_host().edit_disk(disk => copy disk.files)
+  start([])
+  reply = lost()
+  kill()
+  main_host().edit_disk(disk => disk.files = backup)
+  start([])
+  reply
+}
+
+test "a view from before a restore doesn't pass for one that showed a later edit" {
+  with_server(() => {
+    root = logged_in("root")
+    add_small_grid(root)
+    view = undone_by_restore(() => type_total(root, "*/*/*", 16, root.get("/grid")))
+    edited = type_cell(root, "Eng/Oslo/Q1", 7)
+    expect edited.int_at("seen.version") == view.int_at("seen.version")
+
+    reply = type_total(root, "*/*/*", 30, view)
+    expect numbers(root.get("/grid"))[0] == 7
+    expect reply.status() == 409 and reply.text_at("error") == "unknown_version"
   })
 }
 
