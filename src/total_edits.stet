@@ -32,7 +32,7 @@ fn edit_total(finance: Finance, request: Request, sent: Sent) -> Response {
 
   database.write(request, finance.caller, (state, tx) => {
     // A version from the future would pass for having seen every edit.
-    if seen.version > state.version {
+    if not sent.seen.is_from(state) {
       fail error.conflict("the grid hasn't reached that version", code: "unknown_version")
     }
 

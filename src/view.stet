@@ -75,6 +75,23 @@ pub fn of_scope(state: State, shown: Scope) -> View {
   }
 }
 
+// Whether the grid has ever been at the version that a view shows.
+pub fn SeenView.is_from(self, state: State) -> Bool { @version <= state.version }
+
+// A view is accepted for as long as the grid has the last change that it showed.
+pub proof fn earlier_view_is_accepted(earlier: State, state: State, shown: Scope) {
+  require earlier.version <= state.version
+  require state.changes.row(earlier.version) == earlier.changes.row(earlier.version)
+  claim if of_scope(earlier, shown) returns view { view.seen.is_from(state) }
+}
+
+// No view is accepted once its version stands for a change that was made at another time.
+pub proof fn lost_view_is_refused(lost: State, state: State, shown: Scope) {
+  require lost.changes.row(lost.version) is some(last)
+    and state.changes.row(lost.version)?.at != last.at
+  claim if of_scope(lost, shown) returns view { not view.seen.is_from(state) }
+}
+
 fn cells_within(state: State, grid: [Entry], shown: Scope) -> List<CellView> {
   proved require state.is_listed_by(grid, Scope {})
   claim every cell in result { shown.has(cell.place.value) and cell.is_stored_in(state) }
