@@ -48,7 +48,7 @@ Finance may also do all that a manager may, and an admin may do everything.
 - `cells` has each cell's names, `people` and `origin`, and its `lock` and `last_edit` if it has them.
 - `totals` has every total that one of those cells counts toward, from the grand total down. A total adds up the axes that it doesn't name.
 - An `origin` has the `version`, `by` and `at` of a change, and a `kind`. A cell's is `blank`, `manual` or `spread`, with the `total` that it came down from. A total's is `typed` until a cell beneath it is set or added, and is otherwise `sum`, with the latest change beneath it.
-- `seen` has the grid's version, and the part that the view shows.
+- `seen` has the grid's `version`, the time `at` which that was made, and the part that the view shows.
 
 **With a total, send back the `seen` of the view that the planner was looking at.** A cell that was edited after that view, or outside it, is held as a locked one is, and the reply lists it in `unseen_edits`. The free cells share the rest in proportion to their numbers, or equally if those are all zero. Shares are rounded down, and whoever is left over goes to the largest fractions, or to the earlier cell in a tie.
 
@@ -72,6 +72,7 @@ The proofs take the store and the server library on trust. They don't rule out a
 **Proved of the functions that today's routes call:**
 
 - A view has each stored cell of its part once, with its number and who set, edited and locked it. Its `seen` is that part and the grid's version. It has every total above those cells, and each total is the sum of the stored cells beneath it.
+- A view's `seen` is accepted for as long as the grid has the last change that it showed. It's refused if that version is gone or was made at another time, as after a restore from a backup.
 - An unlocked cell can be edited or locked, and a lock's holder or finance can lift it.
 - A total's existing value is accepted and changes nothing. A spread refuses a new target just when there's no room for it, or it would give the free cells over a billion people, and then it changes nothing.
 - A spread leaves each free cell less than one person from its exact share. Raising a total never lowers a cell, and cutting one never raises a cell.

@@ -170,6 +170,17 @@ test "a view from before a restore doesn't pass for one that showed a later edit
   })
 }
 
+test "a view that's no newer than the backup still works after a restore" {
+  with_server(() => {
+    root = logged_in("root")
+    add_small_grid(root)
+    view = root.get("/grid")
+    _ = undone_by_restore(() => type_total(root, "*/*/*", 16, view))
+    _ = type_cell(root, "Eng/Oslo/Q1", 7)
+    expect numbers(type_total(root, "Eng/Oslo/*", 30, view)) == [7, 23]
+  })
+}
+
 test "neither a stranger nor a removed planner can tell what's in a cell" {
   set_time_limit(5m)
   two_worlds.run(with_server, worlds => {

@@ -119,6 +119,9 @@ pub fn State.change(self, version: Version) -> Change {
   @changes.get(version) else panic("a cell only refers to a change that was recorded")
 }
 
+// No change made version 0, so it has no time.
+pub fn State.made_at(self, version: Version) -> Moment? { @changes.get(version)?.at }
+
 // Begins the grid's next version, and records who made it and how.
 pub fn State.record(edit self, tx: Tx, take action: Action) -> Version {
   planner = tx.members.get(tx.user_id) else panic("only a planner changes the grid")

@@ -31,9 +31,9 @@ fn edit_total(finance: Finance, request: Request, sent: Sent) -> Response {
   error.check(not typed.scope.is_one_cell(), "that's a cell, so use PUT /cell", code: "not_a_total")
 
   database.write(request, finance.caller, (state, tx) => {
-    // A version from the future would pass for having seen every edit.
+    // A version from the future, or one lost in a restore, would pass for having seen later edits.
     if not sent.seen.is_from(state) {
-      fail error.conflict("the grid hasn't reached that version", code: "unknown_version")
+      fail error.conflict("the grid has no such version", code: "unknown_version")
     }
 
     state.check_names(typed.scope)

@@ -9,8 +9,9 @@ import ./totals { Level, Sum }
 // The cells in a scope, and every total that one of them counts toward.
 pub data View is Json { seen: SeenView, cells: List<CellView>, totals: List<TotalView> }
 
-// What a view shows. A client sends this back with a total.
-pub data SeenView is Json { version: Version, scope: Flat<Scope> }
+// What a view shows. A client sends this back with a total. A grid that's restored from a backup
+// uses its lost version numbers again, so `at` says when this version was made.
+pub data SeenView is Json { version: Version, at: Moment?, scope: Flat<Scope> }
 
 pub data CellView is Json {
   place: Flat<Place>,
@@ -39,6 +40,7 @@ pub data Stamp is Json { version: Version, by: Text, at: Moment }
 pub fn of_scope(state: State, shown: Scope) -> View {
   // It has each cell of the scope once, as it's stored, and `seen` stands for no more than that.
   claim result.seen.version == state.version and result.seen.scope.value == shown
+  claim result.seen.at == state.changes.row(state.version)?.at
   claim every cell in result.cells { shown.has(cell.place.value) and cell.is_stored_in(state) }
   claim every place: Place {
     if shown.has(place) and state.cells.row(place) is not none { lists(result.cells, place) }
@@ -69,14 +71,16 @@ pub fn of_scope(state: State, shown: Scope) -> View {
   }
 
   View {
-    seen: SeenView { version: state.version, scope: Flat(shown) },
+    seen: SeenView { version: state.version, at: state.made_at(state.version), scope: Flat(shown) },
     cells: cells_within(state, grid, shown),
     totals: totals_above(state, grid, shown),
   }
 }
 
 // Whether the grid has ever been at the version that a view shows.
-pub fn SeenView.is_from(self, state: State) -> Bool { @version <= state.version }
+pub fn SeenView.is_from(self, state: State) -> Bool {
+  @version <= state.version and (@at is none or @at == state.made_at(@version))
+}
 
 // A view is accepted for as long as the grid has the last change that it showed.
 pub proof fn earlier_view_is_accepted(earlier: State, state: State, shown: Scope) {
