@@ -192,6 +192,14 @@ test "a total that's unclear, out of range or not from finance is refused" {
   })
 }
 
+test "a total that's named in the query is refused, and isn't taken for the grand total" {
+  with_plan((_, fay) => {
+    reply = fay.put("/total?department=Sales", `{"people":8,"seen":{"version":5}}`)
+    expect numbers(fay.get("/grid")) == [10, 20, 30, 40, 0, 0, 0, 0]
+    expect reply.status() == 400 and reply.text_at("error") == "unexpected_query"
+  })
+}
+
 test "a grid with no cells has no totals" {
   with_server(() => {
     root = logged_in("root")
