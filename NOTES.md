@@ -30,6 +30,7 @@
 - Typing the number that a cell already has counts as an edit. Of two edits of one cell, the later wins.
 - Nobody can type in a locked cell (409 `locked`). A lock has one holder, so locking a cell that someone else has locked also gets 409.
 - A total's `seen` is required. A version that the grid hasn't reached, or that was lost when a backup was restored, gets 409 `unknown_version`. A lost one is known by its `at`, so a `seen` that's sent without that is judged by its number alone.
+- A total that's sent with a query gets 400 `unexpected_query`, so that names put there by mistake can't lead to a wider spread.
 - Names are compared exactly, and ordered by their bytes, so write quarters as in 2027-Q1. A name has 1 to 100 bytes, with no control characters and no space at either end. Adding one again does nothing.
 - A name can be removed only while all of its cells are zero and unlocked. It can't be renamed.
 - A total's origin comes from the cells that it has now. So it's `typed` again if the only cells that were set or added since have been removed, and it still has the number that was typed.

@@ -25,7 +25,7 @@ It listens on `HOST` and `PORT` (127.0.0.1:8080), and keeps its data in the fold
 
 Finance may also do all that a manager may, and an admin may do everything.
 
-| Who | Route | Body or query |
+| Who | Route | JSON body, or for a GET its query |
 |-|-|-|
 | Anyone | `POST /join` | `code` from an invitation, and a new `password` |
 | | `POST /login` | `name`, `password`. The reply has a bearer `token` |

@@ -26,6 +26,9 @@ data Sent is Json { scope: Flat<Scope>, people: Target, seen: SeenView }
 data Spread is Json { view: Flat<View>, unseen_edits: List<CellView> }
 
 fn edit_total(finance: Finance, request: Request, sent: Sent) -> Response {
+  // GET /grid takes its names in the query. Ignoring them here would spread a wider total.
+  error.check(not request.target().has('?'), "name the total in the body", code: "unexpected_query")
+
   seen = Seen { version: sent.seen.version, scope: sent.seen.scope.value }
   typed = TotalEdit { scope: sent.scope.value, target: sent.people, seen }
   error.check(not typed.scope.is_one_cell(), "that's a cell, so use PUT /cell", code: "not_a_total")
