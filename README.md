@@ -64,7 +64,7 @@ The proofs take the store and the server library on trust. They don't rule out a
 - A cell's number changes only by a recorded edit of that cell, or a recorded total above it. A cell is removed only if it's zero.
 - An edit marks its cell with a new version, and the mark stays until the cell is edited again or removed. The version never goes back.
 - A total never changes a cell that's marked later than, or outside of, its `seen`, which can't be from the future.
-- When a total is recorded, all of the stored cells beneath it add up to it exactly.
+- When a total is recorded, all of the stored cells beneath it add up to it exactly. Its existing value is never recorded, so that can't move people between them.
 - There's a cell for each combination of names, and no other. That's true of a new store and each change keeps it true, but it isn't checked when saved data is loaded.
 - A change is recorded under its maker's account, and the record is never altered.
 - Only `/join`, `/login` and `/healthz` can be called without signing in.

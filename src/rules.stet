@@ -32,6 +32,13 @@ pub spec fn meets_its_total(before: State, after: State) -> Bool {
   after.people_in(typed.scope) == typed.target
 }
 
+// A number changes only by a recorded action, so this stops a total's existing value from moving
+// people between its cells.
+pub spec fn has_new_target(before: State, after: State) -> Bool {
+  some(:edit_total(typed)) = new_action(before, after) else return true
+  before.people_in(typed.scope) != typed.target
+}
+
 // What a change did to one cell. `was` is none if it added the cell, and `now` if it removed it.
 pub data CellChange { place: read Place, was: Cell?, now: Cell? }
 

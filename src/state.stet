@@ -189,6 +189,7 @@ pub State is saved_state.Stored {
     // These are only proved, since a guard would have to read the whole grid.
     if not tx.skips_proof {
       proved require rules.meets_its_total(before, after)
+      proved require rules.has_new_target(before, after)
       proved require if before.is_complete() { after.is_complete() }
     }
   }
