@@ -65,6 +65,24 @@ test "a new role and a removal apply from the next request" {
   })
 }
 
+test "an admin can't be removed or given a lower role" {
+  with_server(() => {
+    root = logged_in("root")
+    id = root.get("/planners").text_at("planners.0.id")
+    expect root.put("/planners/{id}/role", `{"role":"finance"}`).status() == 403
+    expect root.delete("/planners/{id}").status() == 403
+  })
+}
+
+test "logging out ends just that session" {
+  with_server(() => {
+    (first, second) = (logged_in("root"), logged_in("root"))
+    expect first.post("/logout", "").status() == 204
+    expect first.get("/grid").status() == 401
+    expect second.get("/grid").status() == 200
+  })
+}
+
 test "a new password needs the old one, and ends the old sessions" {
   with_server(() => {
     root = logged_in("root")

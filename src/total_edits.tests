@@ -116,6 +116,14 @@ test "entering a total's existing value changes nothing, not even an origin or t
   })
 }
 
+test "the value that a stale view shows is a new target, and is spread around the unseen edit" {
+  with_plan((ann, fay) => {
+    stale = fay.get("/grid")
+    _ = type_cell(ann, "Eng/Oslo/Q1", 19)
+    expect numbers(type_total(fay, "Eng/*/*", 100, stale)) == [19, 18, 27, 36]
+  })
+}
+
 test "an edit stays unseen after someone else has spread over it" {
   with_plan((ann, fay) => {
     stale = fay.get("/grid")
