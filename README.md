@@ -78,7 +78,7 @@ The proofs take the store and the server library on trust. They don't rule out a
 - A spread leaves each free cell less than one person from its exact share. Raising a total never lowers a cell, and cutting one never raises a cell.
 - A `no_room` refusal has the number of people who are held. It names just the locks and unseen edits in its way, and always at least one.
 
-Those proofs start after a request has been read, and stop before the reply is written. So it's only tested that a route passes on the names, the number and the `seen` that were sent, that its earlier checks let a good request through, and that it sends what was worked out. Nothing can check that a client's `seen` is truthful, and one that's sent without its `at` isn't known to be from before a restore.
+Those proofs start after a request has been read, and stop before the reply is written. So it's only tested that a route passes on the names, the number and the `seen` that were sent, that it checks for a view that was lost in a restore, that its earlier checks let a good request through, and that it sends what was worked out. Nothing can check that a client's `seen` is truthful, and one that's sent without its `at` isn't known to be from before a restore.
 
 **Checked at run time:** a cell's type allows only whole numbers from 0 to a billion. A change is rolled back if it lets a manager type over a total or change the axes.
 
