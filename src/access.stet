@@ -24,6 +24,8 @@ pub type Admin = http.Staff<Text>
 
 pub fn is_finance(rank: Int) -> Bool { rank >= finance_rank }
 
+pub fn is_admin(rank: Int) -> Bool { rank >= Role.admin.rank }
+
 pub fn role_of(rank: Int) -> Role {
   Role.all.first_where(role => role.rank == rank) else panic("ranks only come from Role")
 }

@@ -11,6 +11,7 @@ import server/members
 import server/saved_state
 import ./access
 import ./accounts
+import ./admin_removal
 import ./axes
 import ./grid
 import ./total_edits
@@ -43,6 +44,7 @@ pub fn main() {
   system.private_file_modes()  // so that this machine's other users can't read what it saves
   host = settings.host("HOST") else "127.0.0.1"
   port = settings.port("PORT") else 8080
+  leaver = settings.text("REMOVE_ADMIN")
   http_config = http.Config {
     max_body: 65_536,
     staff_role: access.Role.admin.rank,
@@ -58,6 +60,10 @@ pub fn main() {
       database,
       role: access.Role.admin.rank,
     )
+
+    // This comes second, so that one start can add the successor and remove the leaver.
+    if leaver is some(name) { admin_removal.apply(name) }
+
     cores.each(config.core_count(port), _ => {
       http.serve(
         host,

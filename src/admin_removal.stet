@@ -1,0 +1,39 @@
+// Removing an admin. No request may do that, so it's left to whoever starts the service.
+import logging
+import settings
+import server/members { Member }
+import server/rules
+import ./access
+import ./state { database }
+
+// Applies the setting REMOVE_ADMIN. Fails if it names the only admin.
+pub fn apply(name: Str) {
+  decision = database.change(rules.no_caller(), (_, tx) => {
+    decided = decide(tx.members.by_name(name), tx.members.list().items)
+    if decided is :remove(id) {
+      tx.allow_when_full()  // An admin who has filled the memory mustn't be safe from removal.
+      members.remove_account(edit tx, id, members.allowed_by_app(), database)
+    }
+
+    decided
+  })
+
+  match decision {
+    :remove(_) => logging.info("REMOVE_ADMIN: removed the admin {name}")
+    :no_such_admin => logging.warn("REMOVE_ADMIN: no admin is named {name}, so nobody was removed")
+    :only_admin => fail settings.invalid(
+      "REMOVE_ADMIN",
+      "{name} is the only admin, so add another admin first, with a new ADMIN_NAME and ADMIN_PASSWORD",
+    )
+  }
+}
+
+type Decision = remove(id: Text) | only_admin | no_such_admin
+
+fn decide(named: Member?, planners: [Member]) -> Decision {
+  leaver = named else return :no_such_admin
+  if not access.is_admin(leaver.role) { return :no_such_admin }
+
+  has_successor = planners.any(other => access.is_admin(other.role) and other.id != leaver.id)
+  if has_successor { :remove(leaver.id) } else { :only_admin }
+}

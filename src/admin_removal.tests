@@ -1,0 +1,116 @@
+import json
+import server/scenarios {
+  TestClient, anonymous, checkpoint, program_is_running, send_sigterm, start,
+}
+import ./helpers { logged_in, new_finance, new_manager, put_lock, type_cell, with_server }
+
+with scenarios
+
+// A setting lasts for a scene's later starts, until it's given another value.
+fn add_eve() { start(["ADMIN_NAME=eve", "ADMIN_PASSWORD=eve password"]) }
+
+fn replace_root() {
+  start(["ADMIN_NAME=eve", "ADMIN_PASSWORD=eve password", "REMOVE_ADMIN=root"])
+}
+
+fn login_status(name: Str) -> Int {
+  login = json.object().put("name", name).put("password", "{name} password")
+  anonymous().post("/login", login.finish()).status()
+}
+
+fn planner_names(admin: TestClient) -> List<Text> {
+  reply = admin.get("/planners")
+  List.filled_by(reply.int_at("planners.size"), i => reply.text_at("planners.{i}.name"))
+}
+
+fn expect_refused_start(variables: [Text]) {
+  send_sigterm()
+  since = checkpoint()
+  start(variables)
+  expect since.exit_codes() == [2] and not program_is_running()
+  expect since.was_logged("add another admin first")
+}
+
+test "an admin is replaced for good, and their work stays" {
+  with_server(() => {
+    root = logged_in("root")
+    _ = root.post("/axes", `{"departments":["Eng"],"locations":["Lima"],"quarters":["2027-Q1"]}`)
+    _ = type_cell(root, "Eng/Lima/2027-Q1", 7)
+    _ = put_lock(root, "Eng/Lima/2027-Q1", true)
+    ann = new_manager(root, "ann")
+    before = ann.get("/grid")
+
+    // Without a successor, root stays.
+    expect_refused_start(["REMOVE_ADMIN=root"])
+    start(["REMOVE_ADMIN="])
+    expect root.get("/planners").status() == 200
+
+    // One start adds eve and removes root.
+    replace_root()
+    expect root.get("/grid").status() == 401 and login_status("root") == 401
+    eve = logged_in("eve")
+    expect planner_names(eve) == ["ann", "eve"]
+    view = ann.get("/grid")
+    expect view.body == before.body
+    expect view.int_at("seen.version") == 3 and view.int_at("cells.0.people") == 7
+    expect view.text_at("cells.0.origin.by") == "root" and view.text_at("cells.0.lock.by") == "root"
+    expect put_lock(ann, "Eng/Lima/2027-Q1", false).status() == 403
+    expect put_lock(eve, "Eng/Lima/2027-Q1", false).status() == 200
+
+    // The old settings don't bring root back.
+    start(["ADMIN_NAME=root", "ADMIN_PASSWORD=root password", "REMOVE_ADMIN="])
+    expect root.get("/grid").status() == 401 and login_status("root") == 401
+
+    // A manager who gets the name is someone else.
+    _ = new_manager(eve, "root")
+    since = checkpoint()
+    start(["REMOVE_ADMIN=root"])
+    expect since.was_logged("no admin is named root")
+    expect login_status("root") == 200 and root.get("/grid").status() == 401
+  })
+}
+
+test "one admin can't remove or demote another, but the setting wins over ADMIN_NAME" {
+  with_server(() => {
+    root = logged_in("root")
+    id = root.get("/planners").text_at("planners.0.id")
+    add_eve()
+    eve = logged_in("eve")
+    expect eve.delete("/planners/{id}").status() == 403
+    expect eve.put("/planners/{id}/role", `{"role":"manager"}`).status() == 403
+
+    start(["ADMIN_NAME=root", "ADMIN_PASSWORD=root password", "REMOVE_ADMIN=root"])
+    expect root.get("/grid").status() == 401 and planner_names(eve) == ["eve"]
+    expect_refused_start(["REMOVE_ADMIN=eve"])
+  })
+}
+
+test "the only admin stays if their successor couldn't be added" {
+  with_server(() => {
+    root = logged_in("root")
+    _ = new_finance(root, "fay")
+    (name, password) = each(("fay", "fay password"), ("eve", "short"), ("ROOT", "another one"))
+    expect_refused_start(["ADMIN_NAME={name}", "ADMIN_PASSWORD={password}", "REMOVE_ADMIN=root"])
+    start(["REMOVE_ADMIN="])
+    expect planner_names(root) == ["root", "fay"]
+  })
+}
+
+test "a name that isn't an admin's removes nobody, and warns unless it's empty" {
+  with_server(() => {
+    root = logged_in("root")
+    (ann, fay) = (new_manager(root, "ann"), new_finance(root, "fay"))
+    _ = root.post("/planners", `{"name":"invited"}`)
+    if each(false, true) { add_eve() }
+    before = root.get("/planners")
+
+    for name in ["ann", "fay", "invited", "nobody", "root,eve", ""] {
+      since = checkpoint()
+      start(["REMOVE_ADMIN={name}"])
+      expect since.was_logged("REMOVE_ADMIN: no admin is named") == not name.is_empty()
+      expect root.get("/planners").body == before.body
+    }
+
+    expect ann.get("/grid").status() == 200 and fay.get("/grid").status() == 200
+  })
+}
