@@ -1,6 +1,7 @@
 // Removing an admin. No request may do that, so it's left to whoever starts the service.
 import logging
 import settings
+import unicode
 import server/members { Member }
 import server/rules
 import ./access
@@ -8,11 +9,12 @@ import ./state { database }
 
 // Applies the setting REMOVE_ADMIN. Fails if it names the only admin.
 pub fn apply(name: Str) {
-  decision = database.change(rules.no_caller(), (_, tx) => {
+  decision = database.change(rules.no_caller(), (state, tx) => {
     decided = decide(tx.members.by_name(name), tx.members.list().items)
-    if decided is :remove(id) {
+    if decided is :remove(leaver) {
       tx.allow_when_full()  // An admin who has filled the memory mustn't be safe from removal.
-      members.remove_account(edit tx, id, members.allowed_by_app(), database)
+      members.remove_account(edit tx, leaver.id, members.allowed_by_app(), database)
+      state.removed_admins.insert(unicode.fold_simple(leaver.name), tx.now)
     }
 
     decided
@@ -28,12 +30,18 @@ pub fn apply(name: Str) {
   }
 }
 
-type Decision = remove(id: Text) | only_admin | no_such_admin
+// The library uses each ADMIN_NAME only once, but takes ZOË for a new one after zoë, though both
+// are the same name at a login. So this keeps its own record.
+pub fn was_removed(name: Str) -> Bool {
+  database.state().removed_admins.has(unicode.fold_simple(name))
+}
+
+type Decision = remove(Member) | only_admin | no_such_admin
 
 fn decide(named: Member?, planners: [Member]) -> Decision {
   leaver = named else return :no_such_admin
   if not access.is_admin(leaver.role) { return :no_such_admin }
 
   has_successor = planners.any(other => access.is_admin(other.role) and other.id != leaver.id)
-  if has_successor { :remove(leaver.id) } else { :only_admin }
+  if has_successor { :remove(leaver) } else { :only_admin }
 }

@@ -114,3 +114,23 @@ test "a name that isn't an admin's removes nobody, and warns unless it's empty" 
     expect ann.get("/grid").status() == 200 and fay.get("/grid").status() == 200
   })
 }
+
+test "an admin's name is matched in any case, and no spelling of it brings them back" {
+  with_server(() => {
+    root = logged_in("root")
+    (name, other_case) = each(
+      ("Eve", "eVE"),
+      ("zoë", "ZOË"),
+      ("Νίκος", "ΝΊΚΟΣ"),
+      ("eve@example.com", "Eve@Example.com"),
+    )
+    start(["ADMIN_NAME={name}", "ADMIN_PASSWORD={name} password"])
+    expect login_status(name) == 200
+
+    start(["REMOVE_ADMIN={other_case}"])
+    for spelling in [name, other_case, " {other_case} "] {
+      start(["ADMIN_NAME={spelling}", "REMOVE_ADMIN="])
+      expect login_status(name) == 401 and planner_names(root) == ["root"]
+    }
+  })
+}

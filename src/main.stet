@@ -2,6 +2,7 @@
 // must always hold, and README.md says what makes sure of each.
 
 import cores
+import logging
 import settings
 import system
 import server/auth
@@ -40,6 +41,15 @@ fn sign_in(request: http.SignInRequest) -> auth.SignIn<Text> {
   members.identify_caller(request, database.members())
 }
 
+fn add_admin() {
+  if settings.text("ADMIN_NAME") is some(name) and admin_removal.was_removed(name) {
+    logging.warn("ADMIN_NAME: {name} was removed, so a new admin needs another name")
+    return
+  }
+
+  members.add_admin_from_env("ADMIN_NAME", "ADMIN_PASSWORD", database, role: access.Role.admin.rank)
+}
+
 pub fn main() {
   system.private_file_modes()  // so that this machine's other users can't read what it saves
   host = settings.host("HOST") else "127.0.0.1"
@@ -54,12 +64,7 @@ pub fn main() {
   // Check the settings first, since opening the data may upgrade it, and that can't be undone.
   http_config.validate(host)
   with saved_state.Store = database.open() {
-    members.add_admin_from_env(
-      "ADMIN_NAME",
-      "ADMIN_PASSWORD",
-      database,
-      role: access.Role.admin.rank,
-    )
+    add_admin()
 
     // This comes second, so that one start can add the successor and remove the leaver.
     if leaver is some(name) { admin_removal.apply(name) }

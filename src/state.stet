@@ -15,6 +15,7 @@ pub type State {
   pub cells: store.Table<Place, Cell> = store.Table(),         // one for each combination of names
   pub changes: store.Table<Int, Change> = store.Table(),       // by version
   pub version: Version = 0,
+  pub removed_admins: store.Table<Text, Moment> = store.Table(),  // when, by case-folded name
 }
 
 pub State is store.Tables
@@ -142,7 +143,7 @@ pub State is saved_state.Stored {
   // This runs after every change, whichever route made it. If a rule is broken, nothing is saved.
   fn rules(before: State, after: State, edit tx: Tx) {
     // A new table won't compile until it's listed here.
-    State { names, cells, changes, version } = after
+    State { names, cells, changes, version, removed_admins } = after
     action = rules.new_action(before, after)
 
     by_finance = access.is_finance(tx.role) or names.all_changes(before.names, (_, _, _) => false)
@@ -185,6 +186,10 @@ pub State is saved_state.Stored {
     has_real_view = rules.has_real_view(before, after)
     kept_view = tx.keeps_rule("a total's sender saw a version that exists", has_real_view)
     proved require kept_view
+
+    is_final = removed_admins.all_old_rows(before.removed_admins, _ => false)
+    kept_removals = tx.keeps_rule("an admin's removal is never forgotten", is_final)
+    proved require kept_removals
 
     // These are only proved, since a guard would have to read the whole grid.
     if not tx.skips_proof {

@@ -26,6 +26,7 @@ fn broken_rule(cell: Cell, role: access.Role, make_edit: fn(edit State)) -> Text
   before.add_change(:add_names, "bo")
   before.add_change(:edit_cell(here, cell.people))
   before.cells.put(here, cell)
+  before.removed_admins.put("root", Moment.epoch())
   var after = copy before, tx = saved_state.fake_tx("ann", Moment.epoch(), role.rank)
   make_edit(edit after)
   saved_state.run_rules(before, after, edit tx)
@@ -158,4 +159,9 @@ test "a total never overwrites an edit that its sender hadn't seen" {
 test "a total's sender saw a version that exists" {
   expect broken_rule(edited, :finance, state => spread_six(edit state, 3))
     == "a total's sender saw a version that exists"
+}
+
+test "an admin's removal is never forgotten" {
+  expect broken_rule(edited, :admin, state => state.removed_admins.remove("root"))
+    == "an admin's removal is never forgotten"
 }
