@@ -1,13 +1,7 @@
-import json
 import server/scenarios { anonymous, day, wait }
-import ./helpers { add_planner, logged_in, new_finance, new_manager, with_server }
+import ./helpers { add_planner, join_with, logged_in, new_finance, new_manager, with_server }
 
 with scenarios
-
-fn join_with(code: Str) -> Int {
-  form = json.object().put("code", code).put("password", "a long password")
-  anonymous().post("/join", form.finish()).status()
-}
 
 test "an invitation works once, and for a week" {
   with_server(() => {

@@ -1,8 +1,12 @@
 import json
+import tasks
 import server/scenarios {
-  TestClient, anonymous, checkpoint, program_is_running, send_sigterm, start,
+  TestClient, anonymous, checkpoint, power_loss, program_is_running, send_sigterm, served_routes,
+  set_disk_fault, start, wait,
 }
-import ./helpers { logged_in, new_finance, new_manager, put_lock, type_cell, with_server }
+import ./helpers {
+  add_small_grid, join_with, logged_in, new_finance, new_manager, put_lock, type_cell, with_server,
+}
 
 with scenarios
 
@@ -132,5 +136,93 @@ test "an admin's name is matched in any case, and no spelling of it brings them 
       start(["ADMIN_NAME={spelling}", "REMOVE_ADMIN="])
       expect login_status(name) == 401 and planner_names(root) == ["root"]
     }
+  })
+}
+
+test "a removed admin gets nothing from any route, not even a reply that was kept for a retry" {
+  with_server(() => {
+    root = logged_in("root")
+    add_small_grid(root)
+    keyed = logged_in("root").with_header("idempotency-key", "edit")
+    expect type_cell(keyed, "Eng/Oslo/Q1", 7).status() == 200
+    visitor = anonymous().with_header("idempotency-key", "login")
+    login = `{"name":"root","password":"root password"}`
+    expect visitor.post("/login", login).contains(`"token"`)
+
+    replace_root()
+    expect type_cell(keyed, "Eng/Oslo/Q1", 7).status() == 401
+    expect not visitor.post("/login", login).contains(`"token"`)
+
+    eve_id = logged_in("eve").get("/planners").text_at("planners.0.id")
+    for (method, pattern) in served_routes() {
+      if pattern is "/join" | "/login" | "/healthz" { continue }
+      expect root.call(method, pattern.replace(":id", eve_id), "").status() == 401
+    }
+  })
+}
+
+test "a removed admin's invitations work until they're replaced or removed" {
+  with_server(() => {
+    root = logged_in("root")
+    invited = ["ann", "bo", "cy"].map(
+      name => root.post("/planners", json.object().put("name", name).finish())
+    )
+
+    replace_root()
+    eve = logged_in("eve")
+    _ = eve.post("/planners", `{"name":"bo"}`)
+    _ = eve.delete("/planners/{invited[2].text_at("id")}")
+    expect invited.map(reply => join_with(reply.text_at("code"))) == [204, 403, 403]
+  })
+}
+
+test "two admins who race to remove each other both stay" {
+  with_server(() => {
+    add_eve()
+    admins = [logged_in("root"), logged_in("eve")]
+    before = admins[0].get("/planners")
+
+    statuses = simulate(only: [], () => tasks.map_index(2, i => {
+      admins[i].delete("/planners/{before.text_at("planners.{1 - i}.id")}").status()
+    }))
+
+    expect statuses == [403, 403] and admins[0].get("/planners").body == before.body
+  })
+}
+
+test "whatever fails, a start serves the leaver nothing, and their removal outlasts a power cut" {
+  with_server(() => {
+    root = logged_in("root")
+    send_sigterm()
+
+    (_, replies) = simulate(
+      () => tasks.all(
+        () => replace_root(),
+        () => tasks.map_index(4, i => {
+          wait(20ms * i)
+          root.get("/grid")
+        }),
+      )
+    )
+
+    expect replies.all(reply => reply.end is not :status(200))
+    power_loss()
+    start(["ADMIN_NAME=", "REMOVE_ADMIN="])
+    expect root.get("/grid").status() == 401 and planner_names(logged_in("eve")) == ["eve"]
+  })
+}
+
+test "a start that can't save the removal doesn't serve" {
+  with_server(() => {
+    add_eve()
+    send_sigterm()
+    set_disk_fault(:error)
+    since = checkpoint()
+    start(["REMOVE_ADMIN=root"])
+    expect since.exit_codes() == [1] and not program_is_running()
+
+    set_disk_fault(:ok)
+    start([])
+    expect planner_names(logged_in("eve")) == ["eve"]
   })
 }

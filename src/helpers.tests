@@ -12,6 +12,11 @@ pub fn logged_in(name: Str) -> TestClient {
     .with_login(anonymous().post("/login", "name={name}&password={name}+password", :form))
 }
 
+pub fn join_with(code: Str) -> Int {
+  form = json.object().put("code", code).put("password", "a long password")
+  anonymous().post("/join", form.finish()).status()
+}
+
 // Invites a manager and has them join. Returns their id.
 pub fn add_planner(admin: TestClient, name: Str) -> Text {
   invited = admin.post("/planners", json.object().put("name", name).finish())
