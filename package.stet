@@ -7,3 +7,6 @@ limits src/main.stet
   // `including` lets an operator link a subfolder to another disk, which they name in MORE_DATA.
   may edit ($DATA or data) including $MORE_DATA
   nobody may use saved_state.Tx.skip_proof
+  // Every other permission leaves other admins alone, and `as_self` would let the last one leave.
+  only src/admin_removal may use members.allowed_by_app
+  nobody may use members.as_self, members.delete_account

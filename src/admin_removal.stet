@@ -39,9 +39,24 @@ pub fn was_removed(name: Str) -> Bool {
 type Decision = remove(Member) | only_admin | no_such_admin
 
 fn decide(named: Member?, planners: [Member]) -> Decision {
+  // Only the admin who was named is removed, and another is always left.
+  claim if result is :remove(gone) { named == gone and has_admin_role(gone) }
+  claim if result is :remove(gone) {
+    any kept in planners { kept.id != gone.id and has_admin_role(kept) }
+  }
+
+  // An admin is spared only if they're the last.
+  claim (result is :no_such_admin) == not (named is some(member) and has_admin_role(member))
+  claim if result is :only_admin {
+    every other in planners { other.id == named?.id or not has_admin_role(other) }
+  }
+
   leaver = named else return :no_such_admin
   if not access.is_admin(leaver.role) { return :no_such_admin }
 
   has_successor = planners.any(other => access.is_admin(other.role) and other.id != leaver.id)
   if has_successor { :remove(leaver) } else { :only_admin }
 }
+
+// The claims' own words for `access.is_admin`.
+spec fn has_admin_role(member: Member) -> Bool { member.role > access.Role.finance.rank }

@@ -25,6 +25,9 @@ fn add_routes(edit router: http.Router<Text>) {
       or route.text is "POST /join" | "POST /login" | "GET /healthz"
   }
 
+  // Only a start removes an admin, and never a request.
+  claim admin_removal.apply never called
+
   accounts.add_routes(edit router)
 
   // The default limits are too low to spread the grand total of the largest grid, and to show it.
