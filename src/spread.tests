@@ -30,6 +30,14 @@ test "whoever is left over goes to the largest fraction, and then to the earlier
   expect spread(row([free(1), free(1), free(1)]), 2, seen) == [1, 1, 0]
 }
 
+test "rounding doesn't carry over, so many small raises favor the largest cell" {
+  var cells = row([free(60), free(40)])
+  expect spread(cells, 200, seen) == [120, 80]
+
+  for target in 101..=200 { cells = row(spread(cells, target, seen).map(free)) }
+  expect cells == row([free(160), free(40)])
+}
+
 test "free cells that are all zero share equally" {
   expect spread(row([locked(4), free(0), locked(0), free(0)]), 9, seen) == [4, 3, 0, 2]
 }

@@ -124,6 +124,36 @@ test "the value that a stale view shows is a new target, and is spread around th
   })
 }
 
+test "a total's existing value is its value now, whatever its sender saw" {
+  with_server(() => {
+    root = logged_in("root")
+    (ann, fay) = (new_manager(root, "ann"), new_finance(root, "fay"))
+    axes = `{"departments":["Eng"],"locations":["Lima","Oslo","Pune"],"quarters":["Q1"]}`
+    _ = fay.post("/axes", axes)
+    for (location, people) in [("Lima", 50), ("Oslo", 30), ("Pune", 20)] {
+      _ = type_cell(ann, "Eng/{location}/Q1", people)
+    }
+
+    view = fay.get("/grid")
+    _ = type_cell(ann, "Eng/Pune/Q1", 29)
+    before = fay.get("/grid")
+    expect type_total(fay, "Eng/*/*", 109, view).status() == 200
+    expect fay.get("/grid").body == before.body
+
+    reply = type_total(fay, "Eng/*/*", 100, view)
+    expect numbers(reply) == [44, 27, 29] and places(reply, "unseen_edits") == ["Eng/Pune/Q1"]
+  })
+}
+
+test "a typed total isn't a manual edit, so one that hadn't seen it spreads over it" {
+  with_plan((_, fay) => {
+    stale = fay.get("/grid")
+    _ = type_total(fay, "Sales/Oslo/*", 10, stale)
+    reply = type_total(fay, "Sales/*/*", 20, stale)
+    expect numbers(reply) == [10, 10, 0, 0] and reply.int_at("unseen_edits.size") == 0
+  })
+}
+
 test "an edit stays unseen after someone else has spread over it" {
   with_plan((ann, fay) => {
     stale = fay.get("/grid")
