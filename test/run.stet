@@ -11,10 +11,11 @@ data Number is Json { people: Int }
 data Seen is Json { version: Int }
 data View is Json { seen: Seen, cells: List<Number>, totals: List<Number> }
 
-const admin = Login { name: "root", password: "a long password" }
+const root = Login { name: "root", password: "a long password" }
+const eve = Login { name: "eve", password: "another long password" }
 
 // Starts the server, and waits until it says that it's ready.
-fn start() -> exec.Child {
+fn start(admin: Login, leaver: Str = "") -> exec.Child {
   program = settings.program("PROGRAM") else panic("PROGRAM isn't set")
   options = exec.Start {
     output: :pipe,
@@ -22,6 +23,7 @@ fn start() -> exec.Child {
     env: [
       exec.Variable { name: "ADMIN_NAME", value: admin.name },
       exec.Variable { name: "ADMIN_PASSWORD", value: admin.password },
+      exec.Variable { name: "REMOVE_ADMIN", value: leaver },
     ],
     overrides: exec.any_environment(),
   }
@@ -29,6 +31,18 @@ fn start() -> exec.Child {
   :started(server) = exec.start(program, options) else panic("the server didn't start")
   if Exec.stream(server, :output)?.next() is none { panic("the server didn't start") }
   server
+}
+
+fn logged_in(admin: Login) -> web.Client {
+  url = settings.url("URL") else panic("URL isn't set")
+  var api = web.Client { site: web.site(url) }
+  token = api.post_json<Session>("/login", json.encode(admin)).token
+  api.auth = web.bearer_from_secret(copy token, url)
+  api
+}
+
+fn is_shut_out(api: web.Client) -> Bool {
+  api.send("/axes", web.Request {}) is :response(reply) and reply.status == 401
 }
 
 // Names of the greatest length, and mostly of quotes, which take twice the room in JSON.
@@ -58,10 +72,8 @@ fn check_grand_total(view: View, people: Int) {
 }
 
 fn main() {
-  url = settings.url("URL") else panic("URL isn't set")
-  var api = web.Client { site: web.site(url) }, server = start()
-  token = api.post_json<Session>("/login", json.encode(admin)).token
-  api.auth = web.bearer_from_secret(copy token, url)
+  var server = start(root)
+  api = logged_in(root)
 
   // This shape has the most cells, and the most totals too.
   axes = json.object()
@@ -82,7 +94,8 @@ fn main() {
   _ = send(api, "PUT", "/lock", place.put("locked", true).finish())
 
   _ = exec.stop(server, :kill, 0s)
-  server = start()
-  check_grand_total(json.decode<View>(send(api, "GET", "/grid", "")), 1_000_000_000)
+  server = start(eve, leaver: root.name)
+  if not is_shut_out(api) { panic("the removed admin's token still works") }
+  check_grand_total(json.decode<View>(send(logged_in(eve), "GET", "/grid", "")), 1_000_000_000)
   if exec.stop(server, :term, 10s) is not :exited(0) { panic("the server didn't stop cleanly") }
 }
