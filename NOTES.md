@@ -28,7 +28,7 @@
 - Nobody can type in a locked cell (409 `locked`). A lock has one holder, so locking a cell that someone else has locked also gets 409.
 - A total's `seen` is required. A version that the grid hasn't reached, or that was lost when a backup was restored, gets 409 `unknown_version`. A lost one is known by its `at`, so a `seen` that's sent without that is judged by its number alone.
 - A total that's sent with a query gets 400 `unexpected_query`, so that names put there by mistake can't lead to a wider spread.
-- Names are compared exactly, even in their case and in how an accent is encoded. They're ordered by their bytes, so write quarters as in 2027-Q1. A name has 1 to 100 bytes, with no control characters and no space at either end. Adding one again does nothing.
+- An axis's names are compared exactly, even in their case and in how an accent is encoded. They're ordered by their bytes, so write quarters as in 2027-Q1. A name has 1 to 100 bytes, with no control characters and no space at either end. Adding one again does nothing.
 - A name can be removed only while all of its cells are zero and unlocked. An unseen edit doesn't stop that, and goes with its cell. A name can't be renamed.
 - Managers aren't limited to a department, and the axes don't nest.
 - The record of changes is kept for good, with no limit on a planner's edits.
@@ -38,5 +38,6 @@
 - An invitation works once, within a week, and inviting the same name again replaces it but keeps the role. Whoever has the code can use it, so give a role once its owner has joined. For a forgotten password, remove the planner and invite them again.
 - A removed planner's name stays in the record of changes, and their locks stay too. Only finance can lift those, even if the same name is invited again.
 - No request removes or demotes an admin. Only `REMOVE_ADMIN` removes one, at the start, after `ADMIN_NAME` and before any request is served.
-- That admin goes as any removed planner does, and for good, even if `ADMIN_NAME` still names them. The grid, its version and the other accounts don't change.
+- That admin goes as any removed planner does, and for good, even if `ADMIN_NAME` still names them. The grid, its version and the other accounts don't change, so the invitations that they made still work. Restoring an older backup undoes a removal, as it does any other change.
+- `REMOVE_ADMIN` ignores a name's case, as a login does. If `ADMIN_NAME` names a removed admin, in any case, nobody is added and a warning is logged.
 - If `REMOVE_ADMIN` names the only admin, the service exits with a failure, and says to add another first. If no admin has that name, it logs a warning and starts. Nobody is removed in either case.
