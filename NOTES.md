@@ -1,11 +1,16 @@
 # Notes
 
+## Open questions
+
+- Should a locked total that only crosses the typed one let people move within it? The ticket says that it holds all of its cells, and so it does. So once every quarter's total is locked, a department's total over all quarters gets `no_room`, and so does a department's quarter once every location's total is locked. `PUT /cells` can still move people.
+- Should the rest be able to share out more than a billion people? It's a spread "with the same rules", so it gets 400 `too_many_people`, as the first spread would.
+
 ## What must always hold
 
 1. Every total is the sum of the cells beneath it.
 2. Every cell is a whole number of people, and never negative.
 3. A locked cell keeps its number until it's unlocked, which only the lock's holder or finance can do.
-4. A total never overwrites a cell edit that its sender hadn't seen.
+4. Neither of a total's spreads overwrites a cell edit that its sender hadn't seen, whether that came from `PUT /cell` or `PUT /cells`.
 5. Entering the value that a total already has changes nothing.
 6. A total that's accepted is met exactly, and in proportion. One that's refused changes nothing, and names the locks and edits in its way.
 7. A change that was acknowledged is never lost, and only planners can see or change the grid.
@@ -13,19 +18,26 @@
 9. A view has every cell of its part and every total above them, and each number names the change that it came from.
 10. A removed admin can't see or change anything, by an old token or an old password.
 11. No start and no request takes away the last admin.
+12. A locked total keeps its number until finance or an admin unlocks it, whatever anyone sends. It always has a cell.
+13. A total changes no cell outside itself, except in the rest beneath the locked totals above it.
+14. A request is carried out whole and exactly, or changes nothing.
 
 ## Other rules
 
 - A total's existing value is its value now, whatever its sender saw. If finance sees 100, a manager adds 9 unseen, and finance enters 100 again, the other cells lose 9.
-- Only an edit of one cell is a manual edit. A typed total isn't, so a later total spreads over the numbers that it left, seen or not. Lock the cells to keep a total.
+- Only `PUT /cell` and `PUT /cells` make manual edits. A typed total isn't one, so a later total spreads over the numbers that it left, seen or not. Lock a total to keep it.
 - Rounding doesn't carry over from one spread to the next.
 - Only `seen` says whether an edit was seen, even for the sender's own edits.
 - An edit stays unseen even if someone else, who saw it, has since spread over it. The cell is held at its present number.
 - A cell that's zero gets nobody from a spread, unless all of the free cells are zero.
 - A cell whose number a spread leaves the same keeps its origin.
-- When the held cells have too many people, the refusal leaves out those that are zero. A cell that's both locked and edited unseen is in both lists.
+- When the held cells have too many people, the refusal leaves out those that are zero, and the locked totals that hold only those. A cell that's both locked and edited unseen is in both lists.
 - Typing the number that a cell already has counts as an edit. Of two edits of one cell, the later wins.
 - Nobody can type in a locked cell (409 `locked`). A lock has one holder, so locking a cell that someone else has locked also gets 409.
+- Locking a total without `people` gets 400, and unlocking ignores that number. `total_changed` comes before `locked`, even for the lock's holder. Unlocking a total that isn't locked changes nothing.
+- A total's lock stays if its holder is removed or made a manager, and a manager can't lift it even if they made it.
+- `locked_totals` shows each total at the number that it's locked at. `PUT /cells` lists its `locks` in a view's order, and refuses a locked cell even at its present number.
+- A total that has locked totals above it replies with a view of the part that's beneath all of those, even if it changes nothing.
 - A total's `seen` is required. A version that the grid hasn't reached, or that was lost when a backup was restored, gets 409 `unknown_version`. A lost one is known by its `at`, so a `seen` that's sent without that is judged by its number alone.
 - A total that's sent with a query gets 400 `unexpected_query`, so that names put there by mistake can't lead to a wider spread.
 - An axis's names are compared exactly, even in their case and in how an accent is encoded. They're ordered by their bytes, so write quarters as in 2027-Q1. A name has 1 to 100 bytes, with no control characters and no space at either end. Adding one again does nothing.
