@@ -126,6 +126,12 @@ fn remove_name(finance: Finance, request: Request, removal: Removal) -> Response
     _ = state.record(tx, :remove_name(axis, name))
     state.names.remove((axis.name, name))
     remove_cells(edit state, scope)
+
+    // Removing an axis's last name leaves every total with no cells.
+    if state.locked_scopes().any(total => total.along(axis) == name or state.cells.size() == 0) {
+      fail error.conflict("a locked total would have no cells", code: "name_in_use")
+    }
+
     http.json_of(200, state.axes())
   })
 }

@@ -42,6 +42,8 @@ pub type Action =
   | edit_total(TotalEdit)
   | lock(Place)
   | unlock(Place)
+  | lock_total(Scope, people: Int)
+  | unlock_total(Scope)
 
 // The planner's name is kept here so that it outlasts their account.
 pub data Change { planner_id: Text, planner_name: Text, at: Moment, action: Action }

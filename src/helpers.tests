@@ -1,5 +1,5 @@
 // Steps for the tests that run the real server on a simulated network, disk and clock.
-import json
+import json { Json }
 import server/scenarios { Reply, TestClient, anonymous, as_user }
 import ./main
 
@@ -76,4 +76,56 @@ pub fn put_lock(planner: TestClient, path: Str, is_locked: Bool) -> Reply {
 pub fn type_total(planner: TestClient, path: Str, people: Int, view: Reply) -> Reply {
   seen = json.try_decode<json.RawJson>(view.json_at("seen")) else panic("a view has `seen`")
   planner.put("/total", body_for(path).put("people", people).put("seen", seen).finish())
+}
+
+pub fn lock_total(planner: TestClient, path: Str, people: Int) -> Reply {
+  planner.put("/total/lock", body_for(path).put("locked", true).put("people", people).finish())
+}
+
+pub fn unlock_total(planner: TestClient, path: Str) -> Reply {
+  planner.put("/total/lock", body_for(path).put("locked", false).finish())
+}
+
+pub fn refusal(reply: Reply) -> Text { "{reply.status()} {reply.text_at("error")}" }
+
+data Listed is Json {
+  department: Text = "*",
+  location: Text = "*",
+  quarter: Text = "*",
+  lock: Holder? = none,
+}
+
+data Holder { by: Text }
+
+fn Listed.path(self) -> Text { "{@department}/{@location}/{@quarter}" }
+
+fn listed(reply: Reply, list: Str) -> List<Listed> {
+  json.try_decode<List<Listed>>(reply.json_at(list)) else panic("it isn't a list")
+}
+
+// The paths of the cells or the totals in one of a reply's lists.
+pub fn paths(reply: Reply, list: Str) -> List<Text> { listed(reply, list).map(item => item.path()) }
+
+// Those that are locked, each as in "Eng/*/Q1 by fay".
+pub fn locks_in(reply: Reply, list: Str) -> List<Text> {
+  listed(reply, list).filter_map(item => item.lock.map(lock => "{item.path()} by {lock.by}"))
+}
+
+// Eng, Ops and Sales have 30 10 / 24 16 / 15 5 in Q1, each in Lima and then Oslo, and Q2 is blank.
+// That's version 7. The scene gets Ann, a manager, and Fay, who is in finance.
+pub fn with_company(scene: fn(TestClient, TestClient)) {
+  with_server(() => {
+    root = logged_in("root")
+    (ann, fay) = (new_manager(root, "ann"), new_finance(root, "fay"))
+    _ = fay.post(
+      "/axes",
+      `{"departments":["Eng","Ops","Sales"],"locations":["Lima","Oslo"],"quarters":["Q1","Q2"]}`,
+    )
+    for (department, lima, oslo) in [("Eng", 30, 10), ("Ops", 24, 16), ("Sales", 15, 5)] {
+      _ = type_cell(ann, "{department}/Lima/Q1", lima)
+      _ = type_cell(ann, "{department}/Oslo/Q1", oslo)
+    }
+
+    scene(ann, fay)
+  })
 }

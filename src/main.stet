@@ -16,6 +16,7 @@ import ./admin_removal
 import ./axes
 import ./grid
 import ./total_edits
+import ./total_locks
 import ./state { database }
 
 fn add_routes(edit router: http.Router<Text>) {
@@ -35,6 +36,7 @@ fn add_routes(edit router: http.Router<Text>) {
     axes.add_routes(edit group)
     grid.add_routes(edit group)
     total_edits.add_routes(edit group)
+    total_locks.add_routes(edit group)
   })
 
   router.health("/healthz", () => true)

@@ -6,8 +6,8 @@ import server/request_search
 import server/scenarios { Reply, TestClient, anonymous, kill, main_host, power_loss, start }
 import server/two_worlds
 import ./helpers {
-  add_planner, add_small_grid, logged_in, new_finance, new_manager, numbers, put_lock, type_cell,
-  type_total, with_server,
+  add_planner, add_small_grid, lock_total, logged_in, new_finance, new_manager, numbers, put_lock,
+  type_cell, type_total, unlock_total, with_server,
 }
 
 with scenarios
@@ -217,11 +217,13 @@ fn set_up_team(name: Str) -> Customer {
   _ = put_lock(manager, "{name}/Oslo/Q1", true)
   _ = type_total(finance, "{name}/*/*", 5, finance.get("/grid"))
   _ = put_lock(manager, "{name}/Oslo/Q1", false)
+  _ = lock_total(finance, "{name}/*/*", 5)
+  _ = unlock_total(finance, "{name}/*/*")
   Customer {
     people: [finance, manager],
     staff: [root],
     staff_only: ["/planners/*"],
-    refused: [(manager, "POST PUT /axes/* /total")],
+    refused: [(manager, "POST PUT /axes/* /total /total/lock")],
   }
 }
 

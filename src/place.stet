@@ -70,6 +70,21 @@ pub fn Scope.along(self, axis: Axis) -> Name? {
 
 pub fn Scope.is_one_cell(self) -> Bool { Axis.all.all(axis => @along(axis) is not none) }
 
+// A scope as a table's key, with "" for an axis that's left out. No name is empty.
+pub type ScopeKey = (Text, Text, Text)
+
+pub fn Scope.key(self) -> ScopeKey { (@department else "", @location else "", @quarter else "") }
+
+pub fn Scope.of_key(key: ScopeKey) -> Scope {
+  Scope { department: name_in(key.0), location: name_in(key.1), quarter: name_in(key.2) }
+}
+
+fn name_in(key_part: Text) -> Name? {
+  if key_part.is_empty() { return none }
+  name = Name.of(key_part) else panic("a key is made from names")
+  name
+}
+
 pub fn Scope.covers(self, place: Place) -> Bool {
   claim result == @has(place)
 

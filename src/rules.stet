@@ -2,7 +2,7 @@
 import server/saved_state { Tx }
 import ./access
 import ./cell { Action, Cell, Entry, Version }
-import ./place { Place }
+import ./place { Place, ScopeKey }
 import ./state { State }
 
 // What a change says that it did, if it made a version.
@@ -37,6 +37,22 @@ pub spec fn meets_its_total(before: State, after: State) -> Bool {
 pub spec fn has_new_target(before: State, after: State) -> Bool {
   some(:edit_total(typed)) = new_action(before, after) else return true
   before.people_in(typed.scope) != typed.target
+}
+
+// Whether a total's lock was made or lifted just as the change's action says. It can't be handed
+// on.
+pub fn is_recorded_lock(
+  key: ScopeKey,
+  was: Version?,
+  now: Version?,
+  version: Version,
+  action: Action?,
+) -> Bool {
+  if now is none {
+    return action is some(:unlock_total(total)) and total.key() == key
+  }
+
+  was is none and now == version and action is some(:lock_total(total, _)) and total.key() == key
 }
 
 // What a change did to one cell. `was` is none if it added the cell, and `now` if it removed it.
@@ -75,7 +91,8 @@ fn CellChange.has_origin(self, version: Version, action: Action?) -> Bool {
     some(:add_names) => @was is none and cell.people == 0
     some(:edit_cell(place, _)) => place == @place
     some(:edit_total(typed)) => typed.scope.covers(@place)
-    some(:remove_name(_, _) | :lock(_) | :unlock(_)) | none => false
+    some(:remove_name(_, _) | :lock(_) | :unlock(_) | :lock_total(_, _) | :unlock_total(_))
+      | none => false
   }
 }
 

@@ -7,7 +7,7 @@ import server/saved_state { Tx }
 import server/store
 import ./access
 import ./cell { Action, Cell, Change, Entry, Version }
-import ./place { Axes, Axis, Name, Place, Scope }
+import ./place { Axes, Axis, Name, Place, Scope, ScopeKey }
 import ./rules { CellChange }
 
 pub type State {
@@ -15,7 +15,8 @@ pub type State {
   pub cells: store.Table<Place, Cell> = store.Table(),         // one for each combination of names
   pub changes: store.Table<Int, Change> = store.Table(),       // by version
   pub version: Version = 0,
-  pub removed_admins: store.Table<Text, Moment> = store.Table(),  // when, by case-folded name
+  pub removed_admins: store.Table<Text, Moment> = store.Table(),      // when, by case-folded name
+  pub locked_totals: store.Table<ScopeKey, Version> = store.Table(),  // the change that locked each
 }
 
 pub State is store.Tables
@@ -75,6 +76,21 @@ pub fn State.check_names(self, scope: Scope) {
       fail error.new(404, "the grid has no such {axis}", code: "unknown_name")
     }
   }
+}
+
+// Fails unless the grid has this total.
+pub fn State.check_total(self, total: Scope) {
+  @check_names(total)
+  if @cells.size() == 0 {
+    fail error.conflict("the grid has no cells yet", code: "empty_grid")
+  }
+}
+
+// The change that locked a total.
+pub fn State.total_locked_in(self, total: Scope) -> Version? { @locked_totals.get(total.key()) }
+
+pub fn State.locked_scopes(self) -> List<Scope> {
+  @locked_totals.all().keys().map(key => Scope.of_key(key))
 }
 
 pub fn State.cell(self, place: Place) -> Cell {
@@ -143,7 +159,7 @@ pub State is saved_state.Stored {
   // This runs after every change, whichever route made it. If a rule is broken, nothing is saved.
   fn rules(before: State, after: State, edit tx: Tx) {
     // A new table won't compile until it's listed here.
-    State { names, cells, changes, version, removed_admins } = after
+    State { names, cells, changes, version, removed_admins, locked_totals } = after
     action = rules.new_action(before, after)
 
     by_finance = access.is_finance(tx.role) or names.all_changes(before.names, (_, _, _) => false)
@@ -151,6 +167,10 @@ pub State is saved_state.Stored {
 
     if action is some(:edit_total(_)) {
       tx.guard_rule("only finance types over a total", access.is_finance(tx.role))
+    }
+
+    if action is some(:lock_total(_, _) | :unlock_total(_)) {
+      tx.guard_rule("only finance locks or unlocks a total", access.is_finance(tx.role))
     }
 
     is_fixed = changes.all_old_rows(before.changes, _ => false)
@@ -186,6 +206,13 @@ pub State is saved_state.Stored {
     has_real_view = rules.has_real_view(before, after)
     kept_view = tx.keeps_rule("a total's sender saw a version that exists", has_real_view)
     proved require kept_view
+
+    locks_hold = locked_totals.all_changes(
+      before.locked_totals,
+      (key, was, now) => rules.is_recorded_lock(key, was, now, version, action),
+    )
+    kept_locks = tx.keeps_rule("a total's lock begins and ends by a recorded change", locks_hold)
+    proved require kept_locks
 
     is_final = removed_admins.all_old_rows(before.removed_admins, _ => false)
     kept_removals = tx.keeps_rule("an admin's removal is never forgotten", is_final)

@@ -10,6 +10,10 @@ const edited = Cell { people: 5, set_in: 2, edited_in: 2 }
 const locked = Cell { ..edited, locked_in: 2 }
 const locked_by_bo = Cell { ..edited, locked_in: 1 }
 
+// Of these totals, only the first is locked.
+const agreed = Scope { department: "Ops" }
+const open = Scope { department: "Sales" }
+
 fn State.add_change(edit self, take action: Action, planner: Str = "ann") {
   @version += 1
   @changes.put(@version, Change {
@@ -26,6 +30,7 @@ fn broken_rule(cell: Cell, role: access.Role, make_edit: fn(edit State)) -> Text
   before.add_change(:add_names, "bo")
   before.add_change(:edit_cell(here, cell.people))
   before.cells.put(here, cell)
+  before.locked_totals.put(agreed.key(), 1)
   before.removed_admins.put("root", Moment.epoch())
   var after = copy before, tx = saved_state.fake_tx("ann", Moment.epoch(), role.rank)
   make_edit(edit after)
@@ -164,4 +169,31 @@ test "a total's sender saw a version that exists" {
 test "an admin's removal is never forgotten" {
   expect broken_rule(edited, :admin, state => state.removed_admins.remove("root"))
     == "an admin's removal is never forgotten"
+}
+
+// Returns the rule that stops a change from recording `action` and giving a total this lock.
+fn rule_against_lock(role: access.Role, action: Action, total: Scope, lock: Version?) -> Text? {
+  broken_rule(edited, role, state => {
+    state.add_change(action)
+    state.locked_totals.remove(total.key())
+    if lock is some(version) { state.locked_totals.put(total.key(), version) }
+  })
+}
+
+test "only finance locks or unlocks a total" {
+  rule = "only finance locks or unlocks a total"
+  expect rule_against_lock(:finance, :lock_total(open, 0), open, 3) is none
+  expect rule_against_lock(:manager, :lock_total(open, 0), open, 3) == rule
+  expect rule_against_lock(:finance, :unlock_total(agreed), agreed, none) is none
+  expect rule_against_lock(:manager, :unlock_total(agreed), agreed, none) == rule
+}
+
+test "a total's lock begins and ends by a recorded change" {
+  rule = "a total's lock begins and ends by a recorded change"
+  expect rule_against_lock(:finance, :add_names, open, 3) == rule
+  expect rule_against_lock(:finance, :lock_total(agreed, 0), open, 3) == rule
+  expect rule_against_lock(:finance, :lock_total(open, 0), open, 1) == rule
+  expect rule_against_lock(:finance, :lock_total(agreed, 0), agreed, 3) == rule
+  expect rule_against_lock(:finance, :add_names, agreed, none) == rule
+  expect rule_against_lock(:finance, :unlock_total(open), agreed, none) == rule
 }

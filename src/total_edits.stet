@@ -18,20 +18,24 @@ pub fn add_routes(edit router: http.Router<Text>) {
   router.write("PUT /total", edit_total)
 }
 
-type Target = Int where it >= 0
+pub type Target = Int where it >= 0
 
 // `seen` has no default, since any default would guess at what the sender had seen.
 data Sent is Json { scope: Flat<Scope>, people: Target, seen: SeenView }
 
 data Spread is Json { view: Flat<View>, unseen_edits: List<CellView> }
 
-fn edit_total(finance: Finance, request: Request, sent: Sent) -> Response {
-  // GET /grid takes its names in the query. Ignoring them here would spread a wider total.
+// Fails unless a request names one total, and in its body alone.
+pub fn check_naming(request: Request, total: Scope) {
+  // GET /grid takes its names in the query. Ignoring them here would act on a wider total.
   error.check(not request.target().has('?'), "name the total in the body", code: "unexpected_query")
+  error.check(not total.is_one_cell(), "that's a cell, so use PUT /cell", code: "not_a_total")
+}
 
+fn edit_total(finance: Finance, request: Request, sent: Sent) -> Response {
   seen = Seen { version: sent.seen.version, scope: sent.seen.scope.value }
   typed = TotalEdit { scope: sent.scope.value, target: sent.people, seen }
-  error.check(not typed.scope.is_one_cell(), "that's a cell, so use PUT /cell", code: "not_a_total")
+  check_naming(request, typed.scope)
 
   database.write(request, finance.caller, (state, tx) => {
     // A version from the future, or one lost in a restore, would pass for having seen later edits.
@@ -39,12 +43,8 @@ fn edit_total(finance: Finance, request: Request, sent: Sent) -> Response {
       fail error.conflict("the grid has no such version", code: "unknown_version")
     }
 
-    state.check_names(typed.scope)
+    state.check_total(typed.scope)
     beneath = state.entries(typed.scope)
-    if beneath.is_empty() {
-      fail error.conflict("the grid has no cells yet", code: "empty_grid")
-    }
-
     apply(edit state, tx, typed, beneath) catch Refusal(refusal) {
       return http.json(409, json.encode(obstacles.explain(state, refusal, typed, beneath)))
     }

@@ -2,8 +2,8 @@ import json
 import server/scenarios { Reply, TestClient }
 import ./cell { max_people }
 import ./helpers {
-  add_small_grid, logged_in, new_finance, new_manager, numbers, put_lock, total_numbers, type_cell,
-  type_total, with_server,
+  add_small_grid, logged_in, new_finance, new_manager, numbers, paths, put_lock, total_numbers,
+  type_cell, type_total, with_server,
 }
 
 with scenarios
@@ -65,13 +65,6 @@ test "a total with no room names what's in its way, and changes nothing" {
   })
 }
 
-// The places of the cells in one of a reply's lists.
-fn places(reply: Reply, list: Str) -> List<Text> {
-  List.filled_by(reply.int_at("{list}.size"), i => {
-    ["department", "location", "quarter"].map(axis => reply.text_at("{list}.{i}.{axis}")).join("/")
-  })
-}
-
 test "a cell that's both locked and edited unseen is in both lists, and is counted once" {
   with_plan((ann, fay) => {
     view = fay.get("/grid")
@@ -83,8 +76,8 @@ test "a cell that's both locked and edited unseen is in both lists, and is count
 
     refused = type_total(fay, "Eng/*/*", 34, view)
     expect refused.status() == 409 and refused.int_at("held") == 35
-    expect places(refused, "locks") == ["Eng/Oslo/Q1", "Eng/Oslo/Q2"]
-    expect places(refused, "unseen_edits") == ["Eng/Oslo/Q1"]
+    expect paths(refused, "locks") == ["Eng/Oslo/Q1", "Eng/Oslo/Q2"]
+    expect paths(refused, "unseen_edits") == ["Eng/Oslo/Q1"]
 
     // Unlocking it isn't enough, since Fay still hasn't seen the edit.
     _ = put_lock(fay, "Eng/Oslo/Q1", false)
@@ -101,8 +94,8 @@ test "when unseen edits leave no cell free, they're all named, even one that's z
 
     refused = type_total(fay, "Eng/Oslo/*", 30, view)
     expect refused.status() == 409 and refused.int_at("held") == 20
-    expect places(refused, "locks").is_empty()
-    expect places(refused, "unseen_edits") == ["Eng/Oslo/Q1", "Eng/Oslo/Q2"]
+    expect paths(refused, "locks").is_empty()
+    expect paths(refused, "unseen_edits") == ["Eng/Oslo/Q1", "Eng/Oslo/Q2"]
     expect numbers(type_total(fay, "Eng/Oslo/*", 20, view)) == [0, 20]
   })
 }
@@ -141,7 +134,7 @@ test "a total's existing value is its value now, whatever its sender saw" {
     expect fay.get("/grid").body == before.body
 
     reply = type_total(fay, "Eng/*/*", 100, view)
-    expect numbers(reply) == [44, 27, 29] and places(reply, "unseen_edits") == ["Eng/Pune/Q1"]
+    expect numbers(reply) == [44, 27, 29] and paths(reply, "unseen_edits") == ["Eng/Pune/Q1"]
   })
 }
 

@@ -21,7 +21,7 @@ pub data CellView is Json {
   lock: Stamp?,
 }
 
-pub data TotalView is Json { scope: Flat<Scope>, people: Int, origin: Origin }
+pub data TotalView is Json { scope: Flat<Scope>, people: Int, origin: Origin, lock: Stamp? }
 
 pub type OriginKind = blank | manual | spread | typed | sum
 
@@ -152,7 +152,8 @@ fn of_total(state: State, scope: Scope, sum: Sum) -> TotalView {
     stamp: Flat(stamp(state, sum.set_in)),
   }
 
-  TotalView { scope: Flat(scope), people: sum.people, origin }
+  lock = state.total_locked_in(scope).map(version => stamp(state, version))
+  TotalView { scope: Flat(scope), people: sum.people, origin, lock }
 }
 
 fn cell_origin(state: State, version: Version) -> Origin {
@@ -165,7 +166,8 @@ fn cell_origin(state: State, version: Version) -> Origin {
       stamp: made,
       total: TypedTotal { scope: Flat(typed.scope), people: typed.target },
     }
-    :remove_name(_, _) | :lock(_) | :unlock(_) => panic("this change sets no number")
+    :remove_name(_, _) | :lock(_) | :unlock(_) | :lock_total(_, _) | :unlock_total(_) =>
+      panic("this change sets no number")
   }
 }
 

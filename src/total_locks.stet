@@ -1,0 +1,67 @@
+// The route by which finance locks an agreed total, and unlocks it.
+import error
+import format { Flat }
+import json { Json }
+import server/http { Request, Response }
+import server/saved_state { Tx }
+import server/verbs { Verbs }
+import ./access { Finance }
+import ./place { Scope }
+import ./state { database, State }
+import ./total_edits { Target }
+import ./view
+
+pub fn add_routes(edit router: http.Router<Text>) {
+  // allow(mass-assignment): the sender is meant to choose every part of the scope.
+  router.write("PUT /total/lock", set_lock)
+}
+
+data LockEdit is Json { scope: Flat<Scope>, locked: Bool, people: Target? }
+
+data TotalChanged is Json {
+  error: Text = "total_changed",
+  message: Text = "the total isn't at that number now",
+  people: Int,
+}
+
+fn set_lock(finance: Finance, request: Request, wanted: LockEdit) -> Response {
+  total = wanted.scope.value
+  total_edits.check_naming(request, total)
+  agreed: Target? = if wanted.locked {
+    error.check_field("people", wanted.people, "is needed")
+  } else {
+    none
+  }
+
+  database.write(request, finance.caller, (state, tx) => {
+    state.check_total(total)
+    if agreed is some(people) {
+      lock(edit state, tx, total, people) catch TotalChanged(changed) {
+        return http.json(409, json.encode(changed))
+      }
+    } else {
+      unlock(edit state, tx, total)
+    }
+
+    http.json_of(200, view.of_scope(state, total))
+  })
+}
+
+fn lock(edit state: State, tx: Tx, total: Scope, agreed: Int) {
+  people = state.entries(total).sum(entry => Int(entry.cell.people))
+  if people != agreed { fail TotalChanged { people } }
+
+  if state.total_locked_in(total) is some(version) {
+    if access.holds_lock(tx, state.change(version)) { return }
+    fail error.conflict("the total is locked", code: "locked")
+  }
+
+  version = state.record(tx, :lock_total(total, people))
+  state.locked_totals.insert(total.key(), version)
+}
+
+fn unlock(edit state: State, tx: Tx, total: Scope) {
+  if state.total_locked_in(total) is none { return }
+  _ = state.record(tx, :unlock_total(total))
+  state.locked_totals.remove(total.key())
+}
