@@ -33,6 +33,7 @@ pub spec fn Entry.is_edited_beyond(self, seen: Seen) -> Bool {
   @cell.edited_in is some(version) and not (version <= seen.version and seen.scope.has(@place))
 }
 
+pub data CellEdit { place: Place, people: Headcount }
 pub data TotalEdit { scope: Scope, target: Int, seen: Seen }
 
 pub type Action =

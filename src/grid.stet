@@ -6,9 +6,10 @@ import server/http { Request, Response, SignedIn }
 import server/saved_state { Tx }
 import server/verbs { Verbs }
 import ./access
-import ./cell { Change, Entry, Headcount, Seen }
+import ./cell { CellEdit, Change, Entry, Headcount, Seen }
 import ./place { Place, Scope }
 import ./state { database, State }
+import ./total_locks { TotalLocked }
 import ./view { View }
 
 pub fn add_routes(edit router: http.Router<Text>) {
@@ -28,12 +29,15 @@ fn show(_: SignedIn<Text>, request: Request, scope: Scope) -> View {
   })
 }
 
-data CellEdit is Json { place: Flat<Place>, people: Headcount }
+pub data SentCell is Json { place: Flat<Place>, people: Headcount }
 
-fn edit_cell(caller: SignedIn<Text>, request: Request, typed: CellEdit) -> Response {
+fn edit_cell(caller: SignedIn<Text>, request: Request, typed: SentCell) -> Response {
   place = typed.place.value
   database.write(request, caller, (state, tx) => {
-    type_in(edit state, tx, place, typed.people)
+    type_in(edit state, tx, place, typed.people) catch TotalLocked(refusal) {
+      return http.json(409, json.encode(refusal))
+    }
+
     http.json_of(200, view.of_scope(state, place.scope()))
   })
 }
@@ -51,6 +55,7 @@ fn type_in(edit state: State, tx: Tx, place: Place, people: Headcount) {
 
   var cell = state.cell(place)
   if cell.locked_in is not none { fail locked() }
+  total_locks.check_edits(state, [CellEdit { place, people }])
   version = state.record(tx, :edit_cell(place, people))
   cell.people = people
   cell.set_in = version

@@ -51,6 +51,19 @@ pub fn Place.scope(self) -> Scope {
   Scope { department: @department, location: @location, quarter: @quarter }
 }
 
+// The part that's given by the names that all of these places share.
+pub fn Scope.around(places: [Place]) -> Scope {
+  first = places.first() else return Scope {}
+  var scope = first.scope()
+  for place in places {
+    if place.department != first.department { scope.department = none }
+    if place.location != first.location { scope.location = none }
+    if place.quarter != first.quarter { scope.quarter = none }
+  }
+
+  scope
+}
+
 // All of the cells that have this name.
 pub fn Axis.scope(self, name: Name) -> Scope {
   match self {

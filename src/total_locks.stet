@@ -1,4 +1,4 @@
-// The route by which finance locks an agreed total, and unlocks it.
+// The route by which finance locks an agreed total, and the check that keeps edits from moving it.
 import error
 import format { Flat }
 import json { Json }
@@ -6,10 +6,11 @@ import server/http { Request, Response }
 import server/saved_state { Tx }
 import server/verbs { Verbs }
 import ./access { Finance }
-import ./place { Scope }
+import ./cell { CellEdit }
+import ./place { Place, Scope }
 import ./state { database, State }
 import ./total_edits { Target }
-import ./view
+import ./view { TotalView }
 
 pub fn add_routes(edit router: http.Router<Text>) {
   // allow(mass-assignment): the sender is meant to choose every part of the scope.
@@ -64,4 +65,24 @@ fn unlock(edit state: State, tx: Tx, total: Scope) {
   if state.total_locked_in(total) is none { return }
   _ = state.record(tx, :unlock_total(total))
   state.locked_totals.remove(total.key())
+}
+
+pub data TotalLocked is Json {
+  error: Text = "total_locked",
+  message: Text = "that would change a locked total",
+  locked_totals: List<TotalView>,
+}
+
+// Fails if these edits, taken together, would change a locked total.
+pub fn check_edits(state: State, edits: [CellEdit]) {
+  gains = edits.map(typed => (typed.place, Int(typed.people) - state.cell(typed.place).people))
+  moved = state.locked_scopes().filter(total => gain_beneath(total, gains) != 0)
+  if moved.is_empty() { return }
+
+  edited = Scope.around(edits.map(typed => typed.place))
+  fail TotalLocked { locked_totals: view.of_totals(state, edited, Set.of(moved)) }
+}
+
+fn gain_beneath(total: Scope, gains: [(Place, Int)]) -> Int {
+  gains.sum(((place, gain)) => if total.covers(place) { gain } else { 0 })
 }

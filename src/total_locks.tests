@@ -1,8 +1,8 @@
 import json
 import server/scenarios { Reply, TestClient, power_loss, start }
 import ./helpers {
-  add_planner, lock_total, locks_in, logged_in, new_finance, numbers, refusal, unlock_total,
-  with_company, with_server,
+  add_planner, lock_total, locks_in, logged_in, new_finance, numbers, paths, put_lock, refusal,
+  type_cell, unlock_total, with_company, with_server,
 }
 
 with scenarios
@@ -99,11 +99,12 @@ fn remove_name(finance: TestClient, axis: Str, name: Str) -> Reply {
   finance.post("/axes/remove", json.object().put("axis", axis).put("name", name).finish())
 }
 
-test "a name can't be removed if that would leave a locked total with no cells" {
+test "a locked total covers cells that are added later, and can't be left with none" {
   with_company((_, fay) => {
     _ = lock_total(fay, "*/*/Q2", 0)
     expect refusal(remove_name(fay, "quarter", "Q2")) == "409 name_in_use"
     _ = fay.post("/axes", `{"locations":["Pune"]}`)
+    expect refusal(type_cell(fay, "Eng/Pune/Q2", 1)) == "409 total_locked"
     expect remove_name(fay, "location", "Pune").status() == 200
     _ = unlock_total(fay, "*/*/Q2")
     expect remove_name(fay, "quarter", "Q2").status() == 200
@@ -120,5 +121,32 @@ test "an axis's last name stays while any total is locked" {
     before = root.get("/grid")
     expect refusal(remove_name(root, "location", "Oslo")) == "409 name_in_use"
     expect root.get("/grid").body == before.body
+  })
+}
+
+test "an edit that would change locked totals names just those, as a view shows them" {
+  with_company((ann, fay) => {
+    for (path, people) in [("Eng/*/Q1", 40), ("Ops/*/*", 40), ("*/*/Q1", 100), ("Eng/*/*", 40)] {
+      _ = lock_total(fay, path, people)
+    }
+
+    before = fay.get("/grid")
+    for planner in [ann, fay] {
+      refused = type_cell(planner, "Eng/Lima/Q1", 27)
+      expect refusal(refused) == "409 total_locked"
+      expect paths(refused, "locked_totals") == ["Eng/*/*", "*/*/Q1", "Eng/*/Q1"]
+      expect refused.json_at("locked_totals.0") == before.json_at("totals.1")
+    }
+
+    expect fay.get("/grid").body == before.body
+  })
+}
+
+test "beneath a locked total, a cell's number can still be confirmed, and the cell locked" {
+  with_company((ann, fay) => {
+    _ = lock_total(fay, "Eng/*/Q1", 40)
+    expect type_cell(ann, "Eng/Lima/Q1", 30).int_at("cells.0.last_edit.version") == 9
+    expect put_lock(ann, "Eng/Lima/Q1", true).status() == 200
+    expect refusal(type_cell(ann, "Eng/Lima/Q1", 27)) == "409 locked"
   })
 }

@@ -77,6 +77,12 @@ pub fn of_scope(state: State, shown: Scope) -> View {
   }
 }
 
+// Those of a view's totals that are `wanted`, in the view's order.
+pub fn of_totals(state: State, shown: Scope, wanted: Set<Scope>) -> List<TotalView> {
+  if wanted.is_empty() { return [] }
+  totals_above(state, state.entries(Scope {}), shown).filter(total => wanted.has(total.scope.value))
+}
+
 // Whether the grid has ever been at the version that a view shows.
 pub fn SeenView.is_from(self, state: State) -> Bool {
   @version <= state.version and (@at is none or @at == state.made_at(@version))
