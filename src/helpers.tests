@@ -58,6 +58,11 @@ pub fn type_cell(planner: TestClient, path: Str, people: Int) -> Reply {
   planner.put("/cell", body_for(path).put("people", people).finish())
 }
 
+pub fn type_cells(planner: TestClient, edits: [(Str, Int)]) -> Reply {
+  cells = edits.map(((path, people)) => body_for(path).put("people", people).finish())
+  planner.put("/cells", `{"cells":[` + cells.join(",") + "]}")
+}
+
 // The numbers in a reply's cells, in their order.
 pub fn numbers(reply: Reply) -> List<Int> {
   List.filled_by(reply.int_at("cells.size"), i => reply.int_at("cells.{i}.people"))

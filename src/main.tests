@@ -7,7 +7,7 @@ import server/scenarios { Reply, TestClient, anonymous, kill, main_host, power_l
 import server/two_worlds
 import ./helpers {
   add_planner, add_small_grid, lock_total, logged_in, new_finance, new_manager, numbers, put_lock,
-  type_cell, type_total, unlock_total, with_server,
+  type_cell, type_cells, type_total, unlock_total, with_server,
 }
 
 with scenarios
@@ -217,8 +217,10 @@ fn set_up_team(name: Str) -> Customer {
   _ = put_lock(manager, "{name}/Oslo/Q1", true)
   _ = type_total(finance, "{name}/*/*", 5, finance.get("/grid"))
   _ = put_lock(manager, "{name}/Oslo/Q1", false)
-  _ = lock_total(finance, "{name}/*/*", 5)
-  _ = unlock_total(finance, "{name}/*/*")
+  _ = lock_total(finance, "{name}/Oslo/*", 5)
+  _ = type_cells(manager, [("{name}/Oslo/Q1", 1), ("{name}/Oslo/Q2", 4)])
+  _ = unlock_total(finance, "{name}/Oslo/*")
+  _ = lock_total(finance, "{name}/*/Q2", 4)
   Customer {
     people: [finance, manager],
     staff: [root],

@@ -66,7 +66,7 @@ fn no_room(state: State, message: Str, held: Int, cells: [Entry], seen: Seen) ->
   }
 }
 
-fn locks(state: State, cells: [Entry]) -> List<CellView> {
+pub fn locks(state: State, cells: [Entry]) -> List<CellView> {
   claim every entry in cells {
     if entry.cell.locked_in is not none { view.lists(result, entry.place) }
   }

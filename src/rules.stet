@@ -1,7 +1,7 @@
 // The conditions that `State.rules` puts on every change.
 import server/saved_state { Tx }
 import ./access
-import ./cell { Action, Cell, Entry, Version }
+import ./cell { Action, Cell, CellEdit, Entry, Version }
 import ./place { Place, ScopeKey }
 import ./state { State }
 
@@ -17,8 +17,16 @@ pub fn is_one_step(before: State, after: State) -> Bool {
 }
 
 pub fn marks_its_edit(before: State, after: State) -> Bool {
-  some(:edit_cell(place, people)) = new_action(before, after) else return true
-  after.cells.get(place) is some(cell) and cell.people == people and cell.edited_in == after.version
+  match new_action(before, after) {
+    some(:edit_cell(place, people)) => is_marked(after, CellEdit { place, people })
+    some(:edit_cells(edits)) => edits.all(typed => is_marked(after, typed))
+    else => true
+  }
+}
+
+fn is_marked(after: State, typed: CellEdit) -> Bool {
+  cell = after.cells.get(typed.place) else return false
+  cell.people == typed.people and cell.edited_in == after.version
 }
 
 // A version from the future would pass for having seen every edit.
@@ -89,7 +97,7 @@ fn CellChange.has_origin(self, version: Version, action: Action?) -> Bool {
 
   cell.set_in == version and match action {
     some(:add_names) => @was is none and cell.people == 0
-    some(:edit_cell(place, _)) => place == @place
+    some(:edit_cell(_, _) | :edit_cells(_)) => @is_edited_by(action)
     some(:edit_total(typed)) => typed.scope.covers(@place)
     some(:remove_name(_, _) | :lock(_) | :unlock(_) | :lock_total(_, _) | :unlock_total(_))
       | none => false
@@ -118,7 +126,15 @@ fn CellChange.keeps_lock(self, before: State, tx: Tx, action: Action?) -> Bool {
 
 fn CellChange.keeps_mark(self, action: Action?) -> Bool {
   cell = @now else return true
-  cell.edited_in == @was?.edited_in or (action is some(:edit_cell(place, _)) and place == @place)
+  cell.edited_in == @was?.edited_in or @is_edited_by(action)
+}
+
+fn CellChange.is_edited_by(self, action: Action?) -> Bool {
+  match action {
+    some(:edit_cell(place, _)) => place == @place
+    some(:edit_cells(edits)) => edits.any(typed => typed.place == @place)
+    else => false
+  }
 }
 
 fn CellChange.keeps_unseen_edit(self, action: Action?) -> Bool {

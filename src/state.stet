@@ -132,8 +132,11 @@ pub spec fn State.people_in(self, scope: Scope) -> Int {
   @cells.entries().sum(row => if scope.has(row.0) { Int(row.1.people) } else { 0 })
 }
 
-pub fn State.change(self, version: Version) -> Change {
-  @changes.get(version) else panic("a cell only refers to a change that was recorded")
+pub fn State.change(self, version: Version) -> Change { @read_change(version, change => change) }
+
+// A change may list hundreds of cells, so a view mustn't copy it for each number that it set.
+pub fn State.read_change<R: Owned>(self, version: Version, f: fn(Change) -> R) -> R {
+  @changes.read(version, f) else panic("the grid only refers to a change that was recorded")
 }
 
 // No change made version 0, so it has no time.

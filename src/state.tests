@@ -1,6 +1,6 @@
 // These tests break each rule in `State.rules` on purpose. The routes never do, so nothing else
 // would notice if a rule were weakened or removed.
-import ./cell { Seen, TotalEdit }
+import ./cell { CellEdit, Seen, TotalEdit }
 
 const here = Place { department: "Eng", location: "Oslo", quarter: "Q1" }
 const elsewhere = Place { ..here, quarter: "Q2" }
@@ -102,6 +102,19 @@ test "an edit is saved and marked in its cell" {
     expect rule_against(edited, :manager, :edit_cell(here, 6), cell)
       == "an edit is saved and marked in its cell"
   }
+}
+
+test "a list of edits is saved and marked in each of its cells, and in no other" {
+  (six, other) = (CellEdit { place: here, people: 6 }, CellEdit { place: elsewhere, people: 6 })
+  marked = Cell { people: 6, set_in: 3, edited_in: 3 }
+  rule = "an edit is saved and marked in its cell"
+  expect rule_against(edited, :manager, :edit_cells([six]), marked) is none
+  expect rule_against(edited, :manager, :edit_cells([six]), Cell { ..marked, edited_in: 2 }) == rule
+  expect rule_against(edited, :manager, :edit_cells([six, other]), marked) == rule
+  expect rule_against(edited, :manager, :edit_cells([other]), marked)
+    == "a new number names the change that it came from"
+  expect rule_against(edited, :manager, :edit_cells([other]), Cell { ..edited, edited_in: 3 })
+    == "only an edit of a cell changes its mark"
 }
 
 test "only an edit of a cell changes its mark" {

@@ -150,9 +150,10 @@ pub fn of_cell(state: State, entry: Entry) -> CellView {
 }
 
 fn of_total(state: State, scope: Scope, sum: Sum) -> TotalView {
-  is_typed = state.change(sum.set_in).action is :edit_total(typed)
-    and typed.scope == scope
-    and typed.target == sum.people
+  is_typed = state.read_change(sum.set_in, change => {
+    change.action is :edit_total(typed) and typed.scope == scope and typed.target == sum.people
+  })
+
   origin = Origin {
     kind: if is_typed { :typed } else { :sum },
     stamp: Flat(stamp(state, sum.set_in)),
@@ -164,9 +165,9 @@ fn of_total(state: State, scope: Scope, sum: Sum) -> TotalView {
 
 fn cell_origin(state: State, version: Version) -> Origin {
   made = Flat(stamp(state, version))
-  match state.change(version).action {
+  state.read_change(version, change => match change.action {
     :add_names => Origin { kind: :blank, stamp: made }
-    :edit_cell(_, _) => Origin { kind: :manual, stamp: made }
+    :edit_cell(_, _) | :edit_cells(_) => Origin { kind: :manual, stamp: made }
     :edit_total(typed) => Origin {
       kind: :spread,
       stamp: made,
@@ -174,12 +175,11 @@ fn cell_origin(state: State, version: Version) -> Origin {
     }
     :remove_name(_, _) | :lock(_) | :unlock(_) | :lock_total(_, _) | :unlock_total(_) =>
       panic("this change sets no number")
-  }
+  })
 }
 
 fn stamp(state: State, version: Version) -> Stamp {
-  change = state.change(version)
-  Stamp { version, by: change.planner_name, at: change.at }
+  state.read_change(version, change => Stamp { version, by: change.planner_name, at: change.at })
 }
 
 pub spec fn lists(cells: [CellView], place: Place) -> Bool {

@@ -1,0 +1,62 @@
+// The route that edits several cells in one change, so that people can move within a locked total.
+import error
+import json { Json }
+import server/http { Request, Response, SignedIn }
+import server/saved_state { Tx }
+import server/verbs { Verbs }
+import ./cell { Cell, CellEdit, Entry }
+import ./grid { SentCell }
+import ./obstacles
+import ./place { Scope }
+import ./state { database, State }
+import ./total_locks { TotalLocked }
+import ./view { CellView }
+
+const max_edits = 500
+
+pub fn add_routes(edit router: http.Router<Text>) {
+  // A full list of the longest names takes about half of this, if every character is escaped.
+  router.with(http.Options { max_body: 2 << 20 }, group => {
+    // allow(mass-assignment): a Place is only a key to look up.
+    group.write("PUT /cells", edit_cells)
+  })
+}
+
+type SentCells = List<SentCell> where 1 <= it.size <= max_edits
+data Sent is Json { cells: SentCells }
+
+data CellsLocked is Json {
+  error: Text = "locked",
+  message: Text = "some of the cells are locked",
+  locks: List<CellView>,
+}
+
+fn edit_cells(caller: SignedIn<Text>, request: Request, sent: Sent) -> Response {
+  edits = sent.cells.map(typed => CellEdit { place: typed.place.value, people: typed.people })
+  database.write(request, caller, (state, tx) => {
+    type_in(edit state, tx, edits) catch failure {
+      match failure {
+        CellsLocked(refusal) => return http.json(409, json.encode(refusal))
+        TotalLocked(refusal) => return http.json(409, json.encode(refusal))
+        error.Error(other) => fail other
+      }
+    }
+
+    http.json_of(200, view.of_scope(state, Scope.around(edits.map(typed => typed.place))))
+  })
+}
+
+fn type_in(edit state: State, tx: Tx, edits: List<CellEdit>) {
+  places = edits.map(typed => typed.place)
+  error.check(Set.of(places).size == places.size, "a cell is listed twice", code: "repeated_cell")
+
+  entries = places.map(place => Entry { place, cell: state.cell(place) })
+  locks = obstacles.locks(state, entries).sorted_by(cell => cell.place.value)
+  if not locks.is_empty() { fail CellsLocked { locks } }
+  total_locks.check_edits(state, edits)
+
+  version = state.record(tx, :edit_cells(edits))
+  for typed in edits {
+    state.cells.put(typed.place, Cell { people: typed.people, set_in: version, edited_in: version })
+  }
+}
