@@ -2,9 +2,11 @@
 import error
 import json { Json }
 import ./cell { Entry, Seen, TotalEdit, max_people }
+import ./holds { Holds }
+import ./place { Scope }
 import ./spread { Refusal }
 import ./state { State }
-import ./view { CellView }
+import ./view { CellView, TotalView }
 
 pub data NoRoom is Json {
   error: Text = "no_room",
@@ -12,14 +14,21 @@ pub data NoRoom is Json {
   held: Int,
   locks: List<CellView>,
   unseen_edits: List<CellView>,
+  locked_totals: List<TotalView>,
 }
 
-pub fn explain(state: State, refusal: Refusal, typed: TotalEdit, beneath: [Entry]) -> NoRoom {
+pub fn explain(
+  state: State,
+  refusal: Refusal,
+  typed: TotalEdit,
+  beneath: [Entry],
+  holds: Holds,
+) -> NoRoom {
   proved require state.is_listed_by(beneath, typed.scope) and not beneath.is_empty()
-  proved require typed.target >= 0 and refusal.is_true_of(beneath, typed.target, typed.seen)
+  proved require typed.target >= 0 and refusal.is_true_of(beneath, typed.target, holds)
 
   claim fails == (refusal is :too_many)
-  claim if succeeds { result.held == spread.kept_people(beneath, typed.seen) }
+  claim if succeeds { result.held == spread.kept_people(beneath, holds) }
 
   // Each list has just the cells that are in the way for its reason, as they're stored.
   claim if succeeds {
@@ -27,7 +36,7 @@ pub fn explain(state: State, refusal: Refusal, typed: TotalEdit, beneath: [Entry
       is_in_way = entry.cell.people > 0 or typed.target > result.held
       view.lists(result.locks, entry.place) == (is_in_way and entry.cell.locked_in is not none)
         and view.lists(result.unseen_edits, entry.place)
-          == (is_in_way and entry.is_edited_beyond(typed.seen))
+          == (is_in_way and entry.is_edited_beyond(holds.seen))
     }
   }
 
@@ -38,18 +47,19 @@ pub fn explain(state: State, refusal: Refusal, typed: TotalEdit, beneath: [Entry
   }
 
   // The sender is never refused with nothing to unlock or to look at.
-  claim if succeeds { result.locks.size + result.unseen_edits.size > 0 }
+  claim if succeeds {
+    result.locks.size + result.unseen_edits.size + result.locked_totals.size > 0
+  }
 
-  seen = typed.seen
   match refusal {
     :below_held(held) => {
       // Freeing a cell that's already zero wouldn't make any room.
       blockers = beneath.filter(entry => entry.cell.people > 0)
       message = "locks and unseen edits already hold more people than that"
-      no_room(state, message, held, blockers, seen)
+      no_room(state, message, held, blockers, holds)
     }
     :all_held(held) =>
-      no_room(state, "every cell is locked or has an unseen edit", held, beneath, seen)
+      no_room(state, "every cell is locked or has an unseen edit", held, beneath, holds)
     :too_many => fail error.bad_request(
       "a total can spread at most {max_people} people",
       code: "too_many_people",
@@ -57,12 +67,14 @@ pub fn explain(state: State, refusal: Refusal, typed: TotalEdit, beneath: [Entry
   }
 }
 
-fn no_room(state: State, message: Str, held: Int, cells: [Entry], seen: Seen) -> NoRoom {
+fn no_room(state: State, message: Str, held: Int, cells: [Entry], holds: Holds) -> NoRoom {
+  holders = Set.of(cells.flat_map(entry => holds.totals_over(entry.place)))
   NoRoom {
     message,
     held,
     locks: locks(state, cells),
-    unseen_edits: unseen_edits(state, cells, seen),
+    unseen_edits: unseen_edits(state, cells, holds.seen),
+    locked_totals: view.of_totals(state, Scope {}, holders),
   }
 }
 

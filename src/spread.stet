@@ -1,25 +1,22 @@
 // Works out what the cells beneath a total become when someone types over it.
-import ./cell { Entry, Headcount, Seen, max_people }
+import ./cell { Entry, Headcount, max_people }
+import ./holds { Holds }
 
 pub type Refusal =
   | below_held(held: Int)  // The held cells alone have more people than the target.
   | all_held(held: Int)    // No cell is free to take the difference.
   | too_many               // The free cells would share more people than one of them can have.
 
-// A held cell keeps its number, and the others are free.
-pub fn is_held(entry: Entry, seen: Seen) -> Bool {
-  entry.cell.locked_in is not none or entry.has_unseen_edit(seen)
-}
-
 // Returns a new number for each cell, so that they add up to `target`. The free cells share what
 // the held ones leave, in proportion to their present numbers, or equally if those are all zero.
-pub fn spread(entries: [Entry], target: Int, seen: Seen) -> List<Headcount> {
+pub fn spread(entries: [Entry], target: Int, holds: Holds) -> List<Headcount> {
   claim if succeeds { result.size == entries.size and result.sum() == target }
 
-  // A locked cell, and one that was edited later than or outside of what was seen, is left alone.
+  // A cell is left alone if it's locked, is held by a locked total, or has an edit that wasn't
+  // seen.
   claim if succeeds {
     every i, entry in entries {
-      if must_keep(entry, seen) { result[i] == entry.cell.people }
+      if holds.must_keep(entry) { result[i] == entry.cell.people }
     }
   }
 
@@ -31,31 +28,31 @@ pub fn spread(entries: [Entry], target: Int, seen: Seen) -> List<Headcount> {
   // Any other target is refused just when there's no room for it.
   claim if target != people_in(entries) {
     fails
-      == (not (0 <= target - kept_people(entries, seen) <= max_people)
-        or every entry in entries { must_keep(entry, seen) })
+      == (not (0 <= target - kept_people(entries, holds) <= max_people)
+        or every entry in entries { holds.must_keep(entry) })
   }
 
-  claim if fails refusal { refusal.is_true_of(entries, target, seen) }
+  claim if fails refusal { refusal.is_true_of(entries, target, holds) }
 
   // Each free cell is less than one person away from its exact share.
   claim if succeeds {
     every i, entry in entries {
-      if not must_keep(entry, seen) and free_people(entries, seen) > 0 {
+      if not holds.must_keep(entry) and free_people(entries, holds) > 0 {
         is_share(
           result[i],
-          target - kept_people(entries, seen),
+          target - kept_people(entries, holds),
           entry.cell.people,
-          free_people(entries, seen),
+          free_people(entries, holds),
         )
       }
     }
   }
 
   // If the free cells are all zero, they end up within one person of each other.
-  claim if succeeds and free_people(entries, seen) == 0 {
+  claim if succeeds and free_people(entries, holds) == 0 {
     every i, a in entries {
       every j, b in entries {
-        if not must_keep(a, seen) and not must_keep(b, seen) { result[i] <= result[j] + 1 }
+        if not holds.must_keep(a) and not holds.must_keep(b) { result[i] <= result[j] + 1 }
       }
     }
   }
@@ -74,26 +71,32 @@ pub fn spread(entries: [Entry], target: Int, seen: Seen) -> List<Headcount> {
   current = entries.sum(entry => Int(entry.cell.people))
   if target == current { return entries.map(entry => entry.cell.people) }
 
-  held = entries.sum(entry => if is_held(entry, seen) { Int(entry.cell.people) } else { 0 })
+  is_held = entries.map(entry => holds.has(entry))
+  var held = 0
+  for index, entry in entries {
+    if is_held[index] { held += entry.cell.people }
+  }
+
   if target < held { fail Refusal.below_held(held) }
-  if entries.all(entry => is_held(entry, seen)) { fail Refusal.all_held(held) }
+  if not is_held.has(false) { fail Refusal.all_held(held) }
   room = Headcount.of(target - held) else fail Refusal.too_many
 
-  weights = entries.map(entry => weight(entry, seen, is_even: current == held))
-  prove current == people_in(entries) and held == kept_people(entries, seen)
+  is_even = current == held
+  weights = List.filled_by(entries.size, i => weight(entries[i], is_held[i], is_even))
+  prove current == people_in(entries) and held == kept_people(entries, holds)
   prove if current != held { weights.sum() == current - held }
   shares = share_out(room, weights)
   var numbers = List<Headcount>()
   for index, entry in entries {
     invariant numbers.size == index and every i in 0..index {
-      numbers[i] == if must_keep(entries[i], seen) { entries[i].cell.people } else { shares[i] }
+      numbers[i] == if holds.must_keep(entries[i]) { entries[i].cell.people } else { shares[i] }
     }
 
-    numbers.push(if is_held(entry, seen) { entry.cell.people } else { shares[index] })
+    numbers.push(if is_held[index] { entry.cell.people } else { shares[index] })
   }
 
   prove every i, entry in entries {
-    if not must_keep(entry, seen) and current > held {
+    if not holds.must_keep(entry) and current > held {
       is_share(numbers[i], room, entry.cell.people, current - held)
     }
   }
@@ -101,8 +104,8 @@ pub fn spread(entries: [Entry], target: Int, seen: Seen) -> List<Headcount> {
   numbers
 }
 
-fn weight(entry: Entry, seen: Seen, is_even: Bool) -> Int {
-  if is_held(entry, seen) { 0 } else if is_even { 1 } else { entry.cell.people }
+fn weight(entry: Entry, is_held: Bool, is_even: Bool) -> Int {
+  if is_held { 0 } else if is_even { 1 } else { entry.cell.people }
 }
 
 type Whole = Decimal(0)
@@ -118,30 +121,25 @@ fn share_out(people: Headcount, weights: [Int]) -> List<Headcount> {
   shares.map(share => share.units)
 }
 
-// The claims' own words for `is_held`, so that a slip in one isn't also in the other.
-pub spec fn must_keep(entry: Entry, seen: Seen) -> Bool {
-  entry.cell.locked_in is not none or entry.is_edited_beyond(seen)
-}
-
-pub spec fn Refusal.is_true_of(self, entries: [Entry], target: Int, seen: Seen) -> Bool {
-  kept = kept_people(entries, seen)
+pub spec fn Refusal.is_true_of(self, entries: [Entry], target: Int, holds: Holds) -> Bool {
+  kept = kept_people(entries, holds)
   match self {
     :below_held(held) => held == kept and target < kept
     :all_held(held) => held == kept
       and target > kept
-      and every entry in entries { must_keep(entry, seen) }
+      and every entry in entries { holds.must_keep(entry) }
     :too_many => target - kept > max_people
   }
 }
 
 pub spec fn people_in(entries: [Entry]) -> Int { entries.sum(entry => Int(entry.cell.people)) }
 
-pub spec fn kept_people(entries: [Entry], seen: Seen) -> Int {
-  entries.sum(entry => if must_keep(entry, seen) { Int(entry.cell.people) } else { 0 })
+pub spec fn kept_people(entries: [Entry], holds: Holds) -> Int {
+  entries.sum(entry => if holds.must_keep(entry) { Int(entry.cell.people) } else { 0 })
 }
 
-spec fn free_people(entries: [Entry], seen: Seen) -> Int {
-  people_in(entries) - kept_people(entries, seen)
+spec fn free_people(entries: [Entry], holds: Holds) -> Int {
+  people_in(entries) - kept_people(entries, holds)
 }
 
 // Whether `share` is `people * part / whole`, rounded up or down.

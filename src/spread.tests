@@ -1,8 +1,8 @@
-import ./cell { Cell }
+import ./cell { Cell, Seen }
 import ./place { Place, Scope }
 
-// The sender saw the whole grid at version 5.
-const seen = Seen { version: 5, scope: Scope {} }
+// The sender saw the whole grid at version 5, and no total is locked.
+const seen = Holds { seen: Seen { version: 5, scope: Scope {} } }
 
 fn free(people: Headcount) -> Cell { Cell { people, set_in: 1 } }
 fn locked(people: Headcount) -> Cell { Cell { people, set_in: 1, locked_in: 2 } }
@@ -50,7 +50,7 @@ test "a lock and an edit that's newer than what was seen are held" {
 }
 
 test "an edit outside the part that was seen is held, however old" {
-  saw_q1 = Seen { version: 5, scope: Scope { quarter: "Q1" } }
+  saw_q1 = Holds { seen: Seen { version: 5, scope: Scope { quarter: "Q1" } } }
   expect spread(row([edited(10, 2), edited(10, 2), free(10)]), 50, saw_q1) == [20, 10, 20]
 }
 

@@ -7,6 +7,7 @@ import server/saved_state { Tx }
 import server/verbs { Verbs }
 import ./access { Finance }
 import ./cell { Cell, Entry, Headcount, Seen, TotalEdit }
+import ./holds { Holds }
 import ./obstacles
 import ./place { Place, Scope }
 import ./spread { Refusal }
@@ -45,8 +46,9 @@ fn edit_total(finance: Finance, request: Request, sent: Sent) -> Response {
 
     state.check_total(typed.scope)
     beneath = state.entries(typed.scope)
-    apply(edit state, tx, typed, beneath) catch Refusal(refusal) {
-      return http.json(409, json.encode(obstacles.explain(state, refusal, typed, beneath)))
+    holds = Holds { seen, totals: Set.of(state.locked_scopes()) }
+    apply(edit state, tx, typed, beneath, holds) catch Refusal(refusal) {
+      return http.json(409, json.encode(obstacles.explain(state, refusal, typed, beneath, holds)))
     }
 
     view = Flat(view.of_scope(state, typed.scope))
@@ -54,7 +56,7 @@ fn edit_total(finance: Finance, request: Request, sent: Sent) -> Response {
   })
 }
 
-fn apply(edit state: State, tx: Tx, typed: TotalEdit, beneath: [Entry]) {
+fn apply(edit state: State, tx: Tx, typed: TotalEdit, beneath: [Entry], holds: Holds) {
   proved require state.is_listed_by(beneath, typed.scope)
   proved require spread.people_in(beneath) == state.people_in(typed.scope)
 
@@ -68,11 +70,11 @@ fn apply(edit state: State, tx: Tx, typed: TotalEdit, beneath: [Entry]) {
   }
 
   // It saves just what `spread` works out, so all of that function's claims are true of the store.
-  claim if spread.spread(beneath, typed.target, typed.seen) returns shares {
+  claim if spread.spread(beneath, typed.target, holds) returns shares {
     succeeds and every i, entry in beneath { saved_people(state, entry.place) == shares[i] }
   }
 
-  claim keeps_held_cells(old state, state, typed.seen)
+  claim keeps_held_cells(old state, state, holds)
   claim state.version == (old state).version
     or state.changes.row(state.version)?.action == :edit_total(typed)
 
@@ -82,9 +84,9 @@ fn apply(edit state: State, tx: Tx, typed: TotalEdit, beneath: [Entry]) {
   }
 
   claim if fails { identical(state, old state) }
-  claim if fails refusal { refusal.is_true_of(beneath, typed.target, typed.seen) }
+  claim if fails refusal { refusal.is_true_of(beneath, typed.target, holds) }
 
-  numbers = spread.spread(beneath, typed.target, typed.seen)
+  numbers = spread.spread(beneath, typed.target, holds)
   if numbers == beneath.map(entry => entry.cell.people) { return }
 
   _ = state.record(tx, :edit_total(typed))
@@ -145,9 +147,9 @@ spec fn is_renumbered(before: State, after: State, place: Place) -> Bool {
 
 spec fn saved_people(state: State, place: Place) -> Int { state.cells.row(place)?.people else 0 }
 
-spec fn keeps_held_cells(before: State, after: State, seen: Seen) -> Bool {
+spec fn keeps_held_cells(before: State, after: State, holds: Holds) -> Bool {
   every place: Place {
-    if before.cells.row(place) is some(cell) and spread.must_keep(Entry { place, cell }, seen) {
+    if before.cells.row(place) is some(cell) and holds.must_keep(Entry { place, cell }) {
       after.cells.row(place) == cell
     }
   }
