@@ -4,6 +4,7 @@ import json { Json }
 import ./cell { Entry, Seen, TotalEdit, max_people }
 import ./holds { Holds }
 import ./place { Scope }
+import ./reach { Blocked, Reach }
 import ./spread { Refusal }
 import ./state { State }
 import ./view { CellView, TotalView }
@@ -17,33 +18,17 @@ pub data NoRoom is Json {
   locked_totals: List<TotalView>,
 }
 
-pub fn explain(
-  state: State,
-  refusal: Refusal,
-  typed: TotalEdit,
-  beneath: [Entry],
-  holds: Holds,
-) -> NoRoom {
-  proved require state.is_listed_by(beneath, typed.scope) and not beneath.is_empty()
-  proved require typed.target >= 0 and refusal.is_true_of(beneath, typed.target, holds)
+pub fn explain(state: State, blocked: Blocked, typed: TotalEdit, reach: Reach) -> NoRoom {
+  proved require reach.is_of(state, typed) and not reach.beneath.is_empty()
+  proved require typed.target >= 0 and blocked.is_true_of(reach, typed.target)
 
-  claim fails == (refusal is :too_many)
-  claim if succeeds { result.held == spread.kept_people(beneath, holds) }
-
-  // Each list has just the cells that are in the way for its reason, as they're stored.
-  claim if succeeds {
-    every entry in beneath {
-      is_in_way = entry.cell.people > 0 or typed.target > result.held
-      view.lists(result.locks, entry.place) == (is_in_way and entry.cell.locked_in is not none)
-        and view.lists(result.unseen_edits, entry.place)
-          == (is_in_way and entry.is_edited_beyond(holds.seen))
-    }
+  claim fails == (blocked is :beneath(:too_many) | :rest(:too_many))
+  claim if succeeds and blocked is :beneath(_) {
+    result.describes(state, reach.beneath, typed.target, reach.holds)
   }
 
-  claim if succeeds {
-    every cell in result.locks + result.unseen_edits {
-      typed.scope.has(cell.place.value) and cell.is_stored_in(state)
-    }
+  claim if succeeds and blocked is :rest(_) {
+    result.describes(state, reach.rest, reach.left_for_rest(typed.target), reach.holds)
   }
 
   // The sender is never refused with nothing to unlock or to look at.
@@ -51,30 +36,57 @@ pub fn explain(
     result.locks.size + result.unseen_edits.size + result.locked_totals.size > 0
   }
 
-  match refusal {
-    :below_held(held) => {
-      // Freeing a cell that's already zero wouldn't make any room.
-      blockers = beneath.filter(entry => entry.cell.people > 0)
-      message = "locks and unseen edits already hold more people than that"
-      no_room(state, message, held, blockers, holds)
+  match blocked {
+    :beneath(refusal) => describe(state, refusal, reach.beneath, reach, [])
+    :rest(refusal) => NoRoom {
+      ..describe(state, refusal, reach.rest, reach, reach.above),
+      message: "a total above it is locked, and the rest can't make up the difference",
     }
-    :all_held(held) =>
-      no_room(state, "every cell is locked or has an unseen edit", held, beneath, holds)
+  }
+}
+
+// Whether it has the people who are held among `cells`, and each list has just those of them that
+// are in the way for its reason, as they're stored.
+spec fn NoRoom.describes(self, state: State, cells: [Entry], target: Int, holds: Holds) -> Bool {
+  @held == spread.kept_people(cells, holds)
+    and (every entry in cells {
+      is_in_way = entry.cell.people > 0 or target > @held
+      view.lists(@locks, entry.place) == (is_in_way and entry.cell.locked_in is not none)
+        and view.lists(@unseen_edits, entry.place)
+          == (is_in_way and entry.is_edited_beyond(holds.seen))
+    })
+    and every cell in @locks + @unseen_edits {
+      cell.is_stored_in(state) and any entry in cells { entry.place == cell.place.value }
+    }
+}
+
+fn describe(
+  state: State,
+  refusal: Refusal,
+  cells: [Entry],
+  reach: Reach,
+  above: [Scope],
+) -> NoRoom {
+  (held, message) = match refusal {
+    :below_held(people) => (people, "locks and unseen edits already hold more people than that")
+    :all_held(people) => (people, "every cell is locked or has an unseen edit")
     :too_many => fail error.bad_request(
       "a total can spread at most {max_people} people",
       code: "too_many_people",
     )
   }
-}
 
-fn no_room(state: State, message: Str, held: Int, cells: [Entry], holds: Holds) -> NoRoom {
-  holders = Set.of(cells.flat_map(entry => holds.totals_over(entry.place)))
+  // If too many are held, freeing a cell that's already zero wouldn't make any room.
+  blockers = cells.filter(entry => entry.cell.people > 0 or refusal is :all_held(_))
+  var in_way = Set.of(above)
+  for entry in blockers { in_way.extend(reach.holds.totals_over(entry.place)) }
+
   NoRoom {
     message,
     held,
-    locks: locks(state, cells),
-    unseen_edits: unseen_edits(state, cells, holds.seen),
-    locked_totals: view.of_totals(state, Scope {}, holders),
+    locks: locks(state, blockers),
+    unseen_edits: unseen_edits(state, blockers, reach.holds.seen),
+    locked_totals: view.of_totals(state, reach.part, in_way),
   }
 }
 

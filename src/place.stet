@@ -83,6 +83,14 @@ pub fn Scope.along(self, axis: Axis) -> Name? {
 
 pub fn Scope.is_one_cell(self) -> Bool { Axis.all.all(axis => @along(axis) is not none) }
 
+// Whether it has fewer names than `other`, all of which that has.
+pub fn Scope.is_above(self, other: Scope) -> Bool {
+  self != other
+    and (@department is none or @department == other.department)
+    and (@location is none or @location == other.location)
+    and (@quarter is none or @quarter == other.quarter)
+}
+
 // A scope as a table's key, with "" for an axis that's left out. No name is empty.
 pub type ScopeKey = (Text, Text, Text)
 

@@ -2,7 +2,8 @@
 import server/saved_state { Tx }
 import ./access
 import ./cell { Action, Cell, CellEdit, Entry, Version }
-import ./place { Place, ScopeKey }
+import ./place { Place, Scope, ScopeKey }
+import ./reach
 import ./state { State }
 
 // What a change says that it did, if it made a version.
@@ -63,6 +64,12 @@ pub fn is_recorded_lock(
   was is none and now == version and action is some(:lock_total(total, _)) and total.key() == key
 }
 
+// The part of the grid in which a typed total may change numbers.
+pub fn reach_of(before: State, action: Action?) -> Scope? {
+  some(:edit_total(typed)) = action else return none
+  reach.part_for(typed.scope, before.locked_scopes())
+}
+
 // What a change did to one cell. `was` is none if it added the cell, and `now` if it removed it.
 pub data CellChange { place: read Place, was: Cell?, now: Cell? }
 
@@ -73,8 +80,12 @@ pub fn CellChange.broken_rule(
   tx: Tx,
   version: Version,
   action: Action?,
+  reached: Scope?,
 ) -> Literal? {
-  if not @has_origin(version, action) { return "a new number names the change that it came from" }
+  if not @has_origin(version, action, reached) {
+    return "a new number names the change that it came from"
+  }
+
   if not @keeps_locked_number() { return "a locked cell keeps its number" }
   if not @keeps_people() { return "only a cell with no people is removed" }
   if not @signs_new_lock(version, action) { return "a new lock is its maker's" }
@@ -91,14 +102,14 @@ pub fn CellChange.broken_rule(
 }
 
 // Without this, a route could get round the rules for totals by recording some other action.
-fn CellChange.has_origin(self, version: Version, action: Action?) -> Bool {
+fn CellChange.has_origin(self, version: Version, action: Action?, reached: Scope?) -> Bool {
   cell = @now else return true
   if @was?.people == cell.people and @was?.set_in == cell.set_in { return true }
 
   cell.set_in == version and match action {
     some(:add_names) => @was is none and cell.people == 0
     some(:edit_cell(_, _) | :edit_cells(_)) => @is_edited_by(action)
-    some(:edit_total(typed)) => typed.scope.covers(@place)
+    some(:edit_total(_)) => reached is some(scope) and scope.covers(@place)
     some(:remove_name(_, _) | :lock(_) | :unlock(_) | :lock_total(_, _) | :unlock_total(_))
       | none => false
   }

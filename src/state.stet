@@ -89,6 +89,10 @@ pub fn State.check_total(self, total: Scope) {
 // The change that locked a total.
 pub fn State.total_locked_in(self, total: Scope) -> Version? { @locked_totals.get(total.key()) }
 
+pub spec fn State.has_locked(self, total: Scope) -> Bool {
+  @locked_totals.row(total.key()) is not none
+}
+
 pub fn State.locked_scopes(self) -> List<Scope> {
   @locked_totals.all().keys().map(key => Scope.of_key(key))
 }
@@ -192,10 +196,11 @@ pub State is saved_state.Stored {
     kept_step = tx.keeps_rule("the version goes up by one recorded change at a time", is_one_step)
     proved require kept_step
 
+    reach = rules.reach_of(before, action)
     var cell_rule: Literal = "each cell keeps its rules"
     cells_hold = cells.all_changes(before.cells, (place, was, now) => {
-      cell_rule =
-        CellChange { place, was, now }.broken_rule(before, tx, version, action) else return true
+      cell_rule = CellChange { place, was, now }.broken_rule(before, tx, version, action, reach)
+        else return true
       false
     })
 

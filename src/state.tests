@@ -95,6 +95,13 @@ test "a number can't come from a change that's about something else" {
     == "a new number names the change that it came from"
 }
 
+test "a total changes a cell outside itself only if that's beneath every locked total above it" {
+  seen = Seen { version: 2, scope: Scope {} }
+  typed = TotalEdit { scope: Scope { ..agreed, quarter: "Q1" }, target: 6, seen }
+  expect rule_against(edited, :finance, :edit_total(typed), Cell { ..edited, people: 6, set_in: 3 })
+    == "a new number names the change that it came from"
+}
+
 test "an edit is saved and marked in its cell" {
   marked = Cell { people: 6, set_in: 3, edited_in: 3 }
   expect rule_against(edited, :manager, :edit_cell(here, 6), marked) is none

@@ -10,7 +10,8 @@ import ./cell { Cell, Entry, Headcount, Seen, TotalEdit }
 import ./holds { Holds }
 import ./obstacles
 import ./place { Place, Scope }
-import ./spread { Refusal }
+import ./reach { Blocked, Reach }
+import ./spread
 import ./state { database, State }
 import ./view { CellView, SeenView, View }
 
@@ -45,36 +46,39 @@ fn edit_total(finance: Finance, request: Request, sent: Sent) -> Response {
     }
 
     state.check_total(typed.scope)
-    beneath = state.entries(typed.scope)
-    holds = Holds { seen, totals: Set.of(state.locked_scopes()) }
-    apply(edit state, tx, typed, beneath, holds) catch Refusal(refusal) {
-      return http.json(409, json.encode(obstacles.explain(state, refusal, typed, beneath, holds)))
+    reach = Reach.of(state, typed)
+    apply(edit state, tx, typed, reach) catch Blocked(blocked) {
+      return http.json(409, json.encode(obstacles.explain(state, blocked, typed, reach)))
     }
 
-    view = Flat(view.of_scope(state, typed.scope))
-    http.json_of(200, Spread { view, unseen_edits: obstacles.unseen_edits(state, beneath, seen) })
+    own_edits = obstacles.unseen_edits(state, reach.beneath, seen)
+    other_edits = obstacles.unseen_edits(state, reach.rest, seen)
+    unseen_edits = (own_edits + other_edits).sorted_by(cell => cell.place.value)
+    http.json_of(200, Spread { view: Flat(view.of_scope(state, reach.part)), unseen_edits })
   })
 }
 
-fn apply(edit state: State, tx: Tx, typed: TotalEdit, beneath: [Entry], holds: Holds) {
-  proved require state.is_listed_by(beneath, typed.scope)
-  proved require spread.people_in(beneath) == state.people_in(typed.scope)
+fn apply(edit state: State, tx: Tx, typed: TotalEdit, reach: Reach) {
+  proved require reach.is_of(state, typed)
 
-  // The stored cells beneath the total add up to the target, and no other cell changes.
+  // The stored cells beneath the total add up to the target, and no cell changes but those and the
+  // rest.
   claim if succeeds { state.people_in(typed.scope) == typed.target }
   claim every place: Place {
     state.cells.row(place) == (old state).cells.row(place)
-      or (typed.scope.has(place)
+      or (reach.part.has(place)
         and state.version > (old state).version
         and is_renumbered(old state, state, place))
   }
 
   // It saves just what `spread` works out, so all of that function's claims are true of the store.
-  claim if spread.spread(beneath, typed.target, holds) returns shares {
-    succeeds and every i, entry in beneath { saved_people(state, entry.place) == shares[i] }
+  claim if spread.spread(reach.beneath, typed.target, reach.holds) returns shares {
+    if spread.spread(reach.rest, reach.rest_target(typed.target), reach.holds) returns others {
+      succeeds and are_saved(state, reach.beneath, shares) and are_saved(state, reach.rest, others)
+    }
   }
 
-  claim keeps_held_cells(old state, state, holds)
+  claim keeps_held_cells(old state, state, reach.holds)
   claim state.version == (old state).version
     or state.changes.row(state.version)?.action == :edit_total(typed)
 
@@ -84,13 +88,18 @@ fn apply(edit state: State, tx: Tx, typed: TotalEdit, beneath: [Entry], holds: H
   }
 
   claim if fails { identical(state, old state) }
-  claim if fails refusal { refusal.is_true_of(beneath, typed.target, holds) }
+  claim if fails blocked { blocked.is_true_of(reach, typed.target) }
 
-  numbers = spread.spread(beneath, typed.target, holds)
+  Reach { beneath, rest, holds, .. } = reach
+  numbers = spread.spread(beneath, typed.target, holds) catch why { fail Blocked.beneath(why) }
   if numbers == beneath.map(entry => entry.cell.people) { return }
+
+  rest_target = reach.rest_target(typed.target)
+  rest_numbers = spread.spread(rest, rest_target, holds) catch why { fail Blocked.rest(why) }
 
   _ = state.record(tx, :edit_total(typed))
   save(edit state, beneath, numbers)
+  save(edit state, rest, rest_numbers)
 }
 
 // A cell whose number stays the same keeps its origin too.
@@ -146,6 +155,11 @@ spec fn is_renumbered(before: State, after: State, place: Place) -> Bool {
 }
 
 spec fn saved_people(state: State, place: Place) -> Int { state.cells.row(place)?.people else 0 }
+
+spec fn are_saved(state: State, entries: [Entry], numbers: [Headcount]) -> Bool {
+  numbers.size == entries.size
+    and every i, entry in entries { saved_people(state, entry.place) == numbers[i] }
+}
 
 spec fn keeps_held_cells(before: State, after: State, holds: Holds) -> Bool {
   every place: Place {

@@ -1,0 +1,85 @@
+// Which cells a typed total may change: its own, and the rest, which make up the difference so that
+// the locked totals above it keep their numbers.
+import ./cell { Entry, TotalEdit }
+import ./holds { Holds }
+import ./place { Place, Scope }
+import ./spread { Refusal }
+import ./state { State }
+
+pub data Reach {
+  above: List<Scope>,  // The locked totals above the typed one. All of the others are in `holds`.
+  holds: Holds,
+  part: Scope,  // Its cells are those of `beneath` and `rest`.
+  beneath: List<Entry>,
+  rest: List<Entry>,
+}
+
+// Which of the two spreads was refused, and why.
+pub type Blocked = beneath(Refusal) | rest(Refusal)
+
+pub fn Reach.of(state: State, typed: TotalEdit) -> Reach {
+  locked = state.locked_scopes()
+  others = locked.filter(total => not total.is_above(typed.scope))
+  part = part_for(typed.scope, locked)
+  cells = state.entries(part)
+  Reach {
+    above: locked.filter(total => total.is_above(typed.scope)),
+    holds: Holds { seen: typed.seen, totals: Set.of(others) },
+    part,
+    beneath: cells.filter(entry => typed.scope.covers(entry.place)),
+    rest: cells.filter(entry => not typed.scope.covers(entry.place)),
+  }
+}
+
+// The part that's beneath every locked total above `typed`, or just `typed` if there are none.
+pub fn part_for(typed: Scope, locked: [Scope]) -> Scope {
+  above = locked.filter(total => total.is_above(typed))
+  if above.is_empty() { return typed }
+
+  var shared = typed
+  if above.all(total => total.department is none) { shared.department = none }
+  if above.all(total => total.location is none) { shared.location = none }
+  if above.all(total => total.quarter is none) { shared.quarter = none }
+  shared
+}
+
+// What the typed total gains, the rest loses. This is negative if the rest hasn't that many.
+pub fn Reach.rest_target(self, target: Int) -> Int {
+  if @above.is_empty() { return 0 }
+  gain = target - @beneath.sum(entry => Int(entry.cell.people))
+  @rest.sum(entry => Int(entry.cell.people)) - gain
+}
+
+pub spec fn Blocked.is_true_of(self, reach: Reach, target: Int) -> Bool {
+  match self {
+    :beneath(refusal) => refusal.is_true_of(reach.beneath, target, reach.holds)
+    :rest(refusal) => not reach.above.is_empty()
+      and refusal.is_true_of(reach.rest, reach.left_for_rest(target), reach.holds)
+  }
+}
+
+pub spec fn Reach.left_for_rest(self, target: Int) -> Int {
+  spread.people_in(@beneath) + spread.people_in(@rest) - target
+}
+
+// Whether it has just the stored locks and cells that the typed total has to reckon with.
+pub spec fn Reach.is_of(self, state: State, typed: TotalEdit) -> Bool {
+  @holds.seen == typed.seen
+    and (every total: Scope {
+      @above.has(total) == (state.has_locked(total) and total.is_above(typed.scope))
+        and @holds.totals.has(total)
+          == (state.has_locked(total) and not total.is_above(typed.scope))
+    })
+    and (every place: Place { @part.has(place) == is_within(state, typed.scope, place) })
+    and state.is_listed_by(@beneath, typed.scope)
+    and state.is_listed_by(@beneath + @rest, @part)
+}
+
+// Whether a cell is the typed total's own, or is in the rest.
+pub spec fn is_within(state: State, typed: Scope, place: Place) -> Bool {
+  typed.has(place)
+    or ((any total: Scope { state.has_locked(total) and total.is_above(typed) })
+      and every total: Scope {
+        if state.has_locked(total) and total.is_above(typed) { total.has(place) }
+      })
+}
