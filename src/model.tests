@@ -3,13 +3,15 @@ import json
 import random
 import server/scenarios { Reply, TestClient, kill, start }
 import ./helpers {
-  add_small_grid, logged_in, new_finance, new_manager, put_lock, type_cell, type_total, with_server,
+  add_small_grid, lock_total, logged_in, new_finance, new_manager, put_lock, type_cell, type_cells,
+  type_total, unlock_total, with_server,
 }
 import ./plain_grid { Answer, Grid, Part, Planner }
 
 // One of the cells that the grid has at the time, counting round and round.
 type Index = Int where 0 <= it < 27
 type People = Int where 0 <= it <= 40
+type Gain = Int where -5 <= it <= 5
 
 // A total or a view, by the axes whose bits are in `named`, and one cell that it has.
 data Area { named: Int where 0 <= it < 7, cell: Index }
@@ -23,14 +25,22 @@ table Axis   | names: [Str; 3] {
 
 type NameIndex = Int where 0 <= it < 3
 
+data Edit { cell: Index, people: People }
+
 type Step =
   | edit_cell(Index, People)
+  | edit_cells(first: Edit, more: List<Edit>)
+  | move_half(from: Index, to: Index)
   | lock(Index)
   | unlock(Index)
   | look(Area)
   | edit_total(Area, People)
   | edit_total_and_look(Area, People)
   | retype_total(Area)
+  | nudge_total(Area, Gain)
+  | lock_total(Area, People)
+  | agree_total(Area)
+  | unlock_total(Area)
   | add_name(Axis, NameIndex)
   | remove_name(Axis, NameIndex)
   | crash
@@ -64,6 +74,8 @@ fn Office.cell(self, index: Index) -> Part {
 
 fn Office.part(self, area: Area) -> Part { @cell(area.cell).widened(area.named) }
 
+fn Office.people(self, part: Part) -> Int { @model.beneath(part).sum(cell => cell.people) }
+
 fn url_of(part: Part) -> Text {
   var url = "/grid?"
   for i, name in part.names() {
@@ -94,6 +106,22 @@ fn Office.set_lock(edit self, planner: Planner, index: Index, is_locked: Bool) -
   )
 }
 
+fn Office.edit_cells(edit self, planner: Planner, edits: [(Part, Int)]) -> (Reply, Answer) {
+  paths = edits.map(typed => typed.0.path())
+  sent = List.filled_by(edits.size, i => (paths[i][..], edits[i].1))
+  (type_cells(@clients[Int(planner)], sent), @model.edit_cells(planner, edits))
+}
+
+fn Office.set_total_lock(edit self, planner: Planner, area: Area, agreed: Int?) -> (Reply, Answer) {
+  (client, part) = (@clients[Int(planner)], @part(area))
+  reply = match agreed {
+    some(people) => lock_total(client, part.path(), people)
+    none => unlock_total(client, part.path())
+  }
+
+  (reply, @model.set_total_lock(planner, part, agreed))
+}
+
 // Returns the server's reply, and the model's.
 fn Office.take_step(edit self, planner: Planner, step: Step) -> (Reply, Answer) {
   client = @clients[Int(planner)]
@@ -102,13 +130,23 @@ fn Office.take_step(edit self, planner: Planner, step: Step) -> (Reply, Answer) 
       cell = @cell(index)
       (type_cell(client, cell.path(), people), @model.edit_cell(planner, cell, people))
     }
+    :edit_cells(first, more) =>
+      @edit_cells(planner, ([first] + more).map(typed => (@cell(typed.cell), Int(typed.people))))
+    :move_half(from, to) => {
+      (giver, taker) = (@cell(from), @cell(to))
+      half = @people(giver) / 2
+      @edit_cells(planner, [(giver, @people(giver) - half), (taker, @people(taker) + half)])
+    }
     :lock(index) => @set_lock(planner, index, true)
     :unlock(index) => @set_lock(planner, index, false)
     :look(area) => (client.get(url_of(@part(area))), @model.view(@part(area)))
     :edit_total(area, people) | :edit_total_and_look(area, people) =>
       @edit_total(planner, area, people)
-    :retype_total(area) =>
-      @edit_total(planner, area, @model.beneath(@part(area)).sum(cell => cell.people))
+    :retype_total(area) => @edit_total(planner, area, @people(@part(area)))
+    :nudge_total(area, gain) => @edit_total(planner, area, (@people(@part(area)) + gain).abs())
+    :lock_total(area, people) => @set_total_lock(planner, area, people)
+    :agree_total(area) => @set_total_lock(planner, area, @people(@part(area)))
+    :unlock_total(area) => @set_total_lock(planner, area, none)
     :add_name(axis, index) => {
       names: List<Text> = [axis.names[index]]
       reply = client.post("/axes", json.object().put("{axis}s", names).finish())
@@ -211,5 +249,66 @@ test "a long session reaches each of the model's refusals and origins" with scen
       answer => answer.totals.any(total => total.origin.kind == "typed")
         and not answer.unseen_edits.is_empty()
     )
+  })
+}
+
+// A session on a full grid, mostly by finance, in which totals are locked and unlocked.
+fn agreeing_session(seed: u64, size: Size) -> List<(Planner, Step)> {
+  var rng = random.new(seed)
+  filling = List.filled_by(8, index => (Planner.ann, Step.edit_cell(index, rng.below(20))))
+  filling + List.filled_by(size, _ => {
+    (cell, other) = (rng.below(27), rng.below(27))
+    area = Area { named: rng.below(7), cell }
+    people = rng.below(41)
+    choices = [
+      (1.0, Step.edit_cell(cell, people)),
+      (1.0, :edit_cells(Edit { cell, people }, [Edit { cell: other, people: 0 }])),
+      (3.0, :move_half(cell, other)),
+      (1.0, :lock(cell)),
+      (4.0, :unlock(cell)),
+      (5.0, :look(Area { named: 0, cell })),
+      (2.0, :edit_total_and_look(area, people)),
+      (12.0, :nudge_total(area, rng.below(11) - 5)),
+      (0.5, :lock_total(area, people)),
+      (2.0, :agree_total(area)),
+      (0.5, :agree_total(Area { named: 0, cell })),
+      (8.0, :unlock_total(area)),
+      (0.2, :add_name(:location, 2)),
+      (1.0, :remove_name(:location, 2)),
+      (0.3, :crash),
+    ]
+
+    chosen = rng.weighted(choices.map(choice => choice.0)) else panic("the weights are positive")
+    ([Planner.fay, :fay, :fay, :root, :ann][rng.below(5)], choices[chosen].1)
+  })
+}
+
+test "the server agrees with the model as totals are locked and unlocked" (seed: u64)
+    with scenarios {
+  set_time_limit(120s)
+  with_server(() => _ = play(agreeing_session(seed, 60)))
+}
+
+test "a long session with locked totals reaches each of their refusals, and both spreads"
+    with scenarios {
+  set_time_limit(120s)
+  with_server(() => {
+    answers = play(agreeing_session(1, 500))
+    errors = answers.filter_map(answer => answer.error)
+    for error in ["total_changed", "total_locked", "locked", "repeated_cell"] {
+      expect errors.has(error)
+    }
+
+    expect answers.count(answer => answer.held is not none and answer.locked_totals.size > 1) >= 10
+    expect answers.count(has_spread_to_rest) >= 10
+  })
+}
+
+// Whether the latest change spread a total to a cell that's outside it.
+fn has_spread_to_rest(answer: Answer) -> Bool {
+  answer.cells.any(cell => {
+    cell.origin.stamp.value.version == answer.seen?.version
+      and cell.origin.total is some(typed)
+      and not typed.part.value.has(cell.part.value)
   })
 }

@@ -16,10 +16,14 @@ pub data Part { department: Text = "*", location: Text = "*", quarter: Text = "*
 pub fn Part.names(self) -> List<Text> { [@department, @location, @quarter] }
 pub fn Part.path(self) -> Text { @names().join("/") }
 
-fn Part.has(self, cell: Part) -> Bool {
+pub fn Part.has(self, cell: Part) -> Bool {
   (@department == "*" or @department == cell.department)
     and (@location == "*" or @location == cell.location)
     and (@quarter == "*" or @quarter == cell.quarter)
+}
+
+fn Part.is_above(self, typed: Part) -> Bool {
+  @names().count(name => name != "*") < typed.names().count(name => name != "*") and @has(typed)
 }
 
 // Keeps the axes whose bits are in `named`.
@@ -43,7 +47,7 @@ pub data Cell {
   lock: Stamp? = none,
 }
 
-pub data Total { part: Flat<Part>, people: Int, origin: Origin }
+pub data Total { part: Flat<Part>, people: Int, origin: Origin, lock: Stamp? = none }
 pub data Seen { part: Flat<Part>, version: Int }
 
 // All of a reply but its times and its message. Its totals are in the order of their paths.
@@ -53,9 +57,11 @@ pub data Answer is Json {
   seen: Seen? = none,
   cells: List<Cell> = [],
   totals: List<Total> = [],
+  people: Int? = none,
   held: Int? = none,
   locks: List<Cell> = [],
   unseen_edits: List<Cell> = [],
+  locked_totals: List<Total> = [],
   departments: List<Text> = [],
   locations: List<Text> = [],
   quarters: List<Text> = [],
@@ -68,9 +74,10 @@ pub data Grid {
   axes: List<List<Text>> = [[], [], []],
   cells: List<Cell> = [],
   version: Int = 0,
+  total_locks: Map<Part, Stamp> = Map(),
 
   // The edits that are in the view that each planner is looking at.
-  shown_edits: List<List<Stamp>> = List.filled(Planner.all.size, []),
+  shown_edits: List<List<(Part, Stamp)>> = List.filled(Planner.all.size, []),
 }
 
 pub fn Grid.beneath(self, part: Part) -> List<Cell> {
@@ -93,7 +100,18 @@ fn Grid.total(self, part: Part) -> Total {
   people = people_in(cells)
   latest = cells.max_by(cell => cell.origin.stamp.value.version) else panic("a total has a cell")
   kind = if latest.origin.total == Typed { part: Flat(part), people } { "typed" } else { "sum" }
-  Total { part: Flat(part), people, origin: Origin { kind, stamp: latest.origin.stamp } }
+  origin = Origin { kind, stamp: latest.origin.stamp }
+  Total { part: Flat(part), people, origin, lock: @total_locks.get(part) }
+}
+
+// These totals, in the order of a view.
+fn Grid.in_order(self, parts: [Part]) -> List<Total> {
+  var all = Set<Part>()
+  for named in [0, 4, 2, 1, 6, 5, 3] {
+    for cell in @cells { all.add(cell.part.value.widened(named)) }
+  }
+
+  all.keys().filter(part => parts.has(part)).map(part => @total(part))
 }
 
 pub fn Grid.view(self, part: Part) -> Answer {
@@ -109,20 +127,71 @@ pub fn Grid.view(self, part: Part) -> Answer {
 }
 
 pub fn Grid.look_at(edit self, planner: Planner, view: Answer) {
-  @shown_edits[Int(planner)] = view.cells.filter_map(cell => cell.last_edit)
+  @shown_edits[Int(planner)] =
+    view.cells.filter_map(cell => cell.last_edit.map(stamp => (cell.part.value, stamp)))
 }
 
 fn Grid.is_unseen(self, planner: Planner, cell: Cell) -> Bool {
-  cell.last_edit is some(stamp) and not @shown_edits[Int(planner)].has(stamp)
+  cell.last_edit is some(stamp) and not @shown_edits[Int(planner)].has((cell.part.value, stamp))
 }
 
 pub fn Grid.edit_cell(edit self, planner: Planner, part: Part, people: Int) -> Answer {
   at = @find(part) else return refusal(404, "unknown_name")
   if @cells[at].lock is not none { return refusal(409, "locked") }
-  stamp = @next_version(planner)
+  @edit_cells(planner, [(part, people)])
+}
+
+pub fn Grid.edit_cells(edit self, planner: Planner, edits: [(Part, Int)]) -> Answer {
+  parts = edits.map(typed => typed.0)
+  if Set.of(parts).size < parts.size { return refusal(400, "repeated_cell") }
+  if parts.any(part => @find(part) is none) { return refusal(404, "unknown_name") }
+  locks = @cells.filter(cell => parts.has(cell.part.value) and cell.lock is not none)
+  if not locks.is_empty() { return Answer { ..refusal(409, "locked"), locks } }
+
+  var after = copy self
+  stamp = after.next_version(planner)
   origin = Origin { kind: "manual", stamp: Flat(stamp) }
-  @cells[at] = Cell { part: Flat(part), people, origin, last_edit: stamp }
-  @view(part)
+  for (part, people) in edits {
+    after.put(Cell { part: Flat(part), people, origin, last_edit: stamp })
+  }
+
+  moved = @total_locks.keys().filter(part => after.total(part).people != @total(part).people)
+  if not moved.is_empty() {
+    return Answer { ..refusal(409, "total_locked"), locked_totals: @in_order(moved) }
+  }
+
+  self = after
+  shared = [4, 2, 1].filter(axis => parts.all(part => parts[0].widened(axis).has(part)))
+  @view(parts[0].widened(shared.sum()))
+}
+
+fn Grid.put(edit self, cell: Cell) {
+  at = @find(cell.part.value) else panic("it's one of the grid's")
+  @cells[at] = cell
+}
+
+// Locks a total at the `agreed` number, or else unlocks it.
+pub fn Grid.set_total_lock(edit self, planner: Planner, part: Part, agreed: Int?) -> Answer {
+  if @total_refusal(planner, part) is some(answer) { return answer }
+  if agreed is none {
+    if @total_locks.swap_remove(part) is not none { _ = @next_version(planner) }
+    return @view(part)
+  }
+
+  people = @total(part).people
+  if agreed != people { return Answer { ..refusal(409, "total_changed"), people } }
+  if not @total_locks.has(part) {
+    stamp = @next_version(planner)
+    @total_locks[part] = stamp
+  }
+
+  if @total_locks[part].by == planner.name { @view(part) } else { refusal(409, "locked") }
+}
+
+fn Grid.total_refusal(self, planner: Planner, part: Part) -> Answer? {
+  if not planner.is_finance { return refusal(403, "forbidden") }
+  if not @has_names(part) { return refusal(404, "unknown_name") }
+  if @cells.is_empty() { refusal(409, "empty_grid") } else { none }
 }
 
 pub fn Grid.set_lock(edit self, planner: Planner, part: Part, is_wanted: Bool) -> Answer {
@@ -141,37 +210,72 @@ pub fn Grid.set_lock(edit self, planner: Planner, part: Part, is_wanted: Bool) -
 }
 
 pub fn Grid.edit_total(edit self, planner: Planner, part: Part, target: Int) -> Answer {
-  if not planner.is_finance { return refusal(403, "forbidden") }
-  if not @has_names(part) { return refusal(404, "unknown_name") }
+  if @total_refusal(planner, part) is some(answer) { return answer }
+  above = @total_locks.keys().filter(total => total.is_above(part))
+  holders = @total_locks.keys().filter(total => not above.has(total))
   cells = @beneath(part)
-  if cells.is_empty() { return refusal(409, "empty_grid") }
+  rest = @cells.filter(cell => {
+    not above.is_empty() and above.all(total => total.has(cell.part.value)) and not cells.has(cell)
+  })
 
-  if target != people_in(cells) {
-    free = cells.filter(cell => cell.lock is none and not @is_unseen(planner, cell))
-    held = people_in(cells) - people_in(free)
-    if held > target {
-      return @no_room(planner, held, cells.filter(cell => cell.people != 0))
-    }
-
-    if free.is_empty() { return @no_room(planner, held, cells) }
-
+  gain = target - people_in(cells)
+  if gain != 0 {
+    var after = copy self
     total = Typed { part: Flat(part), people: target }
-    origin = Origin { kind: "spread", stamp: Flat(@next_version(planner)), total }
-    for i, people in hand_out(target - held, free) {
-      at = @find(free[i].part.value) else panic("it came from the grid")
-      if people != free[i].people { @cells[at] = Cell { ..free[i], people, origin } }
+    origin = Origin { kind: "spread", stamp: Flat(after.next_version(planner)), total }
+    if after.spread(planner, cells, gain, holders, origin) is some(in_way) {
+      return @no_room(planner, in_way, holders, [])
     }
+
+    if not above.is_empty() {
+      if after.spread(planner, rest, -gain, holders, origin) is some(in_way) {
+        return @no_room(planner, in_way, holders, above)
+      }
+    }
+
+    self = after
   }
 
-  Answer { ..@view(part), unseen_edits: cells.filter(cell => @is_unseen(planner, cell)) }
+  named = [4, 2, 1].filter(axis => above.any(total => total.widened(axis) != Part {}))
+  view = @view(if above.is_empty() { part } else { part.widened(named.sum()) })
+  Answer { ..view, unseen_edits: view.cells.filter(cell => @is_unseen(planner, cell)) }
 }
 
-fn Grid.no_room(self, planner: Planner, held: Int, cells: [Cell]) -> Answer {
+// Adds `gain` people to these cells, or else returns those of them that are in the way.
+fn Grid.spread(
+  edit self,
+  planner: Planner,
+  cells: [Cell],
+  gain: Int,
+  holders: [Part],
+  origin: Origin,
+) -> List<Cell>? {
+  held = cells.filter(cell => {
+    cell.lock is not none
+      or @is_unseen(planner, cell)
+      or holders.any(total => total.has(cell.part.value))
+  })
+
+  free = cells.filter(cell => not held.has(cell))
+  room = people_in(free) + gain
+  if room < 0 { return held.filter(cell => cell.people != 0) }
+  if free.is_empty() { return held }
+
+  for i, people in hand_out(room, free) {
+    if people != free[i].people { @put(Cell { ..free[i], people, origin }) }
+  }
+
+  none
+}
+
+fn Grid.no_room(self, planner: Planner, cells: [Cell], holders: [Part], above: [Part]) -> Answer {
+  holding = holders.filter(total => cells.any(cell => total.has(cell.part.value)))
   Answer {
     ..refusal(409, "no_room"),
-    held,
+    held: people_in(cells),
     locks: cells.filter(cell => cell.lock is not none),
     unseen_edits: cells.filter(cell => @is_unseen(planner, cell)),
+    locked_totals: @in_order(holding + above),
   }
 }
 
@@ -215,6 +319,10 @@ pub fn Grid.remove_name(edit self, planner: Planner, axis: Int, name: Str) -> An
   if not @axes[axis].has(name) { return refusal(404, "unknown_name") }
   gone = @cells.filter(cell => cell.part.value.names()[axis] == name)
   if people_in(gone) > 0 or gone.any(cell => cell.lock is not none) {
+    return refusal(409, "name_in_use")
+  }
+
+  if @total_locks.keys().any(total => @beneath(total).all(cell => gone.has(cell))) {
     return refusal(409, "name_in_use")
   }
 
