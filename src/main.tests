@@ -7,7 +7,7 @@ import server/scenarios { Reply, TestClient, anonymous, kill, main_host, power_l
 import server/two_worlds
 import ./helpers {
   add_planner, add_small_grid, lock_total, logged_in, new_finance, new_manager, numbers, put_lock,
-  type_cell, type_cells, type_total, unlock_total, with_server,
+  type_cell, type_cells, type_total, unlock_total, with_company, with_server,
 }
 
 with scenarios
@@ -103,6 +103,62 @@ test "a total that races with its sender's demotion is saved only if it's accept
     )
 
     expect (status, numbers(root.get("/grid")).sum()) is (200, 80) | (403, 0)
+  })
+}
+
+test "when a total's lock races with an edit beneath it, just one of them is accepted" {
+  with_company((ann, fay) => {
+    (locked, edited) = simulate(
+      only: [],
+      () => tasks.all(
+        () => lock_total(fay, "Eng/*/Q1", 40).status(),
+        () => type_cell(ann, "Eng/Lima/Q1", 27).status(),
+      ),
+    )
+
+    expect (locked, edited, numbers(fay.get("/grid"))[0]) is (200, 409, 30) | (409, 200, 27)
+  })
+}
+
+test "a locked total keeps its number as a move races with two totals" {
+  with_company((ann, fay) => {
+    root = logged_in("root")
+    view = lock_total(fay, "*/*/Q1", 100)
+
+    statuses = simulate(only: [], () => tasks.map_index(3, i => match i {
+      0 => type_cells(ann, [("Sales/Lima/Q1", 11), ("Sales/Oslo/Q1", 9)]).status()
+      1 => type_total(fay, "Eng/*/Q1", 52, view).status()
+      else => type_total(root, "Ops/*/Q1", 50, view).status()
+    }))
+
+    after = numbers(root.get("/grid?quarter=Q1"))
+    expect after.sum() == 100 and (after[..2].sum() == 52 or after[2..4].sum() == 50)
+    expect statuses == [if after[4..] == [11, 9] { 200 } else { 409 }, 200, 200]
+  })
+}
+
+test "whatever fails, a list of cells or a pair of spreads is saved whole or not at all" {
+  set_time_limit(120s)
+  with_server(() => {
+    root = logged_in("root")
+    add_small_grid(root)
+    _ = type_total(root, "*/*/*", 80, root.get("/grid"))
+    view = lock_total(root, "*/*/*", 80)
+
+    is_list = each(true, false)
+    reply = simulate(() => if is_list {
+      type_cells(root, [("Eng/Oslo/Q1", 13), ("Sales/Rome/Q2", 7)])
+    } else {
+      type_total(root, "Eng/*/*", 52, view)
+    })
+
+    power_loss()
+    start([])
+
+    after = numbers(root.get("/grid"))
+    whole = if is_list { [13, 10, 10, 10, 10, 10, 10, 7] } else { [13, 13, 13, 13, 7, 7, 7, 7] }
+    expect after == whole or (after == List.filled(8, 10) and reply.end is not :status(200))
+    expect type_cell(root, "Eng/Oslo/Q1", 0).text_at("error") == "total_locked"
   })
 }
 

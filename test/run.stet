@@ -8,8 +8,9 @@ import web
 data Login is Json { name: Text, password: Text }
 data Session is Json { token: Text }
 data Number is Json { people: Int }
+data Cell is Json { department: Text, location: Text, quarter: Text, people: Int }
 data Seen is Json { version: Int }
-data View is Json { seen: Seen, cells: List<Number>, totals: List<Number> }
+data View is Json { seen: Seen, cells: List<Cell>, totals: List<Number> }
 
 const root = Login { name: "root", password: "a long password" }
 const eve = Login { name: "eve", password: "another long password" }
@@ -71,6 +72,24 @@ fn check_grand_total(view: View, people: Int) {
   if view.totals[0].people != people { panic("the grand total misses the target") }
 }
 
+// Locks the grand total, moves people in the longest list of cells, and raises one department at
+// the cost of all of the others.
+fn work_within_grand_total(api: web.Client, people: Int) {
+  lock = json.object().put("locked", true).put("people", people).finish()
+  locked = json.decode<View>(send(api, "PUT", "/total/lock", lock))
+
+  cells = locked.cells[1..501]
+  swapped = List.filled_by(500, i => Cell { ..cells[i], people: cells[499 - i].people })
+  moved =
+    json.decode<View>(send(api, "PUT", "/cells", json.object().put("cells", swapped).finish()))
+  if moved.cells[1..501] != swapped { panic("the people didn't move") }
+
+  raise = json.object().put("department", cells[0].department).put("people", people / 2)
+  raised = json.decode<View>(send(api, "PUT", "/total", raise.put("seen", moved.seen).finish()))
+  if raised.totals[1].people != people / 2 { panic("the department misses the target") }
+  check_grand_total(raised, people)
+}
+
 fn main() {
   var server = start(root)
   api = logged_in(root)
@@ -92,6 +111,7 @@ fn main() {
   if type_grand_total(api, 1_000_000_000, seen).cells[0].people != 3 { panic("the edit is lost") }
 
   _ = send(api, "PUT", "/lock", place.put("locked", true).finish())
+  work_within_grand_total(api, 1_000_000_000)
 
   _ = exec.stop(server, :kill, 0s)
   server = start(eve, leaver: root.name)
