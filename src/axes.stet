@@ -1,11 +1,15 @@
 // The routes that shape the grid, by naming its departments, locations and quarters.
+part proofs/axes
+
 import error
 import json { Json }
 import server/http { Request, Response, SignedIn }
+import server/saved_state { Tx }
 import server/verbs { Verbs }
 import ./access { Finance }
 import ./cell { Cell, Version }
 import ./place { Axes, Axis, Name, Place, Scope }
+import ./rules
 import ./state { database, State }
 
 const max_names_per_axis = 2_000
@@ -82,10 +86,13 @@ fn add_missing_cells(edit state: State, axes: Axes, version: Version) {
       == ((old state).cells.row(place) is not none or axes.has(place))
   }
 
+  claim every total: Scope { state.people_in(total) == (old state).people_in(total) }
+
   for d, department in axes.departments {
     for l, location in axes.locations {
       for q, quarter in axes.quarters {
         invariant has_added(old state, state, axes, d, l, q)
+        invariant every total: Scope { state.people_in(total) == (old state).people_in(total) }
 
         place = Place { department, location, quarter }
         if not state.cells.has(place) { state.cells.insert(place, Cell { set_in: version }) }
@@ -121,19 +128,30 @@ data Removal is Json { axis: Axis, name: Name }
 fn remove_name(finance: Finance, request: Request, removal: Removal) -> Response {
   Removal { axis, name } = removal
   database.write(request, finance.caller, (state, tx) => {
-    scope = axis.scope(name)
-    state.check_names(scope)
-    _ = state.record(tx, :remove_name(axis, name))
-    state.names.remove((axis.name, name))
-    remove_cells(edit state, scope)
-
-    // Removing an axis's last name leaves every total with no cells.
-    if state.locked_scopes().any(total => total.along(axis) == name or state.cells.size() == 0) {
-      fail error.conflict("a locked total would have no cells", code: "name_in_use")
-    }
-
+    remove(edit state, tx, axis, name)
     http.json_of(200, state.axes())
   })
+}
+
+fn remove(edit state: State, tx: Tx, axis: Axis, name: Name) {
+  claim if succeeds and (old state).is_complete() { rules.leaves_locks_a_cell(old state, state) }
+
+  scope = axis.scope(name)
+  state.check_names(scope)
+  _ = state.record(tx, :remove_name(axis, name))
+  state.names.remove((axis.name, name))
+  remove_cells(edit state, scope)
+
+  // Removing an axis's last name leaves every total with no cells.
+  if state.locked_scopes().any(total => total.along(axis) == name or state.cells.size() == 0) {
+    fail error.conflict("a locked total would have no cells", code: "name_in_use")
+  }
+
+  proof {
+    if (old state).is_complete() and state.cells.entries().first() is some(row) {
+      other_totals_keep_a_cell(old state, state, axis, name, row.0)
+    }
+  }
 }
 
 fn remove_cells(edit state: State, scope: Scope) {
@@ -149,6 +167,8 @@ fn remove_cells(edit state: State, scope: Scope) {
       state.cells.row(place) == if scope.has(place) { none } else { (old state).cells.row(place) }
     }
   }
+
+  claim every total: Scope { state.people_in(total) == (old state).people_in(total) }
 
   entries = state.entries(scope)
   if entries.any(entry => entry.cell.people > 0 or entry.cell.locked_in is not none) {

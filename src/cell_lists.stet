@@ -7,7 +7,8 @@ import server/verbs { Verbs }
 import ./cell { Cell, CellEdit, Entry }
 import ./grid { SentCell }
 import ./obstacles
-import ./place { Scope }
+import ./place { Place, Scope }
+import ./rules
 import ./state { database, State }
 import ./total_locks { TotalLocked }
 import ./view { CellView }
@@ -47,6 +48,17 @@ fn edit_cells(caller: SignedIn<Text>, request: Request, sent: Sent) -> Response 
 }
 
 fn type_in(edit state: State, tx: Tx, edits: List<CellEdit>) {
+  claim succeeds
+    == (edits.all_distinct(typed => typed.place)
+      and (every typed in edits { grid.is_unlocked(old state, typed.place) })
+      and total_locks.keep_totals(old state, edits))
+  claim if fails { identical(state, old state) }
+  claim if succeeds {
+    state.version == (old state).version + 1 and every typed in edits { is_saved(state, typed) }
+  }
+
+  claim rules.keeps_locked_totals(old state, state)
+
   places = edits.map(typed => typed.place)
   error.check(Set.of(places).size == places.size, "a cell is listed twice", code: "repeated_cell")
 
@@ -55,8 +67,44 @@ fn type_in(edit state: State, tx: Tx, edits: List<CellEdit>) {
   if not locks.is_empty() { fail CellsLocked { locks } }
   total_locks.check_edits(state, edits)
 
-  version = state.record(tx, :edit_cells(edits))
-  for typed in edits {
+  _ = state.record(tx, :edit_cells(edits))
+  save(edit state, edits)
+}
+
+fn save(edit state: State, edits: [CellEdit]) {
+  proved require edits.all_distinct(typed => typed.place)
+  claim every typed in edits { is_saved(state, typed) }
+  claim every place: Place {
+    state.cells.row(place) == (old state).cells.row(place)
+      or any typed in edits { typed.place == place }
+  }
+
+  claim every total: Scope {
+    state.people_in(total)
+      == (old state).people_in(total) + total_locks.effect_on(total, old state, edits)
+  }
+
+  version = state.version
+  for done, typed in edits {
+    invariant every i, other in edits {
+      if i < done {
+        is_saved(state, other)
+      } else {
+        state.cells.row(other.place) == (old state).cells.row(other.place)
+      }
+    }
+
+    invariant every total: Scope {
+      state.people_in(total)
+        == (old state).people_in(total) + total_locks.effect_on(total, old state, edits[..done])
+    }
+
     state.cells.put(typed.place, Cell { people: typed.people, set_in: version, edited_in: version })
   }
+}
+
+// Whether it's saved as a manual edit of the latest version.
+spec fn is_saved(state: State, typed: CellEdit) -> Bool {
+  state.cells.row(typed.place)
+    == Cell { people: typed.people, set_in: state.version, edited_in: state.version }
 }

@@ -8,6 +8,7 @@ import server/verbs { Verbs }
 import ./access
 import ./cell { CellEdit, Change, Entry, Headcount, Seen }
 import ./place { Place, Scope }
+import ./rules
 import ./state { database, State }
 import ./total_locks { TotalLocked }
 import ./view { View }
@@ -44,7 +45,9 @@ fn edit_cell(caller: SignedIn<Text>, request: Request, typed: SentCell) -> Respo
 
 // Typing the number that a cell already has is an edit too, since it's how a manager confirms one.
 fn type_in(edit state: State, tx: Tx, place: Place, people: Headcount) {
-  claim succeeds == is_unlocked(old state, place)
+  claim succeeds
+    == (is_unlocked(old state, place) and not moves_locked_total(old state, place, people))
+  claim rules.keeps_locked_totals(old state, state)
 
   // No view from before the edit passes for having shown it.
   claim if succeeds {
@@ -105,8 +108,13 @@ fn unlock(edit state: State, tx: Tx, place: Place) {
   state.cells.put(place, cell)
 }
 
-spec fn is_unlocked(state: State, place: Place) -> Bool {
+pub spec fn is_unlocked(state: State, place: Place) -> Bool {
   state.cells.row(place) is some(cell) and cell.locked_in is none
+}
+
+spec fn moves_locked_total(state: State, place: Place, people: Headcount) -> Bool {
+  people != state.people_at(place)
+    and any total: Scope { state.has_locked(total) and total.has(place) }
 }
 
 // The change that locked a cell.

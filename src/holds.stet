@@ -16,10 +16,25 @@ pub fn Holds.has(self, entry: Entry) -> Bool {
 }
 
 // This looks up a cell's seven totals, so it takes no longer when more are locked.
-pub fn Holds.totals_over(self, place: Place) -> List<Scope> {
+fn Holds.totals_over(self, place: Place) -> List<Scope> {
+  claim every total: Scope {
+    result.has(total) == (@totals.has(total) and total.is_total_above(place))
+  }
+
   if @totals.is_empty() { return [] }
   cell = place.scope()
   Level.all.map(level => level.widen(cell)).filter(total => @totals.has(total))
+}
+
+pub fn Holds.totals_holding(self, cells: [Entry]) -> Set<Scope> {
+  claim every total: Scope {
+    result.has(total)
+      == (@totals.has(total) and any entry in cells { total.is_total_above(entry.place) })
+  }
+
+  var found = Set<Scope>()
+  for entry in cells { found.extend(@totals_over(entry.place)) }
+  found
 }
 
 // The claims' own words for `has`, so that a slip in one isn't also in the other.

@@ -24,11 +24,11 @@ pub fn explain(state: State, blocked: Blocked, typed: TotalEdit, reach: Reach) -
 
   claim fails == (blocked is :beneath(:too_many) | :rest(:too_many))
   claim if succeeds and blocked is :beneath(_) {
-    result.describes(state, reach.beneath, typed.target, reach.holds)
+    result.describes(state, reach.beneath, typed.target, reach.holds, [])
   }
 
   claim if succeeds and blocked is :rest(_) {
-    result.describes(state, reach.rest, reach.left_for_rest(typed.target), reach.holds)
+    result.describes(state, reach.rest, reach.left_for_rest(typed.target), reach.holds, reach.above)
   }
 
   // The sender is never refused with nothing to unlock or to look at.
@@ -36,6 +36,16 @@ pub fn explain(state: State, blocked: Blocked, typed: TotalEdit, reach: Reach) -
     result.locks.size + result.unseen_edits.size + result.locked_totals.size > 0
   }
 
+  spec own = reach.beneath[0].place
+  prove state.cells.row(own) is not none and reach.part.has(own)
+  prove every total in reach.above { total.is_total_above(own) }
+  prove if blocked is :beneath(refusal) and refusal is not :too_many {
+    any entry in reach.beneath {
+      reach.holds.must_keep(entry) and (entry.cell.people > 0 or refusal is :all_held(_))
+    }
+  }
+
+  prove if blocked is :rest(_) { reach.above.has(reach.above[0]) }
   match blocked {
     :beneath(refusal) => describe(state, refusal, reach.beneath, reach, [])
     :rest(refusal) => NoRoom {
@@ -45,19 +55,55 @@ pub fn explain(state: State, blocked: Blocked, typed: TotalEdit, reach: Reach) -
   }
 }
 
-// Whether it has the people who are held among `cells`, and each list has just those of them that
-// are in the way for its reason, as they're stored.
-spec fn NoRoom.describes(self, state: State, cells: [Entry], target: Int, holds: Holds) -> Bool {
+// Whether it has the people who are held among `cells`, and names just what's in the target's way.
+spec fn NoRoom.describes(
+  self,
+  state: State,
+  cells: [Entry],
+  target: Int,
+  holds: Holds,
+  above: [Scope],
+) -> Bool {
   @held == spread.kept_people(cells, holds)
-    and (every entry in cells {
-      is_in_way = entry.cell.people > 0 or target > @held
-      view.lists(@locks, entry.place) == (is_in_way and entry.cell.locked_in is not none)
-        and view.lists(@unseen_edits, entry.place)
-          == (is_in_way and entry.is_edited_beyond(holds.seen))
-    })
+    and @lists_cells(state, cells, target > @held, holds)
+    and @lists_totals(cells, target > @held, holds, above)
+}
+
+// Whether each list of cells has just those that are in the way for its reason, as they're stored.
+spec fn NoRoom.lists_cells(
+  self,
+  state: State,
+  cells: [Entry],
+  with_zeros: Bool,
+  holds: Holds,
+) -> Bool {
+  (every entry in cells {
+    is_in_way = entry.cell.people > 0 or with_zeros
+    view.lists(@locks, entry.place) == (is_in_way and entry.cell.locked_in is not none)
+      and view.lists(@unseen_edits, entry.place)
+        == (is_in_way and entry.is_edited_beyond(holds.seen))
+  })
     and every cell in @locks + @unseen_edits {
       cell.is_stored_in(state) and any entry in cells { entry.place == cell.place.value }
     }
+}
+
+// Whether it lists just `above`, and the totals that hold a cell that's in the way.
+spec fn NoRoom.lists_totals(
+  self,
+  cells: [Entry],
+  with_zeros: Bool,
+  holds: Holds,
+  above: [Scope],
+) -> Bool {
+  every total: Scope {
+    has_blocker = any entry in cells {
+      (entry.cell.people > 0 or with_zeros) and total.is_total_above(entry.place)
+    }
+
+    view.has_total(@locked_totals, total)
+      == (above.has(total) or (holds.totals.has(total) and has_blocker))
+  }
 }
 
 fn describe(
@@ -67,6 +113,24 @@ fn describe(
   reach: Reach,
   above: [Scope],
 ) -> NoRoom {
+  proved require every total in above { view.shows_total(state, reach.part, total) }
+  proved require every entry in cells {
+    reach.part.has(entry.place) and state.cells.row(entry.place) == entry.cell
+  }
+
+  claim fails == (refusal is :too_many)
+  claim if succeeds {
+    refusal is :below_held(held) | :all_held(held) and result.held == held
+  }
+
+  claim if succeeds {
+    result.lists_cells(state, cells, refusal is :all_held(_), reach.holds)
+  }
+
+  claim if succeeds {
+    result.lists_totals(cells, refusal is :all_held(_), reach.holds, above)
+  }
+
   (held, message) = match refusal {
     :below_held(people) => (people, "locks and unseen edits already hold more people than that")
     :all_held(people) => (people, "every cell is locked or has an unseen edit")
@@ -78,8 +142,8 @@ fn describe(
 
   // If too many are held, freeing a cell that's already zero wouldn't make any room.
   blockers = cells.filter(entry => entry.cell.people > 0 or refusal is :all_held(_))
-  var in_way = Set.of(above)
-  for entry in blockers { in_way.extend(reach.holds.totals_over(entry.place)) }
+  var in_way = reach.holds.totals_holding(blockers)
+  in_way.extend(above)
 
   NoRoom {
     message,

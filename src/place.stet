@@ -53,6 +53,8 @@ pub fn Place.scope(self) -> Scope {
 
 // The part that's given by the names that all of these places share.
 pub fn Scope.around(places: [Place]) -> Scope {
+  claim every place in places { result.has(place) }
+
   first = places.first() else return Scope {}
   var scope = first.scope()
   for place in places {
@@ -85,10 +87,18 @@ pub fn Scope.is_one_cell(self) -> Bool { Axis.all.all(axis => @along(axis) is no
 
 // Whether it has fewer names than `other`, all of which that has.
 pub fn Scope.is_above(self, other: Scope) -> Bool {
+  claim result
+    == (@name_count() < other.name_count()
+      and every axis: Axis { @along(axis) is none or @along(axis) == other.along(axis) })
+
   self != other
     and (@department is none or @department == other.department)
     and (@location is none or @location == other.location)
     and (@quarter is none or @quarter == other.quarter)
+}
+
+spec fn Scope.name_count(self) -> Int {
+  [@department, @location, @quarter].count(name => name is not none)
 }
 
 // A scope as a table's key, with "" for an axis that's left out. No name is empty.
@@ -97,6 +107,8 @@ pub type ScopeKey = (Text, Text, Text)
 pub fn Scope.key(self) -> ScopeKey { (@department else "", @location else "", @quarter else "") }
 
 pub fn Scope.of_key(key: ScopeKey) -> Scope {
+  claim every scope: Scope { (scope.key() == key) == (scope == result) }
+
   Scope { department: name_in(key.0), location: name_in(key.1), quarter: name_in(key.2) }
 }
 
@@ -121,9 +133,11 @@ pub spec fn Scope.has(self, place: Place) -> Bool {
     and (@quarter is none or @quarter == place.quarter)
 }
 
-pub spec fn Scope.is_total_above(self, place: Place) -> Bool {
-  @has(place) and (@department is none or @location is none or @quarter is none)
+pub spec fn Scope.is_total(self) -> Bool {
+  @department is none or @location is none or @quarter is none
 }
+
+pub spec fn Scope.is_total_above(self, place: Place) -> Bool { @has(place) and @is_total() }
 
 fn admits(wanted: Name?, name: Name) -> Bool {
   if wanted is some(only) { only == name } else { true }

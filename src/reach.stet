@@ -4,7 +4,7 @@ import ./cell { Entry, TotalEdit }
 import ./holds { Holds }
 import ./place { Place, Scope }
 import ./spread { Refusal }
-import ./state { State }
+import ./state { State, listing_adds_up }
 
 pub data Reach {
   above: List<Scope>,  // The locked totals above the typed one. All of the others are in `holds`.
@@ -18,21 +18,33 @@ pub data Reach {
 pub type Blocked = beneath(Refusal) | rest(Refusal)
 
 pub fn Reach.of(state: State, typed: TotalEdit) -> Reach {
+  claim result.is_of(state, typed)
+
   locked = state.locked_scopes()
   others = locked.filter(total => not total.is_above(typed.scope))
   part = part_for(typed.scope, locked)
   cells = state.entries(part)
+  beneath = cells.filter(entry => typed.scope.covers(entry.place))
+  proof listing_adds_up(state, beneath, typed.scope)
   Reach {
     above: locked.filter(total => total.is_above(typed.scope)),
     holds: Holds { seen: typed.seen, totals: Set.of(others) },
     part,
-    beneath: cells.filter(entry => typed.scope.covers(entry.place)),
+    beneath,
     rest: cells.filter(entry => not typed.scope.covers(entry.place)),
   }
 }
 
 // The part that's beneath every locked total above `typed`, or just `typed` if there are none.
 pub fn part_for(typed: Scope, locked: [Scope]) -> Scope {
+  claim every place: Place {
+    result.has(place)
+      == (typed.has(place)
+        or ((any total in locked { total.is_above(typed) }) and every total in locked {
+          if total.is_above(typed) { total.has(place) }
+        }))
+  }
+
   above = locked.filter(total => total.is_above(typed))
   if above.is_empty() { return typed }
 
@@ -65,21 +77,35 @@ pub spec fn Reach.left_for_rest(self, target: Int) -> Int {
 // Whether it has just the stored locks and cells that the typed total has to reckon with.
 pub spec fn Reach.is_of(self, state: State, typed: TotalEdit) -> Bool {
   @holds.seen == typed.seen
-    and (every total: Scope {
-      @above.has(total) == (state.has_locked(total) and total.is_above(typed.scope))
-        and @holds.totals.has(total)
-          == (state.has_locked(total) and not total.is_above(typed.scope))
+    and @has_locks_of(state, typed.scope)
+    and @has_cells_of(state, typed.scope)
+}
+
+spec fn Reach.has_locks_of(self, state: State, typed: Scope) -> Bool {
+  every total: Scope {
+    @above.has(total) == (state.has_locked(total) and total.is_above(typed))
+      and @holds.totals.has(total) == (state.has_locked(total) and not total.is_above(typed))
+  }
+}
+
+spec fn Reach.has_cells_of(self, state: State, typed: Scope) -> Bool {
+  (every place: Place { @part.has(place) == is_within(typed, @above, place) })
+    and state.is_listed_by(@beneath, typed)
+    and spread.people_in(@beneath) == state.people_in(typed)
+    and @rest.all_distinct(entry => entry.place)
+    and (every entry in @rest {
+      @part.has(entry.place)
+        and not typed.has(entry.place)
+        and state.cells.row(entry.place) == entry.cell
     })
-    and (every place: Place { @part.has(place) == is_within(state, typed.scope, place) })
-    and state.is_listed_by(@beneath, typed.scope)
-    and state.is_listed_by(@beneath + @rest, @part)
+    and every place: Place {
+      if @part.has(place) and not typed.has(place) and state.cells.row(place) is not none {
+        any entry in @rest { entry.place == place }
+      }
+    }
 }
 
 // Whether a cell is the typed total's own, or is in the rest.
-pub spec fn is_within(state: State, typed: Scope, place: Place) -> Bool {
-  typed.has(place)
-    or ((any total: Scope { state.has_locked(total) and total.is_above(typed) })
-      and every total: Scope {
-        if state.has_locked(total) and total.is_above(typed) { total.has(place) }
-      })
+spec fn is_within(typed: Scope, above: [Scope], place: Place) -> Bool {
+  typed.has(place) or (not above.is_empty() and every total in above { total.has(place) })
 }

@@ -48,6 +48,28 @@ pub spec fn has_new_target(before: State, after: State) -> Bool {
   before.people_in(typed.scope) != typed.target
 }
 
+pub spec fn keeps_locked_totals(before: State, after: State) -> Bool {
+  every total: Scope {
+    if total.is_total() and before.has_locked(total) {
+      after.people_in(total) == before.people_in(total)
+    }
+  }
+}
+
+pub spec fn locks_agreed_number(before: State, after: State) -> Bool {
+  some(:lock_total(total, people)) = new_action(before, after) else return true
+  after.people_in(total) == people
+}
+
+// A total has a cell when it's locked, and never loses its last one.
+pub spec fn leaves_locks_a_cell(before: State, after: State) -> Bool {
+  every total: Scope {
+    if after.has_locked(total) and (before.has_cell_in(total) or not before.has_locked(total)) {
+      after.has_cell_in(total)
+    }
+  }
+}
+
 // Whether a total's lock was made or lifted just as the change's action says. It can't be handed
 // on.
 pub fn is_recorded_lock(

@@ -74,6 +74,8 @@ pub fn spread(entries: [Entry], target: Int, holds: Holds) -> List<Headcount> {
   is_held = entries.map(entry => holds.has(entry))
   var held = 0
   for index, entry in entries {
+    invariant held == kept_people(entries[..index], holds)
+
     if is_held[index] { held += entry.cell.people }
   }
 

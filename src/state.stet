@@ -49,6 +49,10 @@ pub spec fn State.is_complete(self) -> Bool {
 
 pub proof fn new_state_is_complete() { claim State {}.is_complete() }
 
+pub spec fn State.has_cell_in(self, scope: Scope) -> Bool {
+  any place: Place { scope.has(place) and @cells.row(place) is not none }
+}
+
 pub spec fn State.names_match_keys(self) -> Bool {
   every key: (Text, Text) {
     if @names.row(key) is some(name) { name == key.1 }
@@ -78,14 +82,6 @@ pub fn State.check_names(self, scope: Scope) {
   }
 }
 
-// Fails unless the grid has this total.
-pub fn State.check_total(self, total: Scope) {
-  @check_names(total)
-  if @cells.size() == 0 {
-    fail error.conflict("the grid has no cells yet", code: "empty_grid")
-  }
-}
-
 // The change that locked a total.
 pub fn State.total_locked_in(self, total: Scope) -> Version? { @locked_totals.get(total.key()) }
 
@@ -94,6 +90,8 @@ pub spec fn State.has_locked(self, total: Scope) -> Bool {
 }
 
 pub fn State.locked_scopes(self) -> List<Scope> {
+  claim every total: Scope { result.has(total) == @has_locked(total) }
+
   @locked_totals.all().keys().map(key => Scope.of_key(key))
 }
 
@@ -135,6 +133,8 @@ pub spec fn State.is_listed_by(self, entries: [Entry], scope: Scope) -> Bool {
 pub spec fn State.people_in(self, scope: Scope) -> Int {
   @cells.entries().sum(row => if scope.has(row.0) { Int(row.1.people) } else { 0 })
 }
+
+pub spec fn State.people_at(self, place: Place) -> Int { @cells.row(place)?.people else 0 }
 
 pub fn State.change(self, version: Version) -> Change { @read_change(version, change => change) }
 
@@ -230,7 +230,10 @@ pub State is saved_state.Stored {
     if not tx.skips_proof {
       proved require rules.meets_its_total(before, after)
       proved require rules.has_new_target(before, after)
+      proved require rules.keeps_locked_totals(before, after)
+      proved require rules.locks_agreed_number(before, after)
       proved require if before.is_complete() { after.is_complete() }
+      proved require if before.is_complete() { rules.leaves_locks_a_cell(before, after) }
     }
   }
 }

@@ -11,6 +11,7 @@ import ./holds { Holds }
 import ./obstacles
 import ./place { Place, Scope }
 import ./reach { Blocked, Reach }
+import ./rules
 import ./spread
 import ./state { database, State }
 import ./view { CellView, SeenView, View }
@@ -34,6 +35,12 @@ pub fn check_naming(request: Request, total: Scope) {
   error.check(not total.is_one_cell(), "that's a cell, so use PUT /cell", code: "not_a_total")
 }
 
+pub fn check_has_cells(beneath: [Entry]) {
+  if beneath.is_empty() {
+    fail error.conflict("the grid has no cells yet", code: "empty_grid")
+  }
+}
+
 fn edit_total(finance: Finance, request: Request, sent: Sent) -> Response {
   seen = Seen { version: sent.seen.version, scope: sent.seen.scope.value }
   typed = TotalEdit { scope: sent.scope.value, target: sent.people, seen }
@@ -45,8 +52,10 @@ fn edit_total(finance: Finance, request: Request, sent: Sent) -> Response {
       fail error.conflict("the grid has no such version", code: "unknown_version")
     }
 
-    state.check_total(typed.scope)
+    state.check_names(typed.scope)
     reach = Reach.of(state, typed)
+    check_has_cells(reach.beneath)
+
     apply(edit state, tx, typed, reach) catch Blocked(blocked) {
       return http.json(409, json.encode(obstacles.explain(state, blocked, typed, reach)))
     }
@@ -79,6 +88,7 @@ fn apply(edit state: State, tx: Tx, typed: TotalEdit, reach: Reach) {
   }
 
   claim keeps_held_cells(old state, state, reach.holds)
+  claim rules.keeps_locked_totals(old state, state)
   claim state.version == (old state).version
     or state.changes.row(state.version)?.action == :edit_total(typed)
 
@@ -91,21 +101,42 @@ fn apply(edit state: State, tx: Tx, typed: TotalEdit, reach: Reach) {
   claim if fails blocked { blocked.is_true_of(reach, typed.target) }
 
   Reach { beneath, rest, holds, .. } = reach
+  prove if not rest.is_empty() { reach.part.has(rest[0].place) and not reach.above.is_empty() }
   numbers = spread.spread(beneath, typed.target, holds) catch why { fail Blocked.beneath(why) }
-  if numbers == beneath.map(entry => entry.cell.people) { return }
+  if numbers == beneath.map(entry => entry.cell.people) {
+    prove typed.target == spread.people_in(beneath)
+    return
+  }
 
   rest_target = reach.rest_target(typed.target)
   rest_numbers = spread.spread(rest, rest_target, holds) catch why { fail Blocked.rest(why) }
 
+  prove every total: Scope {
+    if total.is_total() and holds.totals.has(total) {
+      leaves_alone(total, beneath, numbers) and leaves_alone(total, rest, rest_numbers)
+    }
+  }
+
+  prove every total in reach.above {
+    every entry in beneath { total.has(entry.place) }
+  }
+
+  prove every total in reach.above {
+    every entry in rest { total.has(entry.place) }
+  }
+
   _ = state.record(tx, :edit_total(typed))
   save(edit state, beneath, numbers)
+  prove state.people_in(typed.scope) == typed.target
+  prove leaves_alone(typed.scope, rest, rest_numbers)
   save(edit state, rest, rest_numbers)
+  prove every total in reach.above { state.people_in(total) == (old state).people_in(total) }
 }
 
 // A cell whose number stays the same keeps its origin too.
 fn save(edit state: State, beneath: [Entry], numbers: [Headcount]) {
   proved require numbers.size == beneath.size and are_stored_once(state, beneath)
-  claim every i, entry in beneath { saved_people(state, entry.place) == numbers[i] }
+  claim every i, entry in beneath { state.people_at(entry.place) == numbers[i] }
   claim every place: Place {
     state.cells.row(place) == (old state).cells.row(place)
       or (is_renumbered(old state, state, place) and any entry in beneath { entry.place == place })
@@ -118,9 +149,21 @@ fn save(edit state: State, beneath: [Entry], numbers: [Headcount]) {
     }
   }
 
+  claim every scope: Scope {
+    if leaves_alone(scope, beneath, numbers) {
+      state.people_in(scope) == (old state).people_in(scope)
+    }
+  }
+
   for index, entry in beneath {
+    invariant every scope: Scope {
+      if leaves_alone(scope, beneath, numbers) {
+        state.people_in(scope) == (old state).people_in(scope)
+      }
+    }
+
     invariant every i, other in beneath {
-      saved_people(state, other.place) == if i < index { numbers[i] } else { other.cell.people }
+      state.people_at(other.place) == if i < index { numbers[i] } else { other.cell.people }
     }
 
     invariant every scope: Scope {
@@ -139,6 +182,12 @@ fn save(edit state: State, beneath: [Entry], numbers: [Headcount]) {
   }
 }
 
+spec fn leaves_alone(scope: Scope, entries: [Entry], numbers: [Headcount]) -> Bool {
+  numbers.size == entries.size and every i, entry in entries {
+    if scope.has(entry.place) { numbers[i] == entry.cell.people }
+  }
+}
+
 spec fn are_stored_once(state: State, entries: [Entry]) -> Bool {
   (every entry in entries { state.cells.row(entry.place) == entry.cell })
     and every i in 0..entries.size {
@@ -154,11 +203,9 @@ spec fn is_renumbered(before: State, after: State, place: Place) -> Bool {
     and now == Cell { ..was, people: now.people, set_in: after.version }
 }
 
-spec fn saved_people(state: State, place: Place) -> Int { state.cells.row(place)?.people else 0 }
-
 spec fn are_saved(state: State, entries: [Entry], numbers: [Headcount]) -> Bool {
   numbers.size == entries.size
-    and every i, entry in entries { saved_people(state, entry.place) == numbers[i] }
+    and every i, entry in entries { state.people_at(entry.place) == numbers[i] }
 }
 
 spec fn keeps_held_cells(before: State, after: State, holds: Holds) -> Bool {

@@ -6,8 +6,9 @@ import server/http { Request, Response }
 import server/saved_state { Tx }
 import server/verbs { Verbs }
 import ./access { Finance }
-import ./cell { CellEdit }
+import ./cell { CellEdit, Entry }
 import ./place { Place, Scope }
+import ./spread
 import ./state { database, State }
 import ./total_edits { Target }
 import ./view { TotalView }
@@ -35,9 +36,12 @@ fn set_lock(finance: Finance, request: Request, wanted: LockEdit) -> Response {
   }
 
   database.write(request, finance.caller, (state, tx) => {
-    state.check_total(total)
+    state.check_names(total)
+    beneath = state.entries(total)
+    total_edits.check_has_cells(beneath)
+
     if agreed is some(people) {
-      lock(edit state, tx, total, people) catch TotalChanged(changed) {
+      lock(edit state, tx, total, beneath, people) catch TotalChanged(changed) {
         return http.json(409, json.encode(changed))
       }
     } else {
@@ -48,8 +52,19 @@ fn set_lock(finance: Finance, request: Request, wanted: LockEdit) -> Response {
   })
 }
 
-fn lock(edit state: State, tx: Tx, total: Scope, agreed: Int) {
-  people = state.entries(total).sum(entry => Int(entry.cell.people))
+fn lock(edit state: State, tx: Tx, total: Scope, beneath: [Entry], agreed: Int) {
+  proved require spread.people_in(beneath) == state.people_in(total)
+  claim if not (old state).has_locked(total) {
+    succeeds == ((old state).people_in(total) == agreed)
+  }
+
+  claim if succeeds {
+    state.people_in(total) == agreed
+      and state.locked_totals.row(total.key()) is some(version)
+      and state.changes.row(version)?.planner_id == tx.user_id
+  }
+
+  people = beneath.sum(entry => Int(entry.cell.people))
   if people != agreed { fail TotalChanged { people } }
 
   if state.total_locked_in(total) is some(version) {
@@ -62,6 +77,8 @@ fn lock(edit state: State, tx: Tx, total: Scope, agreed: Int) {
 }
 
 fn unlock(edit state: State, tx: Tx, total: Scope) {
+  claim not state.has_locked(total)
+
   if state.total_locked_in(total) is none { return }
   _ = state.record(tx, :unlock_total(total))
   state.locked_totals.remove(total.key())
@@ -75,14 +92,51 @@ pub data TotalLocked is Json {
 
 // Fails if these edits, taken together, would change a locked total.
 pub fn check_edits(state: State, edits: [CellEdit]) {
+  proved require every typed in edits { state.cells.row(typed.place) is not none }
+  claim succeeds == keep_totals(state, edits)
+  claim if fails TotalLocked(refusal) {
+    every total: Scope {
+      if total.is_total() {
+        view.has_total(refusal.locked_totals, total)
+          == (state.has_locked(total) and effect_on(total, state, edits) != 0)
+      }
+    }
+  }
+
   gains = edits.map(typed => (typed.place, Int(typed.people) - state.cell(typed.place).people))
+  prove every total: Scope { exact_gain(total, gains) == effect_on(total, state, edits) }
   moved = state.locked_scopes().filter(total => gain_beneath(total, gains) != 0)
   if moved.is_empty() { return }
 
   edited = Scope.around(edits.map(typed => typed.place))
+  prove every total in moved {
+    any typed in edits { total.has(typed.place) and edited.has(typed.place) }
+  }
+
   fail TotalLocked { locked_totals: view.of_totals(state, edited, Set.of(moved)) }
 }
 
 fn gain_beneath(total: Scope, gains: [(Place, Int)]) -> Int {
+  claim result == exact_gain(total, gains)
+
   gains.sum(((place, gain)) => if total.covers(place) { gain } else { 0 })
+}
+
+spec fn exact_gain(total: Scope, gains: [(Place, Int)]) -> Int {
+  gains.sum(((place, gain)) => if total.has(place) { gain } else { 0 })
+}
+
+pub spec fn keep_totals(state: State, edits: [CellEdit]) -> Bool {
+  every total: Scope {
+    if state.has_locked(total) { effect_on(total, state, edits) == 0 }
+  }
+}
+
+// How many people these edits would add to a total.
+pub spec fn effect_on(total: Scope, state: State, edits: [CellEdit]) -> Int {
+  edits.sum(typed => if total.has(typed.place) {
+    typed.people - state.people_at(typed.place)
+  } else {
+    0
+  })
 }

@@ -50,6 +50,7 @@ pub fn of_scope(state: State, shown: Scope) -> View {
 
   // It has every total above those cells, and each counts the cells that aren't shown too.
   claim every total in result.totals { total.people == state.people_in(total.scope.value) }
+  claim every total in result.totals { total.has_lock_of(state) }
   claim every cell in result.cells {
     every scope: Scope {
       if scope.is_total_above(cell.place.value) { has_total(result.totals, scope) }
@@ -79,8 +80,34 @@ pub fn of_scope(state: State, shown: Scope) -> View {
 
 // Those of a view's totals that are `wanted`, in the view's order.
 pub fn of_totals(state: State, shown: Scope, wanted: Set<Scope>) -> List<TotalView> {
+  claim every total in result { wanted.has(total.scope.value) }
+  claim every total: Scope {
+    if wanted.has(total) and shows_total(state, shown, total) { has_total(result, total) }
+  }
+
   if wanted.is_empty() { return [] }
-  totals_above(state, state.entries(Scope {}), shown).filter(total => wanted.has(total.scope.value))
+  grid = state.entries(Scope {})
+  all = totals_above(state, grid, shown)
+  prove every entry in grid {
+    every scope: Scope {
+      if scope.is_total_above(entry.place) {
+        any level in Level.all { level.widen(entry.place.scope()) == scope }
+      }
+    }
+  }
+
+  prove every total: Scope {
+    if shows_total(state, shown, total) { has_total(all, total) }
+  }
+
+  all.filter(total => wanted.has(total.scope.value))
+}
+
+// Whether a total has a cell in the part that's shown.
+pub spec fn shows_total(state: State, shown: Scope, total: Scope) -> Bool {
+  any place: Place {
+    state.cells.row(place) is not none and shown.has(place) and total.is_total_above(place)
+  }
 }
 
 // Whether the grid has ever been at the version that a view shows.
@@ -119,6 +146,7 @@ fn totals_above(state: State, grid: [Entry], shown: Scope) -> List<TotalView> {
     total.people == totals.people_beneath(grid, total.scope.value)
   }
 
+  claim every total in result { total.has_lock_of(state) }
   claim every level in Level.all { has_level(result, grid, level, shown) }
 
   var found = List<TotalView>()
@@ -186,7 +214,7 @@ pub spec fn lists(cells: [CellView], place: Place) -> Bool {
   any cell in cells { cell.place.value == place }
 }
 
-spec fn has_total(listed: [TotalView], scope: Scope) -> Bool {
+pub spec fn has_total(listed: [TotalView], scope: Scope) -> Bool {
   any total in listed { total.scope.value == scope }
 }
 
@@ -204,6 +232,10 @@ pub spec fn CellView.is_stored_in(self, state: State) -> Bool {
     and is_stamp_of(state, @origin.stamp.value, cell.set_in)
     and is_stamp_of(state, @last_edit, cell.edited_in)
     and is_stamp_of(state, @lock, cell.locked_in)
+}
+
+spec fn TotalView.has_lock_of(self, state: State) -> Bool {
+  is_stamp_of(state, @lock, state.locked_totals.row(@scope.value.key()))
 }
 
 spec fn is_stamp_of(state: State, shown: Stamp?, stored: Version?) -> Bool {
