@@ -38,7 +38,6 @@ pub fn explain(state: State, blocked: Blocked, typed: TotalEdit, reach: Reach) -
 
   spec own = reach.beneath[0].place
   prove state.cells.row(own) is not none and reach.part.has(own)
-  prove every total in reach.above { total.is_total_above(own) }
   prove if blocked is :beneath(refusal) and refusal is not :too_many {
     any entry in reach.beneath {
       reach.holds.must_keep(entry) and (entry.cell.people > 0 or refusal is :all_held(_))

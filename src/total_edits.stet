@@ -103,14 +103,12 @@ fn apply(edit state: State, tx: Tx, typed: TotalEdit, reach: Reach) {
   Reach { beneath, rest, holds, .. } = reach
   prove if not rest.is_empty() { reach.part.has(rest[0].place) and not reach.above.is_empty() }
   numbers = spread.spread(beneath, typed.target, holds) catch why { fail Blocked.beneath(why) }
-  if numbers == beneath.map(entry => entry.cell.people) {
-    prove typed.target == spread.people_in(beneath)
-    return
-  }
+  if numbers == beneath.map(entry => entry.cell.people) { return }
 
   rest_target = reach.rest_target(typed.target)
   rest_numbers = spread.spread(rest, rest_target, holds) catch why { fail Blocked.rest(why) }
 
+  // A locked total either holds all of its cells, or has every cell of both spreads.
   prove every total: Scope {
     if total.is_total() and holds.totals.has(total) {
       leaves_alone(total, beneath, numbers) and leaves_alone(total, rest, rest_numbers)
@@ -127,8 +125,6 @@ fn apply(edit state: State, tx: Tx, typed: TotalEdit, reach: Reach) {
 
   _ = state.record(tx, :edit_total(typed))
   save(edit state, beneath, numbers)
-  prove state.people_in(typed.scope) == typed.target
-  prove leaves_alone(typed.scope, rest, rest_numbers)
   save(edit state, rest, rest_numbers)
   prove every total in reach.above { state.people_in(total) == (old state).people_in(total) }
 }

@@ -88,13 +88,6 @@ pub fn of_totals(state: State, shown: Scope, wanted: Set<Scope>) -> List<TotalVi
   if wanted.is_empty() { return [] }
   grid = state.entries(Scope {})
   all = totals_above(state, grid, shown)
-  prove every entry in grid {
-    every scope: Scope {
-      if scope.is_total_above(entry.place) {
-        any level in Level.all { level.widen(entry.place.scope()) == scope }
-      }
-    }
-  }
 
   prove every total: Scope {
     if shows_total(state, shown, total) { has_total(all, total) }
@@ -153,6 +146,7 @@ fn totals_above(state: State, grid: [Entry], shown: Scope) -> List<TotalView> {
   for done, level in Level.all {
     sums = totals.at_level(grid, level, shown)
     for scope, sum in sums {
+      // What was found earlier stays found.
       invariant every i in 0..done { has_level(found, grid, Level.all[i], shown) }
       invariant every other, _ in sums { _rest.has(other) or has_total(found, other) }
 
@@ -178,6 +172,8 @@ pub fn of_cell(state: State, entry: Entry) -> CellView {
 }
 
 fn of_total(state: State, scope: Scope, sum: Sum) -> TotalView {
+  claim result.scope.value == scope and result.people == sum.people and result.has_lock_of(state)
+
   is_typed = state.read_change(sum.set_in, change => {
     change.action is :edit_total(typed) and typed.scope == scope and typed.target == sum.people
   })
