@@ -45,7 +45,7 @@ pub type Action =
   | unlock(Place)
   | lock_total(Scope, people: Int)
   | unlock_total(Scope)
-  | edit_cells(List<CellEdit>)
+  | edit_cells  // Its edits are in `State.cell_lists`.
 
 // The planner's name is kept here so that it outlasts their account.
 pub data Change { planner_id: Text, planner_name: Text, at: Moment, action: Action }

@@ -67,7 +67,8 @@ fn type_in(edit state: State, tx: Tx, edits: List<CellEdit>) {
   if not locks.is_empty() { fail CellsLocked { locks } }
   total_locks.check_edits(state, edits)
 
-  _ = state.record(tx, :edit_cells(edits))
+  version = state.record(tx, :edit_cells)
+  state.cell_lists.insert(version, edits)
   save(edit state, edits)
 }
 

@@ -17,12 +17,17 @@ pub fn is_one_step(before: State, after: State) -> Bool {
     or (after.version - 1 == before.version and after.changes.has(after.version))
 }
 
-pub fn marks_its_edit(before: State, after: State) -> Bool {
+// The manual edits that a change says that it made.
+pub fn new_edits(before: State, after: State) -> List<CellEdit> {
   match new_action(before, after) {
-    some(:edit_cell(place, people)) => is_marked(after, CellEdit { place, people })
-    some(:edit_cells(edits)) => edits.all(typed => is_marked(after, typed))
-    else => true
+    some(:edit_cell(place, people)) => [CellEdit { place, people }]
+    some(:edit_cells) => after.cell_lists.get(after.version) else []
+    else => []
   }
+}
+
+pub fn marks_its_edit(before: State, after: State) -> Bool {
+  new_edits(before, after).all(typed => is_marked(after, typed))
 }
 
 fn is_marked(after: State, typed: CellEdit) -> Bool {
@@ -103,8 +108,9 @@ pub fn CellChange.broken_rule(
   version: Version,
   action: Action?,
   reached: Scope?,
+  edits: [CellEdit],
 ) -> Literal? {
-  if not @has_origin(version, action, reached) {
+  if not @has_origin(version, action, reached, edits) {
     return "a new number names the change that it came from"
   }
 
@@ -115,7 +121,7 @@ pub fn CellChange.broken_rule(
     return "a lock ends only by an unlock from its holder or finance"
   }
 
-  if not @keeps_mark(action) { return "only an edit of a cell changes its mark" }
+  if not @keeps_mark(edits) { return "only an edit of a cell changes its mark" }
   if not @keeps_unseen_edit(action) {
     return "a total never overwrites an edit that its sender hadn't seen"
   }
@@ -124,13 +130,19 @@ pub fn CellChange.broken_rule(
 }
 
 // Without this, a route could get round the rules for totals by recording some other action.
-fn CellChange.has_origin(self, version: Version, action: Action?, reached: Scope?) -> Bool {
+fn CellChange.has_origin(
+  self,
+  version: Version,
+  action: Action?,
+  reached: Scope?,
+  edits: [CellEdit],
+) -> Bool {
   cell = @now else return true
   if @was?.people == cell.people and @was?.set_in == cell.set_in { return true }
 
   cell.set_in == version and match action {
     some(:add_names) => @was is none and cell.people == 0
-    some(:edit_cell(_, _) | :edit_cells(_)) => @is_edited_by(action)
+    some(:edit_cell(_, _) | :edit_cells) => @is_among(edits)
     some(:edit_total(_)) => reached is some(scope) and scope.covers(@place)
     some(:remove_name(_, _) | :lock(_) | :unlock(_) | :lock_total(_, _) | :unlock_total(_))
       | none => false
@@ -157,17 +169,13 @@ fn CellChange.keeps_lock(self, before: State, tx: Tx, action: Action?) -> Bool {
     and access.may_unlock(tx, lock)
 }
 
-fn CellChange.keeps_mark(self, action: Action?) -> Bool {
+fn CellChange.keeps_mark(self, edits: [CellEdit]) -> Bool {
   cell = @now else return true
-  cell.edited_in == @was?.edited_in or @is_edited_by(action)
+  cell.edited_in == @was?.edited_in or @is_among(edits)
 }
 
-fn CellChange.is_edited_by(self, action: Action?) -> Bool {
-  match action {
-    some(:edit_cell(place, _)) => place == @place
-    some(:edit_cells(edits)) => edits.any(typed => typed.place == @place)
-    else => false
-  }
+fn CellChange.is_among(self, edits: [CellEdit]) -> Bool {
+  edits.any(typed => typed.place == @place)
 }
 
 fn CellChange.keeps_unseen_edit(self, action: Action?) -> Bool {

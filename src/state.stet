@@ -6,7 +6,7 @@ import error
 import server/saved_state { Tx }
 import server/store
 import ./access
-import ./cell { Action, Cell, Change, Entry, Version }
+import ./cell { Action, Cell, CellEdit, Change, Entry, Version }
 import ./place { Axes, Axis, Name, Place, Scope, ScopeKey }
 import ./rules { CellChange }
 
@@ -15,8 +15,13 @@ pub type State {
   pub cells: store.Table<Place, Cell> = store.Table(),         // one for each combination of names
   pub changes: store.Table<Int, Change> = store.Table(),       // by version
   pub version: Version = 0,
-  pub removed_admins: store.Table<Text, Moment> = store.Table(),      // when, by case-folded name
-  pub locked_totals: store.Table<ScopeKey, Version> = store.Table(),  // the change that locked each
+  pub removed_admins: store.Table<Text, Moment> = store.Table(),  // when, by case-folded name
+
+  // The version in which each was locked.
+  pub locked_totals: store.Table<ScopeKey, Version> = store.Table(),
+
+  // By version. These are kept out of `changes`, since a view reads a change for each number.
+  pub cell_lists: store.Table<Int, List<CellEdit>> = store.Table(),
 }
 
 pub State is store.Tables
@@ -136,11 +141,8 @@ pub spec fn State.people_in(self, scope: Scope) -> Int {
 
 pub spec fn State.people_at(self, place: Place) -> Int { @cells.row(place)?.people else 0 }
 
-pub fn State.change(self, version: Version) -> Change { @read_change(version, change => change) }
-
-// A change may list hundreds of cells, so a view mustn't copy it for each number that it set.
-pub fn State.read_change<R: Owned>(self, version: Version, f: fn(Change) -> R) -> R {
-  @changes.read(version, f) else panic("the grid only refers to a change that was recorded")
+pub fn State.change(self, version: Version) -> Change {
+  @changes.get(version) else panic("the grid only refers to a change that was recorded")
 }
 
 // No change made version 0, so it has no time.
@@ -166,7 +168,7 @@ pub State is saved_state.Stored {
   // This runs after every change, whichever route made it. If a rule is broken, nothing is saved.
   fn rules(before: State, after: State, edit tx: Tx) {
     // A new table won't compile until it's listed here.
-    State { names, cells, changes, version, removed_admins, locked_totals } = after
+    State { names, cells, changes, version, removed_admins, locked_totals, cell_lists } = after
     action = rules.new_action(before, after)
 
     by_finance = access.is_finance(tx.role) or names.all_changes(before.names, (_, _, _) => false)
@@ -181,6 +183,7 @@ pub State is saved_state.Stored {
     }
 
     is_fixed = changes.all_old_rows(before.changes, _ => false)
+      and cell_lists.all_old_rows(before.cell_lists, _ => false)
     kept_record = tx.keeps_rule("a recorded change is never altered", is_fixed)
     proved require kept_record
 
@@ -197,10 +200,12 @@ pub State is saved_state.Stored {
     proved require kept_step
 
     reach = rules.reach_of(before, action)
+    edits = rules.new_edits(before, after)
     var cell_rule: Literal = "each cell keeps its rules"
     cells_hold = cells.all_changes(before.cells, (place, was, now) => {
-      cell_rule = CellChange { place, was, now }.broken_rule(before, tx, version, action, reach)
-        else return true
+      cell_rule = CellChange { place, was, now }.broken_rule(
+        before, tx, version, action, reach, edits,
+      ) else return true
       false
     })
 

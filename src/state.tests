@@ -1,6 +1,6 @@
 // These tests break each rule in `State.rules` on purpose. The routes never do, so nothing else
 // would notice if a rule were weakened or removed.
-import ./cell { CellEdit, Seen, TotalEdit }
+import ./cell { Seen, TotalEdit }
 
 const here = Place { department: "Eng", location: "Oslo", quarter: "Q1" }
 const elsewhere = Place { ..here, quarter: "Q2" }
@@ -30,6 +30,7 @@ fn broken_rule(cell: Cell, role: access.Role, make_edit: fn(edit State)) -> Text
   before.add_change(:add_names, "bo")
   before.add_change(:edit_cell(here, cell.people))
   before.cells.put(here, cell)
+  before.cell_lists.put(1, [])
   before.locked_totals.put(agreed.key(), 1)
   before.removed_admins.put("root", Moment.epoch())
   var after = copy before, tx = saved_state.fake_tx("ann", Moment.epoch(), role.rank)
@@ -45,6 +46,8 @@ test "only finance changes the axes" {
 }
 
 test "a recorded change is never altered" {
+  expect broken_rule(edited, :finance, state => state.cell_lists.remove(1))
+    == "a recorded change is never altered"
   expect broken_rule(edited, :finance, state => state.changes.remove(1))
     == "a recorded change is never altered"
 }
@@ -111,16 +114,23 @@ test "an edit is saved and marked in its cell" {
   }
 }
 
+// Returns the rule that stops a change from recording this list and saving `cell` here.
+fn rule_against_list(places: [Place], cell: Cell) -> Text? {
+  broken_rule(edited, :manager, state => {
+    state.add_change(:edit_cells)
+    state.cell_lists.put(3, places.map(place => CellEdit { place, people: 6 }))
+    state.cells.put(here, cell)
+  })
+}
+
 test "a list of edits is saved and marked in each of its cells, and in no other" {
-  (six, other) = (CellEdit { place: here, people: 6 }, CellEdit { place: elsewhere, people: 6 })
   marked = Cell { people: 6, set_in: 3, edited_in: 3 }
   rule = "an edit is saved and marked in its cell"
-  expect rule_against(edited, :manager, :edit_cells([six]), marked) is none
-  expect rule_against(edited, :manager, :edit_cells([six]), Cell { ..marked, edited_in: 2 }) == rule
-  expect rule_against(edited, :manager, :edit_cells([six, other]), marked) == rule
-  expect rule_against(edited, :manager, :edit_cells([other]), marked)
-    == "a new number names the change that it came from"
-  expect rule_against(edited, :manager, :edit_cells([other]), Cell { ..edited, edited_in: 3 })
+  expect rule_against_list([here], marked) is none
+  expect rule_against_list([here], Cell { ..marked, edited_in: 2 }) == rule
+  expect rule_against_list([here, elsewhere], marked) == rule
+  expect rule_against_list([elsewhere], marked) == "a new number names the change that it came from"
+  expect rule_against_list([elsewhere], Cell { ..edited, edited_in: 3 })
     == "only an edit of a cell changes its mark"
 }
 

@@ -174,10 +174,9 @@ pub fn of_cell(state: State, entry: Entry) -> CellView {
 fn of_total(state: State, scope: Scope, sum: Sum) -> TotalView {
   claim result.scope.value == scope and result.people == sum.people and result.has_lock_of(state)
 
-  is_typed = state.read_change(sum.set_in, change => {
-    change.action is :edit_total(typed) and typed.scope == scope and typed.target == sum.people
-  })
-
+  is_typed = state.change(sum.set_in).action is :edit_total(typed)
+    and typed.scope == scope
+    and typed.target == sum.people
   origin = Origin {
     kind: if is_typed { :typed } else { :sum },
     stamp: Flat(stamp(state, sum.set_in)),
@@ -189,9 +188,9 @@ fn of_total(state: State, scope: Scope, sum: Sum) -> TotalView {
 
 fn cell_origin(state: State, version: Version) -> Origin {
   made = Flat(stamp(state, version))
-  state.read_change(version, change => match change.action {
+  match state.change(version).action {
     :add_names => Origin { kind: :blank, stamp: made }
-    :edit_cell(_, _) | :edit_cells(_) => Origin { kind: :manual, stamp: made }
+    :edit_cell(_, _) | :edit_cells => Origin { kind: :manual, stamp: made }
     :edit_total(typed) => Origin {
       kind: :spread,
       stamp: made,
@@ -199,11 +198,12 @@ fn cell_origin(state: State, version: Version) -> Origin {
     }
     :remove_name(_, _) | :lock(_) | :unlock(_) | :lock_total(_, _) | :unlock_total(_) =>
       panic("this change sets no number")
-  })
+  }
 }
 
 fn stamp(state: State, version: Version) -> Stamp {
-  state.read_change(version, change => Stamp { version, by: change.planner_name, at: change.at })
+  change = state.change(version)
+  Stamp { version, by: change.planner_name, at: change.at }
 }
 
 pub spec fn lists(cells: [CellView], place: Place) -> Bool {
