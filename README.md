@@ -1,6 +1,6 @@
 # Headcount grid
 
-An HTTP service for one staffing grid, by department, location and quarter. Managers edit and lock cells. Finance types over a total, and the difference is spread in whole people over the cells beneath it, around those that are locked or were edited without the sender seeing it.
+An HTTP service for one staffing grid, by department, location and quarter. Managers edit and lock cells. Finance types over a total, and the difference is spread in whole people over the cells beneath it, around those that are locked or were edited without the sender seeing it. Finance can also lock an agreed total, and planners then move people within it.
 
 ## Running it
 
@@ -24,6 +24,26 @@ It listens on `HOST` and `PORT` (127.0.0.1:8080), and keeps its data in the fold
     eng_total 20                          # 409, naming Lima and Oslo
     api GET '/grid?location=Rome'
 
+### Agreeing a total, and moving people within it
+
+This goes on from the example above.
+
+    cell() { echo '{"department":"Eng","location":"'$1'","quarter":"2027-Q1","people":'$2'}'; }
+    q1_total() { api PUT /total '{"department":"'$1'","quarter":"2027-Q1","people":'$2',"seen":'"$(api GET /grid | jq -c .seen)"'}'; }
+
+    api PUT /total/lock '{"department":"Eng","quarter":"2027-Q1","locked":true,"people":51}'
+    api PUT /cell "$(cell Oslo 11)"                                   # 409 total_locked
+    api PUT /cells "{\"cells\":[$(cell Oslo 11),$(cell Rome 16)]}"    # 10 11 14 16
+
+To raise one department while the company's number stands, lock the total above it:
+
+    api POST /axes '{"departments":["Ops"]}'
+    q1_total Ops 40                       # 10 10 10 10
+    api PUT /total/lock '{"quarter":"2027-Q1","locked":true,"people":91}'
+    q1_total Ops 44                       # 409 no_room, naming both locked totals
+    api PUT /total/lock '{"department":"Eng","quarter":"2027-Q1","locked":false}'
+    q1_total Ops 44                       # Eng 10 10 13 14, Ops 11 11 11 11
+
 ### Replacing an admin
 
 No request can remove or demote an admin, and a new `ADMIN_PASSWORD` doesn't change an existing admin's password. If one leaves, or their password is stolen, restart with a successor and the leaver's name:
@@ -38,7 +58,7 @@ Root's tokens and password stop working before any request is served. Their name
 
 ### Memory, and edits that get 507
 
-Every edit, lock, total and change of the axes is recorded for good, and the whole record is held in memory. An edit costs about 100 bytes with short names, and about 400 with the longest, so a million take 100 to 400 MB. Nothing limits how many a planner makes.
+Every edit, lock, total and change of the axes is recorded for good, and the whole record is held in memory. An edit costs about 100 bytes with short names, and about 400 with the longest, so a million take 100 to 400 MB. Each cell of a `PUT /cells` counts as an edit. Nothing limits how many a planner makes.
 
 The service's memory limit is `STET_MEMORY`, or else the container's or the machine's. The log warns when half of it is in use. At three quarters, everyone's edits get 507 with `"error":"memory"`, and soon logins may too. Nothing that was saved is lost. To get edits working again:
 
@@ -58,30 +78,46 @@ Finance may also do all that a manager may, and an admin may do everything.
 | Manager | `GET /grid` | any of `department`, `location` and `quarter`, to see a part |
 | | `GET /axes` | |
 | | `PUT /cell` | `department`, `location`, `quarter`, `people` |
+| | `PUT /cells` | `cells`, a list of 1 to 500 bodies of `PUT /cell` |
 | | `PUT /lock` | `department`, `location`, `quarter`, `locked` |
 | | `PUT /password` | `old_password`, `new_password` |
 | | `POST /logout` | |
 | Finance | `PUT /total` | up to two of `department`, `location` and `quarter`, with `people` and `seen` |
+| | `PUT /total/lock` | up to two of those names, with `locked` and, when locking, the agreed `people` |
 | | `POST /axes` | lists of `departments`, `locations` and `quarters` to add |
 | | `POST /axes/remove` | `axis`, such as `"quarter"`, and `name` |
 | Admin | `POST /planners` | `name`. It invites a manager, and the reply has their `code` |
 | | `PUT /planners/:id/role` | `role`, which is `"manager"` or `"finance"` |
 | | `GET /planners`, `DELETE /planners/:id` | |
 
-`/grid`, `/cell`, `/lock` and `/total` reply with a view of the part that they name:
+`/grid`, `/cell`, `/lock`, `/total` and `/total/lock` reply with a view of the part that they name, and `/cells` with the part whose names all of its cells share:
 
 - `cells` has each cell's names, `people` and `origin`, and its `lock` and `last_edit` if it has them.
-- `totals` has every total that one of those cells counts toward, from the grand total down. A total adds up the axes that it doesn't name.
-- An `origin` has the `version`, `by` and `at` of a change, and a `kind`. A cell's is `blank`, `manual` or `spread`, with the `total` that it came down from. A total's is `typed` until a cell beneath it is set or added, and is otherwise `sum`, with the latest change beneath it.
+- `totals` has every total that one of those cells counts toward, from the grand total down. A total adds up the axes that it doesn't name, and has a `lock` if it's locked.
+- An `origin` has the `version`, `by` and `at` of a change, and a `kind`. A cell's is `blank`, `manual` or `spread`, with the typed `total` that it came from. A total's is `typed` until a cell beneath it is set or added, and is otherwise `sum`, with the latest change beneath it.
 - `seen` has the grid's `version`, the time `at` which that was made, and the part that the view shows.
 
 **With a total, send back the whole `seen` of the view that the planner was looking at.** A bare version, as in `{"version":2}`, is still accepted. But it stands for a view of the whole grid, and isn't protected after a backup is restored, when version numbers are used again.
 
-A cell that was edited after that view, or outside it, is held as a locked one is, and the reply lists it in `unseen_edits`. The free cells share the rest in proportion to their numbers, or equally if those are all zero. Shares are rounded down, and whoever is left over goes to the largest fractions, or to the earlier cell in a tie.
+A cell that was edited after that view, or outside it, is held as a locked one is, and the reply lists it in `unseen_edits`. The free cells share what's left in proportion to their numbers, or equally if those are all zero. Shares are rounded down, and whoever is left over goes to the largest fractions, or to the earlier cell in a tie.
 
 Rounding doesn't carry over from one spread to the next, so many small raises favor the largest cell. **It's best to type the final total at once.** Raising 60 and 40 to 200 gives 120 and 80 in one step, but 160 and 40 if it's done one person at a time.
 
-If the held cells have more people than the target, or no cell is free, the reply is 409 with `"error":"no_room"`, the number of people `held`, and the `locks` and `unseen_edits` in the way. Other errors have an `error` code and a `message`.
+If the held cells have more people than the target, or no cell is free, the reply is 409 with `"error":"no_room"`, the number of people `held`, and the cells' `locks`, the `unseen_edits` and the `locked_totals` in the way. Other errors have an `error` code and a `message`.
+
+### Locked totals
+
+A locked total keeps its number until finance or an admin unlocks it. Locked totals may overlap, and cover cells that are added later.
+
+- **Locking** gets 409 `total_changed`, with the present `people`, if the total isn't at the agreed number, and 409 `locked` if someone else has locked it.
+- **Editing cells** gets 409 `total_locked`, with the `locked_totals` that would change. `PUT /cells` saves all of its edits as one version or none of them, and only their combined effect counts. Its refusals, in order, are 400 for a bad list or a `repeated_cell`, 404 `unknown_name`, 409 `locked` with the cells in `locks`, and `total_locked`.
+- **Typing a total** is balanced within the locked totals *above* it, which have fewer names, all of them the typed total's. What it gains, the *rest* loses by a second spread, or the reverse. The rest is the other cells that are beneath all of those totals, and the reply's view and `unseen_edits` cover it too. So send the `seen` of a view that has the rest, or each of its edited cells is held. If only the rest lacks room, or it's empty, `no_room` describes the rest, and `locked_totals` also has those above.
+- **Any other locked total,** even the typed one, holds all of its cells in both spreads.
+- **Removing a name** gets 409 `name_in_use` if it would leave a locked total with no cells.
+
+With 1,000 totals locked on the largest grid, a spread was measured at up to 1.3 times as long as with none. The rest is spread and shown too, so a total beneath a locked one takes about as long as typing that one would.
+
+Data from earlier releases opens as it is. They can't open it again once a total has been locked or `PUT /cells` has been used.
 
 ## What's proved, and what's only tested
 
@@ -90,9 +126,10 @@ The proofs take the store and the server library on trust. They don't rule out a
 **Proved of every route,** including any that's added later:
 
 - A locked cell keeps its number, and isn't removed. A lock belongs to the planner who made it, and ends only by an unlock from them, finance or an admin.
-- A cell's number changes only by a recorded edit of that cell, or a recorded total above it. A cell is removed only if it's zero.
-- An edit marks its cell with a new version, and the mark stays until the cell is edited again or removed. The version never goes back.
-- A total never changes a cell that's marked later than, or outside of, its `seen`, which can't be from the future.
+- A locked total keeps its number and at least one cell. Its lock begins only by a recorded lock at the number that it has, and ends only by a recorded unlock.
+- A cell's number changes only by a recorded edit of that cell, alone or in a list, or by a recorded total that has the cell beneath it or in its rest. A cell is removed only if it's zero.
+- An edit, alone or in a list, marks its cell with a new version, and the mark stays until the cell is edited again or removed. The version never goes back.
+- Neither of a total's spreads changes a cell that's marked later than, or outside of, its `seen`, which can't be from the future.
 - When a total is recorded, all of the stored cells beneath it add up to it exactly. Its existing value is never recorded, so that can't move people between them.
 - There's a cell for each combination of names, and no other. That's true of a new store and each change keeps it true, but it isn't checked when saved data is loaded.
 - A change is recorded under its maker's account, and the record is never altered.
@@ -101,12 +138,14 @@ The proofs take the store and the server library on trust. They don't rule out a
 
 **Proved of the functions that today's routes call:**
 
-- A view has each stored cell of its part once, with its number and who set, edited and locked it. Its `seen` is that part and the grid's version. It has every total above those cells, and each total is the sum of the stored cells beneath it.
+- A view has each stored cell of its part once, with its number and who set, edited and locked it. Its `seen` is that part and the grid's version. It has every total above those cells, and each total is the sum of the stored cells beneath it, and shows its lock just if it has one.
 - A view's `seen` is accepted for as long as the grid has the last change that it showed. It's refused if that version is gone or was made at another time, as after a restore from a backup.
-- An unlocked cell can be edited or locked, and a lock's holder or finance can lift it.
-- A total's existing value is accepted and changes nothing. A spread refuses a new target just when there's no room for it, or it would give the free cells over a billion people, and then it changes nothing.
-- A spread leaves each free cell less than one person from its exact share. Raising a total never lowers a cell, and cutting one never raises a cell.
-- A `no_room` refusal has the number of people who are held. It names just the locks and unseen edits in its way, and always at least one.
+- An unlocked cell can be locked, and can be edited unless that would change a locked total. A cell's lock can be lifted by its holder or finance.
+- An unlocked total can be locked just at its present number, and then the sender holds the lock. An unlock lifts it.
+- A list of edits is accepted just when its cells exist, are unlocked and aren't repeated, and together they'd change no locked total. It's saved whole as one version, or changes nothing. A `total_locked` refusal names just the locked totals that would change.
+- A total's existing value is accepted and changes nothing. A new target is refused just when one of its spreads has no room, or would give its free cells over a billion people, and then nothing changes.
+- A spread leaves each free cell less than one person from its exact share. Raising a total never lowers a cell beneath it, and cutting one never raises such a cell.
+- A `no_room` refusal has the number of people who are held in the spread that lacked room. It names just the locks, unseen edits and locked totals in that spread's way, and always at least one.
 
 Those proofs start after a request has been read, and stop before the reply is written. So it's only tested that a route passes on the names, the number and the `seen` that were sent, that it checks for a view that was lost in a restore, that its earlier checks let a good request through, and that it sends what was worked out. Nothing can check that a client's `seen` is truthful, and one that's sent without its `at` isn't known to be from before a restore.
 
@@ -114,8 +153,8 @@ Those proofs start after a request has been read, and stop before the reply is w
 
 **Checked by the compiler:** no other module may use the library's permissions that can remove or demote an admin.
 
-**Checked at run time:** a cell's type allows only whole numbers from 0 to a billion. A change is rolled back if it lets a manager type over a total or change the axes.
+**Checked at run time:** a cell's type allows only whole numbers from 0 to a billion. A change is rolled back if it lets a manager type over a total, lock or unlock one, or change the axes.
 
-**Only tested:** which cells get the people who are left over; the order of a reply's lists, and that a view has no extra totals; an origin's `kind` and `total`, a total's origin, and the name and time that are recorded; the `unseen_edits` of an accepted total; which names are added or removed; accounts, including that a removed admin's tokens and password stop working for good; that an acknowledged change outlasts a crash; and that a stranger learns nothing about a cell.
+**Only tested:** which cells get the people who are left over; the order of a reply's lists, and that a view has no extra totals; an origin's `kind` and `total`, a total's origin, and the name and time that are recorded; the `unseen_edits` of an accepted total; which refusal comes first, the `locks` of a refused list, the numbers in `locked_totals`, and the part that a list's reply shows; which names are added or removed; accounts, including that a removed admin's tokens and password stop working for good; that an acknowledged change outlasts a crash; and that a stranger learns nothing about a cell.
 
-The tests compare replies with a plain model of the service, as four planners edit, lock, spread and change the axes. They also try racing callers, crashes and disk faults, and the largest grid on the built server.
+The tests compare replies with a plain model of the service, as four planners edit, move people, lock cells and totals, spread and change the axes. They also try racing callers, crashes and disk faults, and the largest grid on the built server.

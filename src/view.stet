@@ -29,7 +29,7 @@ pub type OriginKind = blank | manual | spread | typed | sum
 pub data Origin is Json {
   kind: OriginKind,
   stamp: Flat<Stamp>,
-  total: TypedTotal? = none,  // For a spread, the total that it came down from.
+  total: TypedTotal? = none,  // For a spread, the total that was typed.
 }
 
 pub data TypedTotal is Json { scope: Flat<Scope>, people: Int }
