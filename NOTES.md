@@ -2,8 +2,7 @@
 
 ## Open questions
 
-- Should a locked total that only crosses the typed one let people move within it? The ticket says that it holds all of its cells, and so it does. So once every quarter's total is locked, a department's total over all quarters gets `no_room`, and so does a department's quarter once every location's total is locked. `PUT /cells` can still move people.
-- Should the rest be able to share out more than a billion people? It's a spread "with the same rules", so it gets 400 `too_many_people`, as the first spread would.
+- Should a copy of a quarter be able to raise a locked total that spans the quarters, such as the grand total or a department's? The ticket doesn't mention locked totals, so rule 12 stands, and that copy gets 409 `total_locked`. Finance has to unlock the total, copy, and lock it at its new number.
 
 ## What must always hold
 
@@ -20,7 +19,8 @@
 11. No start and no request takes away the last admin.
 12. A locked total keeps its number until finance or an admin unlocks it, whatever anyone sends. It always has a cell.
 13. A total changes no cell outside itself, except in the rest beneath the locked totals above it.
-14. A request is carried out whole and exactly, or changes nothing.
+14. A request is carried out whole and exactly, or changes nothing. One that's refused adds no name.
+15. A quarter that's added as a copy starts with exactly its source's numbers, and no cell that was already there changes.
 
 ## Other rules
 
@@ -38,9 +38,13 @@
 - A total's lock stays if its holder is removed or made a manager, and a manager can't lift it even if they made it.
 - `locked_totals` shows each total at the number that it's locked at. `PUT /cells` lists its `locks` in a view's order, and refuses a locked cell even at its present number.
 - A total that has locked totals above it replies with a view of the part that's beneath all of those, even if it changes nothing.
+- A locked total that only crosses the typed one holds all of its cells. So once every quarter's total is locked, a department's total over all quarters gets `no_room`, and so does a department's quarter once every location's total is locked. `PUT /cells` can still move people.
+- A rest that would share out more than a billion people gets 400 `too_many_people`, as the first spread would.
 - A total's `seen` is required. A version that the grid hasn't reached, or that was lost when a backup was restored, gets 409 `unknown_version`. A lost one is known by its `at`, so a `seen` that's sent without that is judged by its number alone.
 - A total that's sent with a query gets 400 `unexpected_query`, so that names put there by mistake can't lead to a wider spread.
 - An axis's names are compared exactly, even in their case and in how an accent is encoded. They're ordered by their bytes, so write quarters as in 2027-Q1. A name has 1 to 100 bytes, with no control characters and no space at either end. Adding one again does nothing.
+- A copy takes the numbers that its source has when it arrives, whatever its sender last saw. Its `copy_from` has to be in the grid even if no quarter is new, so sending it again after the source was removed gets 404.
+- A copy is refused for a locked total only if it would add people to it, and only once it has passed every other check. A lock on the source's own cells or totals doesn't stop it.
 - A name can be removed only while all of its cells are zero and unlocked. An unseen edit doesn't stop that, and goes with its cell. A name can't be renamed.
 - Managers aren't limited to a department, and the axes don't nest.
 - The record of changes is kept for good, with no limit on a planner's edits.
