@@ -2,12 +2,14 @@
 part proofs/axes
 
 import error
+import format { Flat }
 import json { Json }
 import server/http { Request, Response, SignedIn }
 import server/saved_state { Tx }
 import server/verbs { Verbs }
 import ./access { Finance }
 import ./cell { Cell, Version }
+import ./copies
 import ./place { Axes, Axis, Name, Place, Scope }
 import ./rules
 import ./state { database, State }
@@ -29,18 +31,30 @@ fn show(_: SignedIn<Text>, request: Request) -> Axes {
   database.read(request, state => state.axes())
 }
 
-fn add_names(finance: Finance, request: Request, added: Axes) -> Response {
-  database.write(request, finance.caller, (state, tx) => {
-    has_new_name = put_names(edit state, added)
-    axes = state.axes()
-    check_size(axes)
-    if has_new_name {
-      version = state.record(tx, :add_names)
-      add_missing_cells(edit state, axes, version)
-    }
+data Addition { names: Flat<Axes>, copy_from: Name? = none }
 
-    http.json_of(200, axes)
+// A client that sends a null by mistake mustn't get blank quarters in place of copies.
+Addition is Json { null_is_none = false }
+
+fn add_names(finance: Finance, request: Request, sent: Addition) -> Response {
+  (added, source) = (sent.names.value, sent.copy_from)
+  error.check(source is none or not added.quarters.is_empty(), "copy_from needs a quarter to add")
+
+  database.write(request, finance.caller, (state, tx) => {
+    add(edit state, tx, added, source)
+    http.json_of(200, state.axes())
   })
+}
+
+fn add(edit state: State, tx: Tx, added: Axes, source: Name?) {
+  state.check_names(Scope { quarter: source })
+  check_size(state.axes(), added)
+  copied = if source is some(name) { copies.of_quarter(state, name, added.quarters) } else { [] }
+  if not put_names(edit state, added) { return }
+
+  version = state.record(tx, if source is some(name) { :copy_quarter(name) } else { :add_names })
+  copies.save(edit state, copied, version)
+  add_missing_cells(edit state, state.axes(), version)
 }
 
 // Returns whether any of them is new.
@@ -63,12 +77,13 @@ fn put_names(edit state: State, added: Axes) -> Bool {
   has_new_name
 }
 
-fn check_size(axes: Axes) {
-  if Axis.all.any(axis => axes.along(axis).size > max_names_per_axis) {
+fn check_size(axes: Axes, added: Axes) {
+  sizes = Axis.all.map(axis => Set.of(axes.along(axis) + added.along(axis)).size)
+  if sizes.any(size => size > max_names_per_axis) {
     fail error.conflict("an axis has at most {max_names_per_axis} names", code: "grid_too_large")
   }
 
-  if axes.departments.size * axes.locations.size * axes.quarters.size > max_cells {
+  if sizes[0] * sizes[1] * sizes[2] > max_cells {
     fail error.conflict("the grid has at most {max_cells} cells", code: "grid_too_large")
   }
 }

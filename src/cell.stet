@@ -12,6 +12,10 @@ pub data Cell {
   set_in: Version,             // The change that `people` came from.
   edited_in: Version? = none,  // The last time that a planner typed in this cell itself.
   locked_in: Version? = none,
+
+  // A change that copies a quarter can add blank cells too. While `set_in` is such a change, this
+  // tells them apart.
+  is_copied: Bool = false,
 }
 
 pub data Entry { place: Place, cell: Cell }
@@ -45,7 +49,8 @@ pub type Action =
   | unlock(Place)
   | lock_total(Scope, people: Int)
   | unlock_total(Scope)
-  | edit_cells  // Its edits are in `State.cell_lists`.
+  | edit_cells                  // Its edits are in `State.cell_lists`.
+  | copy_quarter(source: Name)  // It adds names too.
 
 // The planner's name is kept here so that it outlasts their account.
 pub data Change { planner_id: Text, planner_name: Text, at: Moment, action: Action }

@@ -42,6 +42,10 @@ pub fn add_small_grid(finance: TestClient) {
   expect finance.post("/axes", axes).status() == 200
 }
 
+pub fn copy_quarter(planner: TestClient, source: Str, quarters: [Text]) -> Reply {
+  planner.post("/axes", json.object().put("quarters", quarters).put("copy_from", source).finish())
+}
+
 // Begins a body from a path such as "Eng/Oslo/Q1", or "Eng/*/*" for a total.
 pub fn body_for(path: Str) -> json.Writer {
   var body = json.object()

@@ -110,7 +110,7 @@ pub fn CellChange.broken_rule(
   reached: Scope?,
   edits: [CellEdit],
 ) -> Literal? {
-  if not @has_origin(version, action, reached, edits) {
+  if not @has_origin(before, version, action, reached, edits) {
     return "a new number names the change that it came from"
   }
 
@@ -132,6 +132,7 @@ pub fn CellChange.broken_rule(
 // Without this, a route could get round the rules for totals by recording some other action.
 fn CellChange.has_origin(
   self,
+  before: State,
   version: Version,
   action: Action?,
   reached: Scope?,
@@ -142,6 +143,12 @@ fn CellChange.has_origin(
 
   cell.set_in == version and match action {
     some(:add_names) => @was is none and cell.people == 0
+    some(:copy_quarter(quarter)) => @was is none
+      and if cell.is_copied {
+        before.cells.get(Place { ..@place, quarter })?.people == cell.people
+      } else {
+        cell.people == 0
+      }
     some(:edit_cell(_, _) | :edit_cells) => @is_among(edits)
     some(:edit_total(_)) => reached is some(scope) and scope.covers(@place)
     some(:remove_name(_, _) | :lock(_) | :unlock(_) | :lock_total(_, _) | :unlock_total(_))

@@ -98,6 +98,26 @@ test "a number can't come from a change that's about something else" {
     == "a new number names the change that it came from"
 }
 
+// Returns the rule that stops a change from copying the quarter `source` and adding this cell.
+fn rule_against_copy(source: Name, cell: Cell) -> Text? {
+  broken_rule(edited, :finance, state => {
+    state.add_change(:copy_quarter(source))
+    state.cells.put(elsewhere, cell)
+  })
+}
+
+test "a copy adds only its source's numbers and blank cells, and overwrites nothing" {
+  rule = "a new number names the change that it came from"
+  copied = Cell { people: 5, set_in: 3, is_copied: true }
+  expect rule_against_copy("Q1", copied) is none
+  expect rule_against_copy("Q1", Cell { set_in: 3 }) is none
+  expect rule_against_copy("Q1", Cell { ..copied, people: 6 }) == rule
+  expect rule_against_copy("Q1", Cell { ..copied, is_copied: false }) == rule
+  expect rule_against_copy("Q3", copied) == rule
+  expect rule_against(edited, :finance, :copy_quarter("Q1"), Cell { ..copied, edited_in: 2 })
+    == rule
+}
+
 test "a total changes a cell outside itself only if that's beneath every locked total above it" {
   seen = Seen { version: 2, scope: Scope {} }
   typed = TotalEdit { scope: Scope { ..agreed, quarter: "Q1" }, target: 6, seen }

@@ -1,8 +1,8 @@
 // What a planner is shown of the grid.
 import format { Flat }
 import json { Json }
-import ./cell { Entry, Version }
-import ./place { Place, Scope }
+import ./cell { Cell, Entry, Version }
+import ./place { Name, Place, Scope }
 import ./state { State, listing_adds_up }
 import ./totals { Level, Sum }
 
@@ -23,13 +23,14 @@ pub data CellView is Json {
 
 pub data TotalView is Json { scope: Flat<Scope>, people: Int, origin: Origin, lock: Stamp? }
 
-pub type OriginKind = blank | manual | spread | typed | sum
+pub type OriginKind = blank | copied | manual | spread | typed | sum
 
 // Where a number came from. For a sum, the change is the latest one beneath it.
 pub data Origin is Json {
   kind: OriginKind,
   stamp: Flat<Stamp>,
   total: TypedTotal? = none,  // For a spread, the total that was typed.
+  from: Name? = none,         // For a copy, the quarter that it was made from.
 }
 
 pub data TypedTotal is Json { scope: Flat<Scope>, people: Int }
@@ -165,7 +166,7 @@ pub fn of_cell(state: State, entry: Entry) -> CellView {
   CellView {
     place: Flat(place),
     people: cell.people,
-    origin: cell_origin(state, cell.set_in),
+    origin: cell_origin(state, cell),
     last_edit: cell.edited_in.map(version => stamp(state, version)),
     lock: cell.locked_in.map(version => stamp(state, version)),
   }
@@ -186,10 +187,11 @@ fn of_total(state: State, scope: Scope, sum: Sum) -> TotalView {
   TotalView { scope: Flat(scope), people: sum.people, origin, lock }
 }
 
-fn cell_origin(state: State, version: Version) -> Origin {
-  made = Flat(stamp(state, version))
-  match state.change(version).action {
-    :add_names => Origin { kind: :blank, stamp: made }
+fn cell_origin(state: State, cell: Cell) -> Origin {
+  made = Flat(stamp(state, cell.set_in))
+  match state.change(cell.set_in).action {
+    :copy_quarter(source) if cell.is_copied => Origin { kind: :copied, stamp: made, from: source }
+    :add_names | :copy_quarter(_) => Origin { kind: :blank, stamp: made }
     :edit_cell(_, _) | :edit_cells => Origin { kind: :manual, stamp: made }
     :edit_total(typed) => Origin {
       kind: :spread,
