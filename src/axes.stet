@@ -13,6 +13,7 @@ import ./copies
 import ./place { Axes, Axis, Name, Place, Scope }
 import ./rules
 import ./state { database, State }
+import ./total_locks { TotalLocked }
 
 const max_names_per_axis = 2_000
 
@@ -41,7 +42,10 @@ fn add_names(finance: Finance, request: Request, sent: Addition) -> Response {
   error.check(source is none or not added.quarters.is_empty(), "copy_from needs a quarter to add")
 
   database.write(request, finance.caller, (state, tx) => {
-    add(edit state, tx, added, source)
+    add(edit state, tx, added, source) catch TotalLocked(refusal) {
+      return http.json(409, json.encode(refusal))
+    }
+
     http.json_of(200, state.axes())
   })
 }
@@ -50,6 +54,7 @@ fn add(edit state: State, tx: Tx, added: Axes, source: Name?) {
   state.check_names(Scope { quarter: source })
   check_size(state.axes(), added)
   copied = if source is some(name) { copies.of_quarter(state, name, added.quarters) } else { [] }
+  copies.check_locked_totals(state, copied)
   if not put_names(edit state, added) { return }
 
   version = state.record(tx, if source is some(name) { :copy_quarter(name) } else { :add_names })

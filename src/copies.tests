@@ -1,8 +1,8 @@
 import json
 import server/scenarios { Reply, TestClient, power_loss, start }
 import ./helpers {
-  copy_quarter, locks_in, logged_in, new_finance, new_manager, numbers, paths, put_lock, refusal,
-  total_numbers, type_cell, type_total, with_server,
+  copy_quarter, lock_total, unlock_total, locks_in, logged_in, new_finance, new_manager, numbers,
+  paths, put_lock, refusal, total_numbers, type_cell, type_total, with_server,
 }
 
 with scenarios
@@ -131,6 +131,48 @@ test "a copy that's refused changes nothing" {
     expect refusal(copy_quarter(fay, "1999-Q1", too_many)) == "404 unknown_name"
     expect refusal(copy_quarter(fay, "2027-Q4", too_many)) == "409 grid_too_large"
     expect (fay.get("/axes").body, fay.get("/grid").body) == before
+  })
+}
+
+test "a copy that would raise a locked total is refused, until that's unlocked" {
+  with_plan((_, fay) => {
+    raised = [("*/*/*", 46), ("Eng/*/*", 40), ("*/Oslo/*", 10), ("Ops/Lima/*", 6)]
+    for (path, people) in raised[..] + [("Ops/Oslo/*", 0), ("*/*/2027-Q4", 46)] {
+      expect lock_total(fay, path, people).status() == 200
+    }
+
+    for done, (path, people) in raised {
+      before = (fay.get("/axes").body, fay.get("/grid").body)
+      refused =
+        fay.post("/axes", `{"quarters":["2028-Q1"],"locations":["Pune"],"copy_from":"2027-Q4"}`)
+      expect refusal(refused) == "409 total_locked"
+      expect paths(refused, "locked_totals") == raised[done..].map(total => "{total.0}")
+      expect refused.int_at("locked_totals.0.people") == people
+      expect (fay.get("/axes").body, fay.get("/grid").body) == before
+      _ = unlock_total(fay, path)
+    }
+
+    // The two that are still locked gain nobody, and the source's isn't copied.
+    expect send_copy(fay).status() == 200
+    expect_copied_by_fay(quarter(fay, "2028-Q1"))
+    expect locks_in(fay.get("/grid"), "totals") == ["*/*/2027-Q4 by fay", "Ops/Oslo/* by fay"]
+  })
+}
+
+test "a locked grand total stops only a request that would otherwise add people" {
+  with_plan((_, fay) => {
+    _ = send_copy(fay)
+    expect lock_total(fay, "*/*/*", 92).status() == 200
+    expect send_copy(fay).status() == 200
+    blanks = `{"quarters":["2028-Q1"],"departments":["Sales"],"copy_from":"2027-Q4"}`
+    expect fay.post("/axes", blanks).status() == 200
+    expect origins(fay.get("/grid?department=Sales"), "kind") == List.filled(4, "blank")
+
+    expect fay.post("/axes", `{"quarters":["2028-Q2"]}`).status() == 200
+    expect copy_quarter(fay, "2028-Q2", ["2028-Q3"]).status() == 200
+    expect refusal(copy_quarter(fay, "2027-Q4", List.filled_by(2_000, i => "{i}")))
+      == "409 grid_too_large"
+    expect total_numbers(fay.get("/grid"))[0] == 92
   })
 }
 

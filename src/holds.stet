@@ -12,28 +12,28 @@ pub fn Holds.has(self, entry: Entry) -> Bool {
 
   entry.cell.locked_in is not none
     or entry.has_unseen_edit(@seen)
-    or not @totals_over(entry.place).is_empty()
+    or not totals_over(@totals, entry.place).is_empty()
 }
 
 // This looks up a cell's seven totals, so it takes no longer when more are locked.
-fn Holds.totals_over(self, place: Place) -> List<Scope> {
+fn totals_over(locked: Set<Scope>, place: Place) -> List<Scope> {
   claim every total: Scope {
-    result.has(total) == (@totals.has(total) and total.is_total_above(place))
+    result.has(total) == (locked.has(total) and total.is_total_above(place))
   }
 
-  if @totals.is_empty() { return [] }
+  if locked.is_empty() { return [] }
   cell = place.scope()
-  Level.all.map(level => level.widen(cell)).filter(total => @totals.has(total))
+  Level.all.map(level => level.widen(cell)).filter(total => locked.has(total))
 }
 
-pub fn Holds.totals_holding(self, cells: [Entry]) -> Set<Scope> {
+pub fn totals_holding(locked: Set<Scope>, cells: [Entry]) -> Set<Scope> {
   claim every total: Scope {
     result.has(total)
-      == (@totals.has(total) and any entry in cells { total.is_total_above(entry.place) })
+      == (locked.has(total) and any entry in cells { total.is_total_above(entry.place) })
   }
 
   var found = Set<Scope>()
-  for entry in cells { found.extend(@totals_over(entry.place)) }
+  for entry in cells { found.extend(totals_over(locked, entry.place)) }
   found
 }
 

@@ -2,7 +2,7 @@
 import error
 import json { Json }
 import ./cell { Entry, Seen, TotalEdit, max_people }
-import ./holds { Holds }
+import ./holds { Holds, totals_holding }
 import ./place { Scope }
 import ./reach { Blocked, Reach }
 import ./spread { Refusal }
@@ -141,7 +141,7 @@ fn describe(
 
   // If too many are held, freeing a cell that's already zero wouldn't make any room.
   blockers = cells.filter(entry => entry.cell.people > 0 or refusal is :all_held(_))
-  var in_way = reach.holds.totals_holding(blockers)
+  var in_way = totals_holding(reach.holds.totals, blockers)
   in_way.extend(above)
 
   NoRoom {
