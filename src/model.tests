@@ -42,6 +42,8 @@ type Step =
   | agree_total(Area)
   | unlock_total(Area)
   | add_name(Axis, NameIndex)
+  | empty_quarter(NameIndex)
+  | copy_quarter(from: NameIndex, names: List<(Axis, NameIndex)>)
   | remove_name(Axis, NameIndex)
   | crash
 
@@ -154,6 +156,18 @@ fn Office.take_step(edit self, planner: Planner, step: Step) -> (Reply, Answer) 
         reply,
         @model.add_names(planner, Axis.all.map(other => if other == axis { names } else { [] })),
       )
+    }
+    :empty_quarter(index) => {
+      cells = @model.beneath(Part { quarter: Axis.quarter.names[index] })
+      parts = if cells.is_empty() { [@cell(0)] } else { cells.map(cell => cell.part.value) }
+      @edit_cells(planner, parts.map(part => (part, 0)))
+    }
+    :copy_quarter(from, names) => {
+      source = Axis.quarter.names[from]
+      var body = json.object().put("copy_from", source), added = List.filled(3, List<Text>())
+      for (axis, index) in names { added[Int(axis)].push(axis.names[index]) }
+      for axis in Axis.all { body = body.put("{axis}s", added[Int(axis)]) }
+      (client.post("/axes", body.finish()), @model.add_names(planner, added, source))
     }
     :remove_name(axis, index) => {
       name = axis.names[index]
@@ -310,5 +324,64 @@ fn has_spread_to_rest(answer: Answer) -> Bool {
     cell.origin.stamp.value.version == answer.seen?.version
       and cell.origin.total is some(typed)
       and not typed.part.value.has(cell.part.value)
+  })
+}
+
+// A session on a full grid, in which quarters are copied, and emptied and removed to make room.
+fn copying_session(seed: u64, size: Size) -> List<(Planner, Step)> {
+  var rng = random.new(seed)
+  filling = List.filled_by(8, index => (Planner.ann, Step.edit_cell(index, rng.below(20))))
+  filling + List.filled_by(size, i => {
+    // Staying on one quarter for a while lets it be emptied, removed and copied again.
+    (cell, from, quarter) = (rng.below(27), rng.below(3), i / 12 % 3)
+    area = Area { named: rng.below(7), cell }
+    all_quarters = Area { named: 2 * rng.below(4), cell }
+    (axis, name) = (Axis.all[rng.below(3)], rng.below(3))
+    choices = [
+      (3.0, Step.copy_quarter(from, [(:quarter, quarter)])),
+      (3.0, :copy_quarter(from, [(:quarter, quarter), (axis, name)])),
+      (0.5, :copy_quarter(from, [(axis, name)])),
+      (3.0, :edit_cell(cell, rng.below(20))),
+      (0.2, :lock(cell)),
+      (2.0, :unlock(cell)),
+      (4.0, :look(Area { named: 0, cell })),
+      (1.0, :nudge_total(area, rng.below(11) - 5)),
+      (3.0, :empty_quarter(quarter)),
+      (4.0, :remove_name(:quarter, quarter)),
+      (1.0, :remove_name(axis, 2)),
+      (0.3, :add_name(:quarter, quarter)),
+      (0.2, :agree_total(area)),
+      (0.8, :agree_total(all_quarters)),
+      (2.0, :unlock_total(area)),
+      (5.0, :unlock_total(all_quarters)),
+      (0.3, :crash),
+    ]
+
+    chosen = rng.weighted(choices.map(choice => choice.0)) else panic("the weights are positive")
+    (if rng.chance(0.1) { Planner.ann } else { Planner.fay }, choices[chosen].1)
+  })
+}
+
+test "the server agrees with the model as quarters are copied and removed" (seed: u64)
+    with scenarios {
+  set_time_limit(120s)
+  with_server(() => _ = play(copying_session(seed, 60)))
+}
+
+test "a long session with copies reaches each of their refusals, and shows copied people"
+    with scenarios {
+  set_time_limit(120s)
+  with_server(() => {
+    steps = copying_session(1, 500)
+    answers = play(steps)
+    for error in ["forbidden", "bad_request", "unknown_name", "total_locked"] {
+      expect any i, answer in answers {
+        answer.error == error and steps[i].1 is :copy_quarter(_, _)
+      }
+    }
+
+    expect answers.count(answer => {
+      answer.cells.any(cell => cell.origin.kind == "copied" and cell.people > 0)
+    }) >= 10
   })
 }

@@ -37,7 +37,7 @@ pub fn Part.widened(self, named: Int) -> Part {
 
 pub data Stamp { version: Int, by: Text }
 pub data Typed { part: Flat<Part>, people: Int }
-pub data Origin { kind: Text, stamp: Flat<Stamp>, total: Typed? = none }
+pub data Origin { kind: Text, stamp: Flat<Stamp>, total: Typed? = none, from: Text? = none }
 
 pub data Cell {
   part: Flat<Part>,
@@ -155,14 +155,16 @@ pub fn Grid.edit_cells(edit self, planner: Planner, edits: [(Part, Int)]) -> Ans
     after.put(Cell { part: Flat(part), people, origin, last_edit: stamp })
   }
 
-  moved = @total_locks.keys().filter(part => after.total(part).people != @total(part).people)
-  if not moved.is_empty() {
-    return Answer { ..refusal(409, "total_locked"), locked_totals: @in_order(moved) }
-  }
-
+  if @lock_refusal(after) is some(answer) { return answer }
   self = after
   shared = [4, 2, 1].filter(axis => parts.all(part => parts[0].widened(axis).has(part)))
   @view(parts[0].widened(shared.sum()))
+}
+
+fn Grid.lock_refusal(self, after: Grid) -> Answer? {
+  moved = @total_locks.keys().filter(part => after.total(part).people != @total(part).people)
+  if moved.is_empty() { return none }
+  Answer { ..refusal(409, "total_locked"), locked_totals: @in_order(moved) }
 }
 
 fn Grid.put(edit self, cell: Cell) {
@@ -292,25 +294,46 @@ fn hand_out(room: Int, free: [Cell]) -> List<Int> {
   given
 }
 
-pub fn Grid.add_names(edit self, planner: Planner, added: [List<Text>]) -> Answer {
+pub fn Grid.add_names(
+  edit self,
+  planner: Planner,
+  added: [List<Text>],
+  from: Text? = none,
+) -> Answer {
   if not planner.is_finance { return refusal(403, "forbidden") }
+  if from is some(source) {
+    if added[2].is_empty() { return refusal(400, "bad_request") }
+    if not @axes[2].has(source) { return refusal(404, "unknown_name") }
+  }
+
   axes = List.filled_by(3, axis => Set.of(@axes[axis] + added[axis]).keys().sorted())
   if axes == @axes { return @names() }
 
-  origin = Origin { kind: "blank", stamp: Flat(@next_version(planner)) }
-  var cells = List<Cell>()
+  var after = Grid { ..self, axes, cells: [] }
+  stamp = Flat(after.next_version(planner))
   for department in axes[0] {
     for location in axes[1] {
       for quarter in axes[2] {
         part = Part { department, location, quarter }
-        blank = Cell { part: Flat(part), people: 0, origin }
-        cells.push(if @find(part) is some(at) { @cells[at] } else { blank })
+        after.cells.push(
+          if @find(part) is some(at) {
+            @cells[at]
+          } else if from is some(source) and @find(Part { ..part, quarter: source }) is some(at) {
+            Cell {
+              part: Flat(part),
+              people: @cells[at].people,
+              origin: Origin { kind: "copied", stamp, from },
+            }
+          } else {
+            Cell { part: Flat(part), people: 0, origin: Origin { kind: "blank", stamp } }
+          }
+        )
       }
     }
   }
 
-  @axes = axes
-  @cells = cells
+  if @lock_refusal(after) is some(answer) { return answer }
+  self = after
   @names()
 }
 
