@@ -6,8 +6,8 @@ import server/request_search
 import server/scenarios { Reply, TestClient, anonymous, kill, main_host, power_loss, start }
 import server/two_worlds
 import ./helpers {
-  add_planner, add_small_grid, lock_total, logged_in, new_finance, new_manager, numbers, put_lock,
-  type_cell, type_cells, type_total, unlock_total, with_company, with_server,
+  add_planner, add_small_grid, copy_quarter, lock_total, logged_in, new_finance, new_manager,
+  numbers, put_lock, type_cell, type_cells, type_total, unlock_total, with_company, with_server,
 }
 
 with scenarios
@@ -134,6 +134,55 @@ test "a locked total keeps its number as a move races with two totals" {
     after = numbers(root.get("/grid?quarter=Q1"))
     expect after.sum() == 100 and (after[..2].sum() == 52 or after[2..4].sum() == 50)
     expect statuses == [if after[4..] == [11, 9] { 200 } else { 409 }, 200, 200]
+  })
+}
+
+test "copies that race with each other and with a move each take their source at one moment" {
+  with_company((ann, fay) => {
+    root = logged_in("root")
+    statuses = simulate(only: [], () => tasks.map_index(3, i => match i {
+      0 => type_cells(ann, [("Eng/Lima/Q1", 25), ("Sales/Oslo/Q1", 10)]).status()
+      1 => copy_quarter(fay, "Q1", ["Q3", "Q4"]).status()
+      else => copy_quarter(root, "Q1", ["Q4", "Q3"]).status()
+    }))
+
+    expect statuses == [200, 200, 200] and fay.get("/grid").int_at("seen.version") == 9
+    copied = numbers(fay.get("/grid?quarter=Q3"))
+    expect copied == [30, 10, 24, 16, 15, 5] or copied == [25, 10, 24, 16, 15, 10]
+    expect numbers(fay.get("/grid?quarter=Q4")) == copied
+  })
+}
+
+test "when a copy races with the grand total's lock, just one of them is accepted" {
+  with_company((_, fay) => {
+    root = logged_in("root")
+    (locked, copied) = simulate(
+      only: [],
+      () => tasks.all(
+        () => lock_total(root, "*/*/*", 100).status(),
+        () => copy_quarter(fay, "Q1", ["Q3"]).status(),
+      ),
+    )
+
+    expect (locked, copied, numbers(fay.get("/grid")).sum()) is (200, 409, 100) | (409, 200, 200)
+  })
+}
+
+test "whatever fails, a copy is saved whole or not at all" {
+  set_time_limit(120s)
+  with_server(() => {
+    root = logged_in("root")
+    add_small_grid(root)
+    _ = type_total(root, "*/*/Q1", 12, root.get("/grid"))
+
+    reply = simulate(() => copy_quarter(root, "Q1", ["Q3"]))
+    power_loss()
+    start([])
+
+    is_added = root.get("/axes").int_at("quarters.size") == 3
+    expect is_added or reply.end is not :status(200)
+    quarters: List<Int> = if is_added { [3, 0, 3] } else { [3, 0] }
+    expect numbers(root.get("/grid")) == quarters + quarters + quarters + quarters
   })
 }
 
@@ -269,12 +318,13 @@ fn set_up_team(name: Str) -> Customer {
     "/axes/remove",
     json.object().put("axis", "department").put("name", "{name} old").finish(),
   )
+  _ = copy_quarter(finance, "Q1", ["Q3"])
   _ = type_cell(manager, "{name}/Oslo/Q1", 2)
   _ = put_lock(manager, "{name}/Oslo/Q1", true)
   _ = type_total(finance, "{name}/*/*", 5, finance.get("/grid"))
   _ = put_lock(manager, "{name}/Oslo/Q1", false)
   _ = lock_total(finance, "{name}/Oslo/*", 5)
-  _ = type_cells(manager, [("{name}/Oslo/Q1", 1), ("{name}/Oslo/Q2", 4)])
+  _ = type_cells(manager, [("{name}/Oslo/Q1", 1), ("{name}/Oslo/Q2", 4), ("{name}/Oslo/Q3", 0)])
   _ = unlock_total(finance, "{name}/Oslo/*")
   _ = lock_total(finance, "{name}/*/Q2", 4)
   Customer {

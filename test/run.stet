@@ -90,9 +90,34 @@ fn work_within_grand_total(api: web.Client, people: Int) {
   check_grand_total(raised, people)
 }
 
+// Fills the grid with copies of one quarter, and then removes every quarter.
+fn fill_with_copies(api: web.Client) {
+  quarters = names(20)
+  axes = json.object()
+    .put("departments", names(100))
+    .put("locations", names(25))
+    .put("quarters", quarters[..1])
+  _ = send(api, "POST", "/axes", axes.finish())
+  total = json.object().put("people", 10_000).put("seen", Seen { version: 1 })
+  _ = send(api, "PUT", "/total", total.finish())
+
+  copies = json.object().put("quarters", quarters).put("copy_from", quarters[0])
+  _ = send(api, "POST", "/axes", copies.finish())
+  view = json.decode<View>(send(api, "GET", "/grid", ""))
+  check_grand_total(view, 200_000)
+  if view.cells.any(cell => cell.people != 4) { panic("a copy differs from its source") }
+
+  _ = type_grand_total(api, 0, view.seen)
+  for name in quarters {
+    removal = json.object().put("axis", "quarter").put("name", name)
+    _ = send(api, "POST", "/axes/remove", removal.finish())
+  }
+}
+
 fn main() {
   var server = start(root)
   api = logged_in(root)
+  fill_with_copies(api)
 
   // This shape has the most cells, and the most totals too.
   axes = json.object()
