@@ -51,6 +51,26 @@ fn add_names(finance: Finance, request: Request, sent: Addition) -> Response {
 }
 
 fn add(edit state: State, tx: Tx, added: Axes, source: Name?) {
+  claim if fails { identical(state, old state) }
+  claim if (old state).is_complete() {
+    state.is_complete() and rules.only_adds_cells(old state, state, source)
+  }
+
+  claim if succeeds {
+    every name in added.quarters { state.has_name(:quarter, name) }
+  }
+
+  claim rules.keeps_locked_totals(old state, state)
+
+  // A locked total stops a request only if it would have gained someone.
+  claim if fails TotalLocked(_) {
+    source is some(quarter) and any place: Place {
+      copies.is_new(old state, added.quarters, place.quarter)
+        and (old state).people_at(Place { ..place, quarter }) > 0
+        and any total: Scope { (old state).has_locked(total) and total.has(place) }
+    }
+  }
+
   state.check_names(Scope { quarter: source })
   check_size(state.axes(), added)
   copied = if source is some(name) { copies.of_quarter(state, name, added.quarters) } else { [] }
@@ -70,6 +90,11 @@ fn put_names(edit state: State, added: Axes) -> Bool {
       or (result and (old state).names.row(key) is none)
   }
 
+  claim every key: (Text, Text) {
+    (state.names.row(key) is not none)
+      == ((old state).names.row(key) is not none or is_listed(added, key))
+  }
+
   var has_new_name = false
   for axis in Axis.all {
     for name in added.along(axis) {
@@ -80,6 +105,12 @@ fn put_names(edit state: State, added: Axes) -> Bool {
   }
 
   has_new_name
+}
+
+spec fn is_listed(added: Axes, key: (Text, Text)) -> Bool {
+  any axis in Axis.all {
+    axis.name == key.0 and any name in added.along(axis) { name == key.1 }
+  }
 }
 
 fn check_size(axes: Axes, added: Axes) {

@@ -2,7 +2,7 @@
 import server/saved_state { Tx }
 import ./access
 import ./cell { Action, Cell, CellEdit, Entry, Version }
-import ./place { Place, Scope, ScopeKey }
+import ./place { Name, Place, Scope, ScopeKey }
 import ./reach
 import ./state { State }
 
@@ -64,6 +64,29 @@ pub spec fn keeps_locked_totals(before: State, after: State) -> Bool {
 pub spec fn locks_agreed_number(before: State, after: State) -> Bool {
   some(:lock_total(total, people)) = new_action(before, after) else return true
   after.people_in(total) == people
+}
+
+pub spec fn copies_exactly(before: State, after: State) -> Bool {
+  some(:copy_quarter(source)) = new_action(before, after) else return true
+  only_adds_cells(before, after, source)
+}
+
+// Whether the cells that were there are as they were. Each new one has the number of its original
+// in the quarter `source`, or is blank if it has no original, and has no lock or edit.
+pub spec fn only_adds_cells(before: State, after: State, source: Name?) -> Bool {
+  every place: Place {
+    after.cells.row(place) == before.cells.row(place)
+      or (before.cells.row(place) is none
+        and after.cells.row(place) == new_cell(before, place, source, after.version))
+  }
+}
+
+spec fn new_cell(before: State, place: Place, source: Name?, version: Version) -> Cell {
+  if source is some(quarter) and before.cells.row(Place { ..place, quarter }) is some(original) {
+    Cell { people: original.people, set_in: version, is_copied: true }
+  } else {
+    Cell { set_in: version }
+  }
 }
 
 // A total has a cell when it's locked, and never loses its last one.

@@ -239,6 +239,7 @@ pub State is saved_state.Stored {
       proved require rules.locks_agreed_number(before, after)
       proved require if before.is_complete() { after.is_complete() }
       proved require if before.is_complete() { rules.leaves_locks_a_cell(before, after) }
+      proved require if before.is_complete() { rules.copies_exactly(before, after) }
     }
   }
 }
