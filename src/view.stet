@@ -149,6 +149,8 @@ fn totals_above(state: State, grid: [Entry], shown: Scope) -> List<TotalView> {
     for scope, sum in sums {
       // What was found earlier stays found.
       invariant every i in 0..done { has_level(found, grid, Level.all[i], shown) }
+
+      // So does each total of this level that's done.
       invariant every other, _ in sums { _rest.has(other) or has_total(found, other) }
 
       found.push(of_total(state, scope, sum))
