@@ -44,6 +44,19 @@ To raise one department while the company's number stands, lock the total above 
     api PUT /total/lock '{"department":"Eng","quarter":"2027-Q1","locked":false}'
     q1_total Ops 44                       # Eng 10 10 13 14, Ops 11 11 11 11
 
+### Starting a quarter from an existing one
+
+A new quarter is blank, unless `copy_from` names one that the grid already has. This goes on from the examples above.
+
+    api POST /axes '{"quarters":["2027-Q2"],"copy_from":"2027-Q1"}'
+    api GET '/grid?quarter=2027-Q2'       # Eng 10 10 13 14, Ops 11 11 11 11
+
+- **Only the numbers are copied, and only once.** A copy has no lock and isn't a manual edit, so a later total spreads over it. Changing or removing the source doesn't change it.
+- **Only new quarters are filled.** A listed quarter that the grid already has is left alone. A department or a location that the same request adds is blank in every quarter.
+- **If a locked total spans the quarters,** as the grand total does, a copy that would add people to it is refused. Unlock it, copy, and lock it at its new number.
+
+The refusals, in order, are 400 for a `copy_from` that's null, a bad name or has no `quarters` with it, 404 `unknown_name`, 409 `grid_too_large`, and 409 `total_locked` with the `locked_totals` that would change.
+
 ### Replacing an admin
 
 No request can remove or demote an admin, and a new `ADMIN_PASSWORD` doesn't change an existing admin's password. If one leaves, or their password is stolen, restart with a successor and the leaver's name:
@@ -84,7 +97,7 @@ Finance may also do all that a manager may, and an admin may do everything.
 | | `POST /logout` | |
 | Finance | `PUT /total` | up to two of `department`, `location` and `quarter`, with `people` and `seen` |
 | | `PUT /total/lock` | up to two of those names, with `locked` and, when locking, the agreed `people` |
-| | `POST /axes` | lists of `departments`, `locations` and `quarters` to add |
+| | `POST /axes` | lists of `departments`, `locations` and `quarters` to add, and optionally `copy_from`, a quarter for the new ones to start from |
 | | `POST /axes/remove` | `axis`, such as `"quarter"`, and `name` |
 | Admin | `POST /planners` | `name`. It invites a manager, and the reply has their `code` |
 | | `PUT /planners/:id/role` | `role`, which is `"manager"` or `"finance"` |
@@ -94,7 +107,7 @@ Finance may also do all that a manager may, and an admin may do everything.
 
 - `cells` has each cell's names, `people` and `origin`, and its `lock` and `last_edit` if it has them.
 - `totals` has every total that one of those cells counts toward, from the grand total down. A total adds up the axes that it doesn't name, and has a `lock` if it's locked.
-- An `origin` has the `version`, `by` and `at` of a change, and a `kind`. A cell's is `blank`, `manual` or `spread`, with the typed `total` that it came from. A total's is `typed` until a cell beneath it is set or added, and is otherwise `sum`, with the latest change beneath it.
+- An `origin` has the `version`, `by` and `at` of a change, and a `kind`. A cell's is `blank`, `manual`, `copied`, with the quarter that it came `from`, or `spread`, with the typed `total` that it came from. A total's is `typed` until a cell beneath it is set or added, and is otherwise `sum`, with the latest change beneath it.
 - `seen` has the grid's `version`, the time `at` which that was made, and the part that the view shows.
 
 **With a total, send back the whole `seen` of the view that the planner was looking at.** A bare version, as in `{"version":2}`, is still accepted. But it stands for a view of the whole grid, and isn't protected after a backup is restored, when version numbers are used again.
@@ -113,11 +126,12 @@ A locked total keeps its number until finance or an admin unlocks it. Locked tot
 - **Editing cells** gets 409 `total_locked`, with the `locked_totals` that would change. `PUT /cells` saves all of its edits as one version or none of them, and only their combined effect counts. Its refusals, in order, are 400 for a bad list or a `repeated_cell`, 404 `unknown_name`, 409 `locked` with the cells in `locks`, and `total_locked`.
 - **Typing a total** is balanced within the locked totals *above* it, which have fewer names, all of them the typed total's. What it gains, the *rest* loses by a second spread, or the reverse. The rest is the other cells that are beneath all of those totals, and the reply's view and `unseen_edits` cover it too. So send the `seen` of a view that has the rest, or each of its edited cells is held. If only the rest lacks room, or it's empty, `no_room` describes the rest, and `locked_totals` also has those above.
 - **Any other locked total,** even the typed one, holds all of its cells in both spreads.
+- **Copying a quarter** gets 409 `total_locked` if it would add people to a locked total.
 - **Removing a name** gets 409 `name_in_use` if it would leave a locked total with no cells.
 
 With 1,000 totals locked on the largest grid, a spread was measured at up to 1.3 times as long as with none. The rest is spread and shown too, so a total beneath a locked one takes about as long as typing that one would.
 
-Data from earlier releases opens as it is. They can't open it again once a total has been locked or `PUT /cells` has been used.
+Data from earlier releases opens as it is. They can't open it again once a total has been locked, or `PUT /cells` or `copy_from` has been used.
 
 ## What's proved, and what's only tested
 
@@ -128,6 +142,7 @@ The proofs take the store and the server library on trust. They don't rule out a
 - A locked cell keeps its number, and isn't removed. A lock belongs to the planner who made it, and ends only by an unlock from them, finance or an admin.
 - A locked total keeps its number and at least one cell. Its lock begins only by a recorded lock at the number that it has, and ends only by a recorded unlock.
 - A cell's number changes only by a recorded edit of that cell, alone or in a list, or by a recorded total that has the cell beneath it or in its rest. A cell is removed only if it's zero.
+- A new cell is zero, unless a recorded copy adds it. Each cell that such a copy adds has exactly the number that the source quarter had for its department and location, or zero if there was no such cell, and has no lock or edit. No cell that was already there changes.
 - An edit, alone or in a list, marks its cell with a new version, and the mark stays until the cell is edited again or removed. The version never goes back.
 - Neither of a total's spreads changes a cell that's marked later than, or outside of, its `seen`, which can't be from the future.
 - When a total is recorded, all of the stored cells beneath it add up to it exactly. Its existing value is never recorded, so that can't move people between them.
@@ -143,6 +158,7 @@ The proofs take the store and the server library on trust. They don't rule out a
 - An unlocked cell can be locked, and can be edited unless that would change a locked total. A cell's lock can be lifted by its holder or finance.
 - An unlocked total can be locked just at its present number, and then the sender holds the lock. An unlock lifts it.
 - A list of edits is accepted just when its cells exist, are unlocked and aren't repeated, and together they'd change no locked total. It's saved whole as one version, or changes nothing. A `total_locked` refusal names just the locked totals that would change.
+- When names are added, each listed quarter ends up in the grid with all of its cells. The new cells are copies of the quarter that was asked for, if any, and otherwise blank. A refusal adds no name and changes nothing, and is `total_locked` only if a locked total would have gained someone.
 - A total's existing value is accepted and changes nothing. A new target is refused just when one of its spreads has no room, or would give its free cells over a billion people, and then nothing changes.
 - A spread leaves each free cell less than one person from its exact share. Raising a total never lowers a cell beneath it, and cutting one never raises such a cell.
 - A `no_room` refusal has the number of people who are held in the spread that lacked room. It names just the locks, unseen edits and locked totals in that spread's way, and always at least one.
@@ -155,6 +171,6 @@ Those proofs start after a request has been read, and stop before the reply is w
 
 **Checked at run time:** a cell's type allows only whole numbers from 0 to a billion. A change is rolled back if it lets a manager type over a total, lock or unlock one, or change the axes.
 
-**Only tested:** which cells get the people who are left over; the order of a reply's lists, and that a view has no extra totals; an origin's `kind` and `total`, a total's origin, and the name and time that are recorded; the `unseen_edits` of an accepted total; which refusal comes first, the `locks` of a refused list, the numbers in `locked_totals`, and the part that a list's reply shows; which names are added or removed; accounts, including that a removed admin's tokens and password stop working for good; that an acknowledged change outlasts a crash; and that a stranger learns nothing about a cell.
+**Only tested:** which cells get the people who are left over; the order of a reply's lists, and that a view has no extra totals; an origin's `kind`, `total` and `from`, a total's origin, and the name and time that are recorded; the `unseen_edits` of an accepted total; which refusal comes first, the `locks` of a refused list, the numbers in `locked_totals`, and the part that a list's reply shows; which names are added or removed, that a good copy gets past the checks of its source and the grid's size, and the `locked_totals` of a refused one; accounts, including that a removed admin's tokens and password stop working for good; that an acknowledged change outlasts a crash; and that a stranger learns nothing about a cell.
 
-The tests compare replies with a plain model of the service, as four planners edit, move people, lock cells and totals, spread and change the axes. They also try racing callers, crashes and disk faults, and the largest grid on the built server.
+The tests compare replies with a plain model of the service, as four planners edit, move people, lock cells and totals, spread, change the axes and copy quarters. They also try racing callers, crashes and disk faults, and the largest grid on the built server.
