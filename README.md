@@ -142,7 +142,7 @@ The proofs take the store and the server library on trust. They don't rule out a
 - A locked cell keeps its number, and isn't removed. A lock belongs to the planner who made it, and ends only by an unlock from them, finance or an admin.
 - A locked total keeps its number and at least one cell. Its lock begins only by a recorded lock at the number that it has, and ends only by a recorded unlock.
 - A cell's number changes only by a recorded edit of that cell, alone or in a list, or by a recorded total that has the cell beneath it or in its rest. A cell is removed only if it's zero.
-- A new cell is zero, unless a recorded copy adds it. Each cell that such a copy adds has exactly the number that the source quarter had for its department and location, or zero if there was no such cell, and has no lock or edit. No cell that was already there changes.
+- Each cell that a recorded copy adds has exactly the number that the source quarter had for its department and location, or zero if there was no such cell, and has no lock or edit. The copy changes no cell that was already there.
 - An edit, alone or in a list, marks its cell with a new version, and the mark stays until the cell is edited again or removed. The version never goes back.
 - Neither of a total's spreads changes a cell that's marked later than, or outside of, its `seen`, which can't be from the future.
 - When a total is recorded, all of the stored cells beneath it add up to it exactly. Its existing value is never recorded, so that can't move people between them.
