@@ -135,42 +135,51 @@ Data from earlier releases opens as it is. They can't open it again once a total
 
 ## What's proved, and what's only tested
 
-The proofs take the store and the server library on trust. They don't rule out a panic, which fails one request and saves nothing.
+The proofs take the store and the server library on trust. They don't rule out a panic, which fails one request and saves nothing. Those about copying, adding and removing names assume that the saved grid has a cell for each combination of names, which isn't checked when it's loaded.
 
-**Proved of every route,** including any that's added later:
+**Proved of every route,** including any that's added later. "Recorded" means saved in the grid's record of changes, as a new version.
 
 - A locked cell keeps its number, and isn't removed. A lock belongs to the planner who made it, and ends only by an unlock from them, finance or an admin.
 - A locked total keeps its number and at least one cell. Its lock begins only by a recorded lock at the number that it has, and ends only by a recorded unlock.
-- A cell's number changes only by a recorded edit of that cell, alone or in a list, or by a recorded total that has the cell beneath it or in its rest. A cell is removed only if it's zero.
-- Each cell that a recorded copy adds has exactly the number that the source quarter had for its department and location, or zero if there was no such cell, and has no lock or edit. The copy changes no cell that was already there.
-- An edit, alone or in a list, marks its cell with a new version, and the mark stays until the cell is edited again or removed. The version never goes back.
-- Neither of a total's spreads changes a cell that's marked later than, or outside of, its `seen`, which can't be from the future.
-- When a total is recorded, all of the stored cells beneath it add up to it exactly. Its existing value is never recorded, so that can't move people between them.
-- There's a cell for each combination of names, and no other. That's true of a new store and each change keeps it true, but it isn't checked when saved data is loaded.
-- A change is recorded under its maker's account, and the record is never altered.
+- A cell's number changes only by a recorded edit of that cell, alone or in a list, or by a recorded total that has the cell beneath it or in its [rest](#locked-totals). A cell is removed only if it's zero.
+- A recorded copy changes no cell that was already there. Each cell that it adds has the source quarter's number for that department and location, or zero if there was no such cell, and has no lock or edit.
+- A cell keeps the version of its last edit until it's edited again or removed. Each edit gets a new version, and the grid's version never goes back.
+- Typing a total never changes a cell that was edited after the view in its `seen`, or an edited cell outside that view. That view can't be from the future.
+- When a total is recorded, the cells beneath it add up to it exactly. Typing its existing value is never recorded, so it can't move anyone.
+- A new grid has a cell for each combination of names, and no other, and every change keeps it so.
+- Each recorded change carries its maker's account, and is never altered.
 - Only `/join`, `/login` and `/healthz` can be called without signing in.
-- None calls the code that applies `REMOVE_ADMIN`, or takes a name off the list of removed admins.
+- No route applies `REMOVE_ADMIN`, or takes a name off the list of removed admins.
 
 **Proved of the functions that today's routes call:**
 
-- A view has each stored cell of its part once, with its number and who set, edited and locked it. Its `seen` is that part and the grid's version. It has every total above those cells, and each total is the sum of the stored cells beneath it, and shows its lock just if it has one.
-- A view's `seen` is accepted for as long as the grid has the last change that it showed. It's refused if that version is gone or was made at another time, as after a restore from a backup.
+- A view has each stored cell of its part once, with its number and who set, edited and locked it. It has every total above those cells. Each total is the sum of the stored cells beneath it, and shows a lock just when it has one.
+- A view's `seen` gives its part and the grid's version, and is accepted for as long as the grid has that version. It's refused if the version is gone or was made at another time, as after a restore from a backup.
 - An unlocked cell can be locked, and can be edited unless that would change a locked total. A cell's lock can be lifted by its holder or finance.
-- An unlocked total can be locked just at its present number, and then the sender holds the lock. An unlock lifts it.
-- A list of edits is accepted just when its cells exist, are unlocked and aren't repeated, and together they'd change no locked total. It's saved whole as one version, or changes nothing. A `total_locked` refusal names just the locked totals that would change.
-- When names are added, each listed quarter ends up in the grid with all of its cells. The new cells are copies of the quarter that was asked for, if any, and otherwise blank. A refusal adds no name and changes nothing, and is `total_locked` only if a locked total would have gained someone.
+- An unlocked total can be locked at its present number and at no other, and then the sender holds the lock. An unlock lifts it.
+- A list of edits is accepted just when its cells exist, are unlocked and aren't repeated, and together they'd change no locked total. It's saved whole as one version, or changes nothing. If it gets `total_locked`, that names just the locked totals that would change.
+- When a request to add names is accepted, each quarter that it lists is in the grid with all of its cells. A new cell is a copy if `copy_from` had a cell for its department and location, and is otherwise blank.
+- When such a request is refused, it adds no name and changes nothing. It gets `total_locked` only if a locked total would have gained someone.
 - A total's existing value is accepted and changes nothing. A new target is refused just when one of its spreads has no room, or would give its free cells over a billion people, and then nothing changes.
 - A spread leaves each free cell less than one person from its exact share. Raising a total never lowers a cell beneath it, and cutting one never raises such a cell.
 - A `no_room` refusal has the number of people who are held in the spread that lacked room. It names just the locks, unseen edits and locked totals in that spread's way, and always at least one.
 
-Those proofs start after a request has been read, and stop before the reply is written. So it's only tested that a route passes on the names, the number and the `seen` that were sent, that it checks for a view that was lost in a restore, that its earlier checks let a good request through, and that it sends what was worked out. Nothing can check that a client's `seen` is truthful, and one that's sent without its `at` isn't known to be from before a restore.
+Both lists start after a request has been read, and stop before the reply is written. So it's only tested that a route passes on the names, the numbers, the `copy_from` and the `seen` that were sent, that it checks for a view that was lost in a restore, that its earlier checks let a good request through, and that it sends what was worked out. Nothing can check that a client's `seen` is truthful, and without its `at`, a view from before a restore can pass for a newer one.
 
-**Proved of the choice that `REMOVE_ADMIN` makes:** given the named account and the list of planners, it picks that account just when it's an admin's and the list has another admin. Looking those up and carrying out the choice are only tested.
+**Proved of `REMOVE_ADMIN`:** it chooses to remove the named account just when that's an admin's and there's another admin. Looking up the accounts and carrying out the removal are only tested.
 
-**Checked by the compiler:** no other module may use the library's permissions that can remove or demote an admin.
+**Checked by the compiler:** only the code for `REMOVE_ADMIN` may use the library's permission to remove or demote an admin.
 
 **Checked at run time:** a cell's type allows only whole numbers from 0 to a billion. A change is rolled back if it lets a manager type over a total, lock or unlock one, or change the axes.
 
-**Only tested:** which cells get the people who are left over; the order of a reply's lists, and that a view has no extra totals; an origin's `kind`, `total` and `from`, a total's origin, and the name and time that are recorded; the `unseen_edits` of an accepted total; which refusal comes first, the `locks` of a refused list, the numbers in `locked_totals`, and the part that a list's reply shows; which names are added or removed, that a good copy gets past the checks of its source and the grid's size, and the `locked_totals` of a refused one; accounts, including that a removed admin's tokens and password stop working for good; that an acknowledged change outlasts a crash; and that a stranger learns nothing about a cell.
+**Only tested:**
+
+- **Spreads:** which cells get the people who are left over, and the `unseen_edits` of an accepted total.
+- **Views:** the order of a reply's lists, that a view has no extra totals, and the part that `PUT /cells` shows.
+- **Origins:** a cell's `kind`, `total` and `from`, a total's origin, and the name and time that are recorded.
+- **Refusals:** which one comes first, the `locks` of a refused list, the numbers in `locked_totals`, and which totals a refused copy names.
+- **Names:** that just the right ones are added or removed, that a good request isn't refused, that a removal is recorded, and the limits on the grid's size.
+- **Accounts:** invitations, passwords and roles, that a removed admin's tokens and password stop working for good, and that a stranger learns nothing about a cell.
+- **Crashes:** that an acknowledged change outlasts one.
 
 The tests compare replies with a plain model of the service, as four planners edit, move people, lock cells and totals, spread, change the axes and copy quarters. They also try racing callers, crashes and disk faults, and the largest grid on the built server.
