@@ -2,7 +2,7 @@
 
 ## Open questions
 
-- Should a copy of a quarter be able to raise a locked total that spans the quarters, such as the grand total or a department's? The ticket doesn't mention locked totals, so rule 12 stands, and that copy gets 409 `total_locked`. Finance has to unlock the total, copy, and lock it at its new number.
+None.
 
 ## What must always hold
 
@@ -44,7 +44,7 @@
 - A total that's sent with a query gets 400 `unexpected_query`, so that names put there by mistake can't lead to a wider spread.
 - An axis's names are compared exactly, even in their case and in how an accent is encoded. They're ordered by their bytes, so write quarters as in 2027-Q1. A name has 1 to 100 bytes, with no control characters and no space at either end. Adding one again does nothing.
 - A copy takes the numbers that its source has when it arrives, whatever its sender last saw. Its `copy_from` has to be in the grid even if no quarter is new, so sending it again after the source was removed gets 404.
-- A copy is refused for a locked total only if it would add people to it, and only once it has passed every other check. A lock on the source's own cells or totals doesn't stop it.
+- A copy never raises a locked total. It's refused for one only if it would add people to it, and only once it has passed every other check. A lock on the source's own cells or totals doesn't stop it.
 - A name can be removed only while all of its cells are zero and unlocked. An unseen edit doesn't stop that, and goes with its cell. A name can't be renamed.
 - Managers aren't limited to a department, and the axes don't nest.
 - The record of changes is kept for good, with no limit on a planner's edits.
