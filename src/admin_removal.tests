@@ -7,6 +7,7 @@ import server/scenarios {
 import ./helpers {
   add_small_grid, join_with, logged_in, new_finance, new_manager, put_lock, type_cell, with_server,
 }
+import ./main
 
 with scenarios
 
@@ -17,8 +18,10 @@ fn replace_root() {
   start(["ADMIN_NAME=eve", "ADMIN_PASSWORD=eve password", "REMOVE_ADMIN=root"])
 }
 
-fn login_status(name: Str) -> Int {
-  login = json.object().put("name", name).put("password", "{name} password")
+fn login_status(name: Str) -> Int { status_with_password(name, "{name} password") }
+
+fn status_with_password(name: Str, password: Str) -> Int {
+  login = json.object().put("name", name).put("password", password)
   anonymous().post("/login", login.finish()).status()
 }
 
@@ -136,6 +139,36 @@ test "an admin's name is matched in any case, and no spelling of it brings them 
       start(["ADMIN_NAME={spelling}", "REMOVE_ADMIN="])
       expect login_status(name) == 401 and planner_names(root) == ["root"]
     }
+  })
+}
+
+test "a removed admin stays out if a later start encodes their name the other way" {
+  (name, respelled) = each(
+    ("Jos\u{e9}", "Jose\u{301}"),
+    ("Jose\u{301}", "Jos\u{e9}"),
+    ("Jos\u{e9}", "JOS\u{c9}"),
+    ("Jos\u{e9}", "JOSE\u{301}"),
+    ("Jose\u{301}", "JOS\u{c9}"),
+    ("\u{bbfc}\u{c218}", "\u{1106}\u{1175}\u{11ab}\u{1109}\u{116e}"),
+    ("\u{1106}\u{1175}\u{11ab}\u{1109}\u{116e}", "\u{bbfc}\u{c218}"),
+  )
+  expect_to_stay_out(name, respelled)
+}
+
+// Adds an admin, removes them, and starts again with their old password and another spelling.
+fn expect_to_stay_out(name: Str, respelled: Str) {
+  scenarios.run(main.main, settings: ["ADMIN_NAME={name}", "ADMIN_PASSWORD=old password"], () => {
+    expect status_with_password(respelled, "old password") == 200
+    start(["ADMIN_NAME=eve", "ADMIN_PASSWORD=eve password", "REMOVE_ADMIN={name}"])
+
+    since = checkpoint()
+    start(["ADMIN_NAME={respelled}", "ADMIN_PASSWORD=old password", "REMOVE_ADMIN="])
+    for spelling in [name, respelled] {
+      expect status_with_password(spelling, "old password") == 401
+    }
+
+    expect planner_names(logged_in("eve")) == ["eve"]
+    expect since.was_logged("was removed, so a new admin needs another name")
   })
 }
 
