@@ -155,6 +155,50 @@ test "a removed admin stays out if a later start encodes their name the other wa
   expect_to_stay_out(name, respelled)
 }
 
+// Each row has ways to write one piece of a name, all of which a login takes for the same.
+table Piece   | spellings: [Str; 3] {
+  ascii       | ["ab", "AB", "aB"]
+  accent      | ["\u{e9}", "e\u{301}", "E\u{301}"]
+  two_accents | ["\u{1ec7}", "E\u{302}\u{323}", "\u{ea}\u{323}"]
+  ring        | ["\u{e5}", "\u{212b}", "A\u{30a}"]
+  sharp_s     | ["\u{df}s", "\u{1e9e}S", "\u{df}S"]
+  dotted_i    | ["\u{130}p", "I\u{307}p", "I\u{307}P"]
+  sigma       | ["\u{3c3}", "\u{3c2}", "\u{3a3}"]
+  iota_below  | ["\u{1fb4}", "\u{3b1}\u{345}\u{301}", "\u{3b1}\u{301}\u{345}"]
+  syllable    | ["\u{bbfc}", "\u{bbf8}\u{11ab}", "\u{1106}\u{1175}\u{11ab}"]
+  joiner      | ["\u{6cc}\u{62e}", "\u{6cc}\u{200c}\u{62e}", "\u{6cc}\u{200d}\u{62e}"]
+}
+
+type Spelling = Int where 0 <= it < 3
+data Respelled { piece: Piece, first: Spelling, later: Spelling }
+type RespelledName = List<Respelled> where 1 <= it.size <= 6
+
+test "no spelling that a login takes for a removed admin's name brings them back" (
+  pieces: RespelledName,
+  is_padded: Bool,
+) {
+  set_time_limit(120s)
+  name = pieces.map(drawn => drawn.piece.spellings[drawn.first]).join("")
+  respelled = pieces.map(drawn => drawn.piece.spellings[drawn.later]).join("")
+  expect_to_stay_out(name, if is_padded { " {respelled}\t" } else { respelled })
+}
+
+test "no piece of a removed admin's name can be respelled to bring them back" {
+  (piece, first) = (each(Piece.all), each(0..3))
+  expect_to_stay_out(piece.spellings[first], piece.spellings[(first + 1) % 3])
+}
+
+test "a successor's name may differ from the leaver's in just an accent or a letter" {
+  (leaver, successor) =
+    each(("Jos\u{e9}", "Jose"), ("Jos\u{e9}", "Jos\u{e8}"), ("Wei\u{df}", "Weiss"))
+  with_server(() => {
+    start(["ADMIN_NAME={leaver}", "REMOVE_ADMIN={leaver}"])
+    start(["ADMIN_NAME={successor}", "ADMIN_PASSWORD={successor} password"])
+    expect planner_names(logged_in("root")) == ["root", successor]
+    expect login_status(successor) == 200
+  })
+}
+
 // Adds an admin, removes them, and starts again with their old password and another spelling.
 fn expect_to_stay_out(name: Str, respelled: Str) {
   scenarios.run(main.main, settings: ["ADMIN_NAME={name}", "ADMIN_PASSWORD=old password"], () => {
