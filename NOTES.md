@@ -15,7 +15,7 @@ None.
 7. A change that was acknowledged is never lost, and only planners can see or change the grid.
 8. There's a cell for each combination of names, and no other.
 9. A view has every cell of its part and every total above them, and each number names the change that it came from.
-10. A removed admin can't see or change anything, by an old token or an old password.
+10. A removed admin can't see or change anything, by an old token or an old password, however a later start spells their name.
 11. No start and no request takes away the last admin.
 12. A locked total keeps its number until finance or an admin unlocks it, whatever anyone sends. It always has a cell.
 13. A total changes no cell outside itself, except in the rest beneath the locked totals above it.
@@ -55,5 +55,5 @@ None.
 - A removed planner's name stays in the record of changes, and their locks stay too. Only finance can lift those, even if the same name is invited again.
 - No request removes or demotes an admin. Only `REMOVE_ADMIN` removes one, at the start, after `ADMIN_NAME` and before any request is served.
 - That admin goes as any removed planner does, and for good, even if `ADMIN_NAME` still names them. The grid, its version and the other accounts don't change, so the invitations that they made still work. Restoring an older backup undoes a removal, as it does any other change.
-- `REMOVE_ADMIN` ignores a name's case, as a login does. If `ADMIN_NAME` names a removed admin, in any case, nobody is added and a warning is logged.
+- `REMOVE_ADMIN` matches a name as a login does, which ignores its case, how its letters are encoded, joiners, and spaces at its ends. If `ADMIN_NAME` names a removed admin in any such spelling, nobody is added and a warning is logged. That also goes for a few near spellings that a login tells apart, such as ſ for s, or άι for αί.
 - If `REMOVE_ADMIN` names the only admin, the service exits with a failure, and says to add another first. If no admin has that name, it logs a warning and starts. Nobody is removed in either case.

@@ -63,7 +63,7 @@ No request can remove or demote an admin, and a new `ADMIN_PASSWORD` doesn't cha
 
     ADMIN_NAME=eve ADMIN_PASSWORD='another long password' REMOVE_ADMIN=root out/main
 
-Root's tokens and password stop working before any request is served. Their name stays in origins, and their locks stay until finance or an admin lifts them. The removal lasts without the setting, even if `ADMIN_NAME` names root again.
+Root's tokens and password stop working before any request is served. Their name stays in origins, and their locks stay until finance or an admin lifts them. The removal lasts without the setting, even if `ADMIN_NAME` names root again, in any spelling that a login takes for the same name.
 
 - **The successor needs a new name,** which no planner has and no admin has had, even if they're the same person. If the leaver is still the only admin, nobody is removed, and the service exits with a failure and says to add another admin first.
 - **Afterward, look through `GET /planners`.** Other accounts don't change, so any that the leaver or a thief made still work, and so do the invitation codes that they saw. Remove the planners that you can't vouch for, and invite again those who haven't joined, which replaces their codes.
@@ -179,7 +179,7 @@ Both lists start after a request has been read, and stop before the reply is wri
 - **Origins:** a cell's `kind`, `total` and `from`, a total's origin, and the name and time that are recorded.
 - **Refusals:** which one comes first, the `locks` of a refused list, the numbers in `locked_totals`, and which totals a refused copy names.
 - **Names:** that just the right ones are added or removed, that a good request isn't refused, that a removal is recorded, and the limits on the grid's size.
-- **Accounts:** invitations, passwords and roles, that a removed admin's tokens and password stop working for good, and that a stranger learns nothing about a cell.
+- **Accounts:** invitations, passwords and roles, that a removed admin's tokens and password stop working for good, however their name is spelled, and that a stranger learns nothing about a cell.
 - **Crashes:** that an acknowledged change outlasts one.
 
 The tests compare replies with a plain model of the service, as four planners edit, move people, lock cells and totals, spread, change the axes and copy quarters. They also try racing callers, crashes and disk faults, and the largest grid on the built server.

@@ -33,7 +33,18 @@ pub fn apply(name: Str) {
 // The library uses each ADMIN_NAME only once, but takes ZOË for a new one after zoë, though both
 // are the same name at a login. So this keeps its own record.
 pub fn was_removed(name: Str) -> Bool {
-  database.state().removed_admins.has(unicode.fold_simple(name))
+  removed = database.state().removed_admins.all().keys()
+  removed.any(leaver => comparable(leaver) == comparable(name))
+}
+
+// This is the same for all of the spellings that a login takes for one name, even once their case
+// is folded. `unicode.name_key` won't do, since it keeps joiners, and takes Weiss for Weiß.
+fn comparable(name: Str) -> Text {
+  unjoined = name.replace("\u{200c}", "").replace("\u{200d}", "")
+  folded = unicode.fold_simple(unicode.nfd(unicode.trim(unjoined)))
+
+  // Folding turns the Greek iota below into a letter. As a mark, it sorts with the other accents.
+  unicode.nfd(folded.replace("\u{3b9}", "\u{345}"))
 }
 
 type Decision = remove(Member) | only_admin | no_such_admin
