@@ -216,6 +216,17 @@ fn expect_to_stay_out(name: Str, respelled: Str) {
   })
 }
 
+test "two admins whose names only differ until their case is folded can both be removed" {
+  names = each(["sam", "\u{17f}am"], ["\u{212a}im", "Kim"], ["\u{3b1}\u{3b9}", "\u{3b1}\u{345}"])
+  with_server(() => {
+    for name in names { start(["ADMIN_NAME={name}"]) }
+    expect planner_names(logged_in("root")).size == 3
+
+    for name in names { start(["ADMIN_NAME=root", "REMOVE_ADMIN={name}"]) }
+    expect planner_names(logged_in("root")) == ["root"]
+  })
+}
+
 test "a removed admin gets nothing from any route, not even a reply that was kept for a retry" {
   with_server(() => {
     root = logged_in("root")
