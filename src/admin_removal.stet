@@ -14,7 +14,10 @@ pub fn apply(name: Str) {
     if decided is :remove(leaver) {
       tx.allow_when_full()  // An admin who has filled the memory mustn't be safe from removal.
       members.remove_account(edit tx, leaver.id, members.allowed_by_app(), database)
-      state.removed_admins.insert(unicode.fold_simple(leaver.name), tx.now)
+
+      // Two admins' names can fold alike, as sam and ſam do.
+      folded = unicode.fold_simple(leaver.name)
+      if not state.removed_admins.has(folded) { state.removed_admins.insert(folded, tx.now) }
     }
 
     decided
