@@ -1,29 +1,11 @@
 import json
 import server/scenarios { Reply, TestClient, power_loss, start }
 import ./helpers {
-  copy_quarter, lock_total, unlock_total, locks_in, logged_in, new_finance, new_manager, numbers,
-  paths, put_lock, refusal, total_numbers, type_cell, type_total, with_server,
+  copy_quarter, lock_total, unlock_total, locks_in, logged_in, new_finance, numbers, paths,
+  put_lock, refusal, total_numbers, type_cell, type_total, with_eng_and_ops, with_server,
 }
 
 with scenarios
-
-// Eng and Ops have 30 10 / 6 0 in 2027-Q4, each in Lima and then Oslo. That's version 4. The scene
-// gets Ann, a manager who typed the first three, and Fay, who is in finance.
-fn with_plan(scene: fn(TestClient, TestClient)) {
-  with_server(() => {
-    root = logged_in("root")
-    (ann, fay) = (new_manager(root, "ann"), new_finance(root, "fay"))
-    _ = fay.post(
-      "/axes",
-      `{"departments":["Eng","Ops"],"locations":["Lima","Oslo"],"quarters":["2027-Q4"]}`,
-    )
-    for (path, people) in [("Eng/Lima", 30), ("Eng/Oslo", 10), ("Ops/Lima", 6)] {
-      _ = type_cell(ann, "{path}/2027-Q4", people)
-    }
-
-    scene(ann, fay)
-  })
-}
 
 fn send_copy(planner: TestClient) -> Reply { copy_quarter(planner, "2027-Q4", ["2028-Q1"]) }
 fn quarter(planner: TestClient, name: Str) -> Reply { planner.get("/grid?quarter={name}") }
@@ -40,7 +22,7 @@ fn expect_copied_by_fay(view: Reply) {
 }
 
 test "a new quarter starts with its source's numbers, and the source stays as it was" {
-  with_plan((_, fay) => {
+  with_eng_and_ops((_, fay) => {
     source = quarter(fay, "2027-Q4").json_at("cells")
     reply = send_copy(fay)
     expect reply.status() == 200 and reply.json_at("quarters") == `["2027-Q4","2028-Q1"]`
@@ -62,7 +44,7 @@ test "a new quarter starts with its source's numbers, and the source stays as it
 }
 
 test "only the numbers are copied, so a total spreads over a copy that its sender hadn't seen" {
-  with_plan((ann, fay) => {
+  with_eng_and_ops((ann, fay) => {
     _ = put_lock(ann, "Eng/Lima/2027-Q4", true)
     earlier = fay.get("/grid")
     _ = send_copy(fay)
@@ -76,7 +58,7 @@ test "only the numbers are copied, so a total spreads over a copy that its sende
 }
 
 test "a location that's added with the copies is blank in every quarter" {
-  with_plan((_, fay) => {
+  with_eng_and_ops((_, fay) => {
     _ = fay.post(
       "/axes",
       `{"quarters":["2028-Q1","2028-Q2"],"locations":["Pune"],"copy_from":"2027-Q4"}`,
@@ -92,7 +74,7 @@ test "a location that's added with the copies is blank in every quarter" {
 }
 
 test "a quarter that the grid already has is left alone" {
-  with_plan((ann, fay) => {
+  with_eng_and_ops((ann, fay) => {
     _ = send_copy(fay)
     _ = type_cell(ann, "Eng/Lima/2027-Q4", 35)
     before = fay.get("/grid").body
@@ -105,14 +87,14 @@ test "a quarter that the grid already has is left alone" {
 }
 
 test "a quarter that's listed twice is copied once, and the source may be listed too" {
-  with_plan((_, fay) => {
+  with_eng_and_ops((_, fay) => {
     expect copy_quarter(fay, "2027-Q4", ["2028-Q1", "2027-Q4", "2028-Q1"]).status() == 200
     expect numbers(fay.get("/grid")) == [30, 30, 10, 10, 6, 6, 0, 0]
   })
 }
 
 test "a copy that's refused changes nothing" {
-  with_plan((ann, fay) => {
+  with_eng_and_ops((ann, fay) => {
     before = (fay.get("/axes").body, fay.get("/grid").body)
     expect send_copy(ann).status() == 403
     expect refusal(copy_quarter(fay, "2028-Q1", ["2028-Q1"])) == "404 unknown_name"
@@ -135,7 +117,7 @@ test "a copy that's refused changes nothing" {
 }
 
 test "a copy that would raise a locked total is refused, until that's unlocked" {
-  with_plan((_, fay) => {
+  with_eng_and_ops((_, fay) => {
     raised = [("*/*/*", 46), ("Eng/*/*", 40), ("*/Oslo/*", 10), ("Ops/Lima/*", 6)]
     for (path, people) in raised[..] + [("Ops/Oslo/*", 0), ("*/*/2027-Q4", 46)] {
       expect lock_total(fay, path, people).status() == 200
@@ -160,7 +142,7 @@ test "a copy that would raise a locked total is refused, until that's unlocked" 
 }
 
 test "a locked grand total stops only a request that would otherwise add people" {
-  with_plan((_, fay) => {
+  with_eng_and_ops((_, fay) => {
     _ = send_copy(fay)
     expect lock_total(fay, "*/*/*", 92).status() == 200
     expect send_copy(fay).status() == 200
@@ -177,7 +159,7 @@ test "a locked grand total stops only a request that would otherwise add people"
 }
 
 test "a copy outlasts its source" {
-  with_plan((_, fay) => {
+  with_eng_and_ops((_, fay) => {
     _ = send_copy(fay)
     expect type_total(fay, "*/*/2027-Q4", 0, fay.get("/grid")).status() == 200
     expect fay.post("/axes/remove", `{"axis":"quarter","name":"2027-Q4"}`).status() == 200

@@ -138,3 +138,21 @@ pub fn with_company(scene: fn(TestClient, TestClient)) {
     scene(ann, fay)
   })
 }
+
+// Eng and Ops have 30 10 / 6 0 in 2027-Q4, each in Lima and then Oslo. That's version 4. The scene
+// gets Ann, a manager who typed the first three, and Fay, who is in finance.
+pub fn with_eng_and_ops(scene: fn(TestClient, TestClient)) {
+  with_server(() => {
+    root = logged_in("root")
+    (ann, fay) = (new_manager(root, "ann"), new_finance(root, "fay"))
+    _ = fay.post(
+      "/axes",
+      `{"departments":["Eng","Ops"],"locations":["Lima","Oslo"],"quarters":["2027-Q4"]}`,
+    )
+    for (path, people) in [("Eng/Lima", 30), ("Eng/Oslo", 10), ("Ops/Lima", 6)] {
+      _ = type_cell(ann, "{path}/2027-Q4", people)
+    }
+
+    scene(ann, fay)
+  })
+}
