@@ -2,8 +2,8 @@ import json
 import server/scenarios { Reply, TestClient }
 import ./cell { max_people }
 import ./helpers {
-  add_small_grid, logged_in, new_finance, new_manager, numbers, paths, put_lock, total_numbers,
-  type_cell, type_total, with_server,
+  add_small_grid, logged_in, new_finance, new_manager, numbers, paths, put_lock, refusal,
+  total_numbers, type_cell, type_total, with_eng_and_ops, with_server,
 }
 
 with scenarios
@@ -170,6 +170,32 @@ test "a later reply about other cells doesn't count as having seen an edit" {
   with_plan((_, fay) => {
     sales = type_cell(fay, "Sales/Oslo/Q1", 5)
     expect numbers(type_total(fay, "*/Oslo/Q1", 30, sales)) == [10, 20]
+  })
+}
+
+fn type_grand_total(planner: TestClient, people: Int, seen: json.Writer) -> Reply {
+  planner.put("/total", json.object().put("people", people).object("seen", seen).finish())
+}
+
+test "a `seen` needs its `at`, unless it's of version 0" {
+  with_eng_and_ops((ann, fay) => {
+    _ = type_cell(ann, "Eng/Lima/2027-Q4", 40)
+    ops = fay.get("/grid?department=Ops")
+    expect ops.int_at("seen.version") == 5
+    for seen in [`{"version":5}`, `{"version":5,"at":null,"department":"Ops"}`] {
+      reply = fay.put("/total", `{"people":28,"seen":` + seen + "}")
+      expect numbers(fay.get("/grid")) == [40, 10, 6, 0]
+      expect refusal(reply) == "400 incomplete_seen"
+      expect reply.text_at("message").contains("whole `seen`")
+    }
+
+    refused = type_total(fay, "*/*/*", 28, ops)
+    expect refusal(refused) == "409 no_room" and refused.int_at("held") == 50
+    expect paths(refused, "unseen_edits") == ["Eng/Lima/2027-Q4", "Eng/Oslo/2027-Q4"]
+    expect numbers(fay.get("/grid")) == [40, 10, 6, 0]
+
+    blind = type_grand_total(fay, 60, json.object().put("version", 0))
+    expect numbers(blind) == [40, 10, 6, 4] and blind.int_at("unseen_edits.size") == 3
   })
 }
 
