@@ -199,6 +199,32 @@ test "a `seen` needs its `at`, unless it's of version 0" {
   })
 }
 
+// What a client may do with each field of a view's `seen`.
+type Fate = kept | dropped | nulled
+
+test "a `seen` that has lost some of its fields overwrites no edit that its view didn't show" {
+  (axis, name, shown) = each(("department", "Ops", [2, 3]), ("location", "Oslo", [1, 3]))
+  (version, at, names) = (each(Fate.all), each(Fate.all), each(Fate.all))
+
+  // This is the limit that README.md gives. It's just what a view of the whole grid has.
+  if (version, at, names) is (:kept, :kept, :dropped) { return }
+
+  with_eng_and_ops((_, fay) => {
+    view = fay.get("/grid?{axis}={name}")
+    sent = [("version", version), ("at", at), (axis, names)]
+    fields = sent.filter_map(((field, fate)) => match fate {
+      :kept => some("\"{field}\":{view.json_at("seen.{field}")}")
+      :nulled => some("\"{field}\":null")
+      :dropped => none
+    })
+
+    reply = fay.put("/total", `{"people":92,"seen":{` + fields.join(",") + "}}")
+    after = numbers(fay.get("/grid"))
+    for cell, people in [30, 10, 6, 0] { expect shown.has(cell) or after[cell] == people }
+    expect reply.status() == if sent.all(((_, fate)) => fate is :kept) { 200 } else { 400 }
+  })
+}
+
 test "a total's origin comes from the cells that it has now" {
   with_plan((ann, fay) => {
     typed = type_total(fay, "*/*/*", 200, fay.get("/grid")).json_at("totals.0.origin")

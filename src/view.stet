@@ -106,6 +106,9 @@ pub spec fn shows_total(state: State, shown: Scope, total: Scope) -> Bool {
 
 // Whether the grid has ever been at the version that a view shows.
 pub fn SeenView.is_from(self, state: State) -> Bool {
+  // Only a view gives out a version's time, so a number alone never passes for having seen it.
+  claim if result and state.changes.row(@version) is some(change) { @at == change.at }
+
   @version <= state.version and (@at is none or @at == state.made_at(@version))
 }
 
