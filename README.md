@@ -110,7 +110,7 @@ Finance may also do all that a manager may, and an admin may do everything.
 - An `origin` has the `version`, `by` and `at` of a change, and a `kind`. A cell's is `blank`, `manual`, `copied`, with the quarter that it came `from`, or `spread`, with the typed `total` that it came from. A total's is `typed` until a cell beneath it is set or added, and is otherwise `sum`, with the latest change beneath it.
 - `seen` has the grid's `version`, the time `at` which that was made, and the part that the view shows.
 
-**With a total, send back the whole `seen` of the view that the planner was looking at.** A bare version, as in `{"version":2}`, is still accepted. But it stands for a view of the whole grid, and isn't protected after a backup is restored, when version numbers are used again.
+**With a total, send back the whole `seen` of the view that the planner was looking at.** One whose `at` is missing or null gets 400 `incomplete_seen`, except at version 0, which has no `at` and has seen no edit. One limit remains: a `seen` that has its `at`, but has lost its names, passes for a view of the whole grid, so that total can overwrite edits that its sender wasn't shown.
 
 A cell that was edited after that view, or outside it, is held as a locked one is, and the reply lists it in `unseen_edits`. The free cells share what's left in proportion to their numbers, or equally if those are all zero. Shares are rounded down, and whoever is left over goes to the largest fractions, or to the earlier cell in a tie.
 
@@ -154,7 +154,7 @@ The proofs take the store and the server library on trust. They don't rule out a
 **Proved of the functions that today's routes call:**
 
 - A view has each stored cell of its part once, with its number and who set, edited and locked it. It has every total above those cells. Each total is the sum of the stored cells beneath it, and shows a lock just when it has one.
-- A view's `seen` gives its part and the grid's version, and is accepted for as long as the grid has that version. It's refused if the version is gone or was made at another time, as after a restore from a backup.
+- A view's `seen` gives its part and the grid's version, and is accepted for as long as the grid has that version. It's refused if the version is gone or was made at another time, as after a restore from a backup, or if it lacks that time.
 - An unlocked cell can be locked, and can be edited unless that would change a locked total. A cell's lock can be lifted by its holder or finance.
 - An unlocked total can be locked at its present number and at no other, and then the sender holds the lock. An unlock lifts it.
 - A list of edits is accepted just when its cells exist, are unlocked and aren't repeated, and together they'd change no locked total. It's saved whole as one version, or changes nothing. If it gets `total_locked`, that names just the locked totals that would change.
@@ -164,7 +164,7 @@ The proofs take the store and the server library on trust. They don't rule out a
 - A spread leaves each free cell less than one person from its exact share. Raising a total never lowers a cell beneath it, and cutting one never raises such a cell.
 - A `no_room` refusal has the number of people who are held in the spread that lacked room. It names just the locks, unseen edits and locked totals in that spread's way, and always at least one.
 
-Both lists start after a request has been read, and stop before the reply is written. So it's only tested that a route passes on the names, the numbers, the `copy_from` and the `seen` that were sent, that it checks for a view that was lost in a restore, that its earlier checks let a good request through, and that it sends what was worked out. Nothing can check that a client's `seen` is truthful, and without its `at`, a view from before a restore can pass for a newer one.
+Both lists start after a request has been read, and stop before the reply is written. So it's only tested that a route passes on the names, the numbers, the `copy_from` and the `seen` that were sent, that it checks for a `seen` that's incomplete or was lost in a restore, that its earlier checks let a good request through, and that it sends what was worked out. Nothing can check that a client's `seen` is truthful, or that it still has its names.
 
 **Proved of `REMOVE_ADMIN`:** it chooses to remove the named account just when that's an admin's and there's another admin. Looking up the accounts and carrying out the removal are only tested.
 

@@ -47,6 +47,10 @@ fn edit_total(finance: Finance, request: Request, sent: Sent) -> Response {
   check_naming(request, typed.scope)
 
   database.write(request, finance.caller, (state, tx) => {
+    // A `seen` that has lost its time may have lost its names too, and pass for a wider view.
+    is_whole = sent.seen.at is not none or seen.version == 0
+    error.check(is_whole, "send the view's whole `seen`, with its `at`", code: "incomplete_seen")
+
     // A version from the future, or one lost in a restore, would pass for having seen later edits.
     if not sent.seen.is_from(state) {
       fail error.conflict("the grid has no such version", code: "unknown_version")

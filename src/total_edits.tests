@@ -260,14 +260,16 @@ test "a total that's unclear, out of range or not from finance is refused" {
     expect type_total(fay, "Eng/Oslo/Q1", 5, view).text_at("error") == "not_a_total"
     expect type_total(fay, "Eng/*/*", -1, view).status() == 400
     expect type_total(fay, "Eng/*/*", max_people + 1, view).text_at("error") == "too_many_people"
-    expect fay.put("/total", `{"people":5,"seen":{"version":6}}`).text_at("error")
-      == "unknown_version"
+    future = json.object().put("version", 6)
+    expect refusal(type_grand_total(fay, 5, copy future)) == "400 incomplete_seen"
+    expect refusal(type_grand_total(fay, 5, future.put("at", view.text_at("seen.at"))))
+      == "409 unknown_version"
     for body in [
       `{"people":5}`,
-      `{"people":5,"seen":{"version":5},"departmnet":"Eng"}`,
-      `{"people":5,"seen":{"version":5},"department":null}`,
-      `{"people":5,"seen":{"version":5,"department":null}}`,
-      `{"people":5,"seen":{"version":5,"departmnet":"Eng"}}`,
+      `{"people":5,"seen":{"version":0},"departmnet":"Eng"}`,
+      `{"people":5,"seen":{"version":0},"department":null}`,
+      `{"people":5,"seen":{"version":0,"department":null}}`,
+      `{"people":5,"seen":{"version":0,"departmnet":"Eng"}}`,
     ] {
       expect fay.put("/total", body).status() == 400
     }
@@ -278,7 +280,7 @@ test "a total that's unclear, out of range or not from finance is refused" {
 
 test "a total that's named in the query is refused, and isn't taken for the grand total" {
   with_plan((_, fay) => {
-    reply = fay.put("/total?department=Sales", `{"people":8,"seen":{"version":5}}`)
+    reply = fay.put("/total?department=Sales", `{"people":8,"seen":{"version":0}}`)
     expect numbers(fay.get("/grid")) == [10, 20, 30, 40, 0, 0, 0, 0]
     expect reply.status() == 400 and reply.text_at("error") == "unexpected_query"
   })
@@ -305,7 +307,7 @@ test "however a total's names are sent, no cell outside them changes" (namings: 
       }
     }
 
-    _ = root.put(url, body.object("seen", json.object().put("version", 1)).finish())
+    _ = root.put(url, body.object("seen", json.object().put("version", 0)).finish())
     after = root.get("/grid")
     for cell, people in numbers(after) {
       for i, (axis, name) in meant {

@@ -10,7 +10,8 @@ import ./totals { Level, Sum }
 pub data View is Json { seen: SeenView, cells: List<CellView>, totals: List<TotalView> }
 
 // What a view shows. A client sends this back with a total. A grid that's restored from a backup
-// uses its lost version numbers again, so `at` says when this version was made.
+// uses its lost version numbers again, so `at` says when this version was made. Only version 0 has
+// none.
 pub data SeenView is Json { version: Version, at: Moment?, scope: Flat<Scope> }
 
 pub data CellView is Json {
@@ -109,7 +110,7 @@ pub fn SeenView.is_from(self, state: State) -> Bool {
   // Only a view gives out a version's time, so a number alone never passes for having seen it.
   claim if result and state.changes.row(@version) is some(change) { @at == change.at }
 
-  @version <= state.version and (@at is none or @at == state.made_at(@version))
+  @version <= state.version and @at == state.made_at(@version)
 }
 
 // A view is accepted for as long as the grid has the last change that it showed.

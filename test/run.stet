@@ -9,8 +9,7 @@ data Login is Json { name: Text, password: Text }
 data Session is Json { token: Text }
 data Number is Json { people: Int }
 data Cell is Json { department: Text, location: Text, quarter: Text, people: Int }
-data Seen is Json { version: Int }
-data View is Json { seen: Seen, cells: List<Cell>, totals: List<Number> }
+data View is Json { seen: json.RawJson, cells: List<Cell>, totals: List<Number> }
 
 const root = Login { name: "root", password: "a long password" }
 const eve = Login { name: "eve", password: "another long password" }
@@ -59,7 +58,9 @@ fn send(api: web.Client, method: Str, path: Url, body: Str) -> List<u8> {
   api.request(path, request).body
 }
 
-fn type_grand_total(api: web.Client, people: Int, seen: Seen) -> View {
+fn show_grid(api: web.Client) -> View { json.decode<View>(send(api, "GET", "/grid", "")) }
+
+fn type_grand_total(api: web.Client, people: Int, seen: json.RawJson) -> View {
   body = json.object().put("people", people).put("seen", seen).finish()
   view = json.decode<View>(send(api, "PUT", "/total", body))
   check_grand_total(view, people)
@@ -98,12 +99,12 @@ fn fill_with_copies(api: web.Client) {
     .put("locations", names(25))
     .put("quarters", quarters[..1])
   _ = send(api, "POST", "/axes", axes.finish())
-  total = json.object().put("people", 10_000).put("seen", Seen { version: 1 })
+  total = json.object().put("people", 10_000).put("seen", show_grid(api).seen)
   _ = send(api, "PUT", "/total", total.finish())
 
   copies = json.object().put("quarters", quarters).put("copy_from", quarters[0])
   _ = send(api, "POST", "/axes", copies.finish())
-  view = json.decode<View>(send(api, "GET", "/grid", ""))
+  view = show_grid(api)
   check_grand_total(view, 200_000)
   if view.cells.any(cell => cell.people != 4) { panic("a copy differs from its source") }
 
@@ -128,7 +129,7 @@ fn main() {
   removal = json.object().put("axis", "quarter").put("name", names(1)[0])
   _ = send(api, "POST", "/axes/remove", removal.finish())
   _ = send(api, "POST", "/axes", json.object().put("quarters", names(1)).finish())
-  seen = type_grand_total(api, 1_234_567, Seen { version: 3 }).seen
+  seen = type_grand_total(api, 1_234_567, show_grid(api).seen).seen
 
   name = names(1)[0]
   place = json.object().put("department", name).put("location", name).put("quarter", name)
@@ -141,6 +142,6 @@ fn main() {
   _ = exec.stop(server, :kill, 0s)
   server = start(eve, leaver: root.name)
   if not is_shut_out(api) { panic("the removed admin's token still works") }
-  check_grand_total(json.decode<View>(send(logged_in(eve), "GET", "/grid", "")), 1_000_000_000)
+  check_grand_total(show_grid(logged_in(eve)), 1_000_000_000)
   if exec.stop(server, :term, 10s) is not :exited(0) { panic("the server didn't stop cleanly") }
 }
