@@ -1,8 +1,8 @@
 import ./helpers {
-  lock_total, logged_in, numbers, paths, put_lock, refusal, type_cell, type_cells, type_total,
-  with_company, with_server,
+  cell_body, lock_total, logged_in, numbers, paths, put_cells, put_lock, refusal, type_cell,
+  type_cells, type_total, with_company, with_eng_and_ops, with_server,
 }
-import server/scenarios
+import server/scenarios { Reply, TestClient }
 
 with scenarios
 
@@ -87,5 +87,98 @@ test "a full list is accepted with the longest names, even if every character is
 
     expect root.put("/cells", `{"cells":[` + cells.join(",") + "]}").int_at("totals.0.people")
       == 500
+  })
+}
+
+// Sends edits in 2027-Q4, each with its path, its `people` and its `was`.
+fn move(planner: TestClient, edits: [(Str, Int, Int?)]) -> Reply {
+  put_cells(planner, edits.map(((path, people, was)) => cell_body("{path}/2027-Q4", people, was)))
+}
+
+test "a move from a stale screen is refused, and shows the cells that have changed" {
+  with_eng_and_ops((ann, fay) => {
+    _ = lock_total(fay, "*/*/2027-Q4", 46)
+    moved = move(ann, [("Eng/Lima", 25, 30), ("Eng/Oslo", 15, 10)])
+    expect moved.status() == 200
+    before = fay.get("/grid")
+
+    stale = move(fay, [("Eng/Oslo", 11, 10), ("Eng/Lima", 29, 30)])
+    expect refusal(stale) == "409 cell_changed" and fay.get("/grid").body == before.body
+    expect numbers(stale) == [25, 15] and stale.json_at("cells") == moved.json_at("cells")
+    for i in 0..2 { expect stale.text_at("cells.{i}.origin.by") == "ann" }
+
+    expect numbers(move(fay, [("Eng/Lima", 24, 25), ("Eng/Oslo", 16, 15)])) == [24, 16]
+    expect numbers(move(fay, [("Eng/Lima", 29, none), ("Eng/Oslo", 11, none)])) == [29, 11]
+  })
+}
+
+test "a spread makes a `was` stale too, and each cell of a list may have one or not" {
+  with_eng_and_ops((ann, fay) => {
+    expect numbers(type_total(fay, "*/*/*", 69, fay.get("/grid"))) == [45, 15, 9, 0]
+    locked = put_lock(fay, "Eng/Lima/2027-Q4", true)
+
+    stale = type_cell(ann, "Eng/Lima/2027-Q4", 31, was: 30)
+    expect refusal(stale) == "409 cell_changed"
+      and stale.json_at("cells") == locked.json_at("cells")
+    expect refusal(type_cell(ann, "Eng/Lima/2027-Q4", 31, was: 45)) == "409 locked"
+
+    listed = move(ann, [("Ops/Oslo", 2, 0), ("Eng/Oslo", 11, 10)])
+    expect refusal(listed) == "409 cell_changed" and paths(listed, "cells") == ["Eng/Oslo/2027-Q4"]
+    expect numbers(ann.get("/grid")) == [45, 15, 9, 0]
+    expect numbers(move(ann, [("Ops/Oslo", 2, 0), ("Eng/Oslo", 11, none)])) == [45, 11, 9, 2]
+  })
+}
+
+test "a `was` takes just what `people` takes" {
+  with_eng_and_ops((ann, _) => {
+    before = ann.get("/grid")
+    for was in ["null", "-1", "1.5", `"30"`, "1000000001"] {
+      body = cell_body("Eng/Lima/2027-Q4", 31, was: 30).replace(`"was":30`, `"was":` + was)
+      expect ann.put("/cell", body).status() == 400 and put_cells(ann, [body]).status() == 400
+    }
+
+    expect ann.get("/grid").body == before.body
+  })
+}
+
+test "a changed cell is refused after a bad list and an unknown name, and before any lock" {
+  with_eng_and_ops((ann, fay) => {
+    _ = put_lock(fay, "Ops/Lima/2027-Q4", true)
+    _ = lock_total(fay, "*/*/*", 46)
+    stale: (Str, Int, Int?) = ("Eng/Lima", 31, 29)
+
+    expect refusal(move(ann, [stale, stale])) == "400 repeated_cell"
+    expect refusal(move(ann, [stale, ("Ops/Pune", 1, 0)])) == "404 unknown_name"
+    expect refusal(move(ann, [("Ops/Lima", 5, 6), stale])) == "409 cell_changed"
+    expect refusal(move(ann, [stale])) == "409 cell_changed"
+    expect refusal(type_cell(ann, "Ops/Pune/2027-Q4", 1, was: 1)) == "404 unknown_name"
+    expect refusal(type_cell(ann, "Eng/Lima/2027-Q4", 31, was: 29)) == "409 cell_changed"
+  })
+}
+
+test "a repeat of an edit with `was` is refused, unless it has the same idempotency key" {
+  with_eng_and_ops((ann, _) => {
+    keyed = ann.with_header("idempotency-key", "k")
+    for _ in 0..2 {
+      expect type_cell(keyed, "Eng/Lima/2027-Q4", 25, was: 30).status() == 200
+    }
+
+    expect refusal(type_cell(ann, "Eng/Lima/2027-Q4", 25, was: 30)) == "409 cell_changed"
+  })
+}
+
+test "a full list of the longest names and the largest numbers can have a `was` in every cell" {
+  with_server(() => {
+    root = logged_in("root")
+    names = List.filled_by(10, i => "{i}".repeat(100))
+    axes = json.object().put("departments", names).put("locations", names)
+    _ = root.post("/axes", axes.put("quarters", copy names[..5]).finish())
+    places = paths(root.get("/grid"), "cells")
+    _ = put_cells(root, places.map(path => cell_body(path, 1_000_000_000)))
+
+    cut = places.reversed().map(path => cell_body(path, 999_999_999, was: 1_000_000_000))
+    expect numbers(put_cells(root, cut)) == List.filled(500, 999_999_999)
+    again = put_cells(root, cut)
+    expect refusal(again) == "409 cell_changed" and paths(again, "cells") == places
   })
 }

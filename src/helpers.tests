@@ -58,13 +58,21 @@ pub fn body_for(path: Str) -> json.Writer {
   body
 }
 
-pub fn type_cell(planner: TestClient, path: Str, people: Int) -> Reply {
-  planner.put("/cell", body_for(path).put("people", people).finish())
+pub fn cell_body(path: Str, people: Int, was: Int? = none) -> Text {
+  body = body_for(path).put("people", people)
+  if was is some(seen) { body.put("was", seen).finish() } else { body.finish() }
+}
+
+pub fn type_cell(planner: TestClient, path: Str, people: Int, was: Int? = none) -> Reply {
+  planner.put("/cell", cell_body(path, people, was))
 }
 
 pub fn type_cells(planner: TestClient, edits: [(Str, Int)]) -> Reply {
-  cells = edits.map(((path, people)) => body_for(path).put("people", people).finish())
-  planner.put("/cells", `{"cells":[` + cells.join(",") + "]}")
+  put_cells(planner, edits.map(((path, people)) => cell_body(path, people)))
+}
+
+pub fn put_cells(planner: TestClient, bodies: [Text]) -> Reply {
+  planner.put("/cells", `{"cells":[` + bodies.join(",") + "]}")
 }
 
 // The numbers in a reply's cells, in their order.

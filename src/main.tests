@@ -6,8 +6,9 @@ import server/request_search
 import server/scenarios { Reply, TestClient, anonymous, kill, main_host, power_loss, start }
 import server/two_worlds
 import ./helpers {
-  add_planner, add_small_grid, copy_quarter, lock_total, logged_in, new_finance, new_manager,
-  numbers, put_lock, type_cell, type_cells, type_total, unlock_total, with_company, with_server,
+  add_planner, add_small_grid, cell_body, copy_quarter, lock_total, logged_in, new_finance,
+  new_manager, numbers, put_cells, put_lock, type_cell, type_cells, type_total, unlock_total,
+  with_company, with_server,
 }
 
 with scenarios
@@ -134,6 +135,25 @@ test "a locked total keeps its number as a move races with two totals" {
     after = numbers(root.get("/grid?quarter=Q1"))
     expect after.sum() == 100 and (after[..2].sum() == 52 or after[2..4].sum() == 50)
     expect statuses == [if after[4..] == [11, 9] { 200 } else { 409 }, 200, 200]
+  })
+}
+
+test "of planners who race to move people from the same screen, just one is accepted" {
+  with_company((ann, fay) => {
+    root = logged_in("root")
+    statuses = simulate(only: [], () => tasks.map_index(3, i => {
+      planner = [ann, fay, root][i]
+      if i == 0 {
+        return type_cell(planner, "Eng/Lima/Q1", 20, was: 30).status()
+      }
+
+      moved = [cell_body("Eng/Lima/Q1", 20 + i, was: 30), cell_body("Eng/Oslo/Q1", 20 - i, was: 10)]
+      put_cells(planner, moved).status()
+    }))
+
+    winner = numbers(root.get("/grid"))[0] - 20
+    expect 0 <= winner < 3
+    expect statuses == List.filled_by(3, i => if i == winner { 200 } else { 409 })
   })
 }
 
