@@ -3,10 +3,10 @@ import json
 import random
 import server/scenarios { Reply, TestClient, kill, start }
 import ./helpers {
-  add_small_grid, lock_total, logged_in, new_finance, new_manager, put_lock, type_cell, type_cells,
-  type_total, unlock_total, with_server,
+  add_small_grid, cell_body, lock_total, logged_in, new_finance, new_manager, put_cells, put_lock,
+  type_cell, type_total, unlock_total, with_server,
 }
-import ./plain_grid { Answer, Grid, Part, Planner }
+import ./plain_grid { Answer, CellEdit, Grid, Part, Planner }
 
 // One of the cells that the grid has at the time, counting round and round.
 type Index = Int where 0 <= it < 27
@@ -25,10 +25,12 @@ table Axis   | names: [Str; 3] {
 
 type NameIndex = Int where 0 <= it < 3
 
-data Edit { cell: Index, people: People }
+// Its `was` is the number on its sender's screen, if that shows the cell.
+data Edit { cell: Index, people: People, sends_was: Bool = false }
 
 type Step =
   | edit_cell(Index, People)
+  | edit_seen_cell(Index, People)
   | edit_cells(first: Edit, more: List<Edit>)
   | move_half(from: Index, to: Index)
   | lock(Index)
@@ -108,10 +110,22 @@ fn Office.set_lock(edit self, planner: Planner, index: Index, is_locked: Bool) -
   )
 }
 
-fn Office.edit_cells(edit self, planner: Planner, edits: [(Part, Int)]) -> (Reply, Answer) {
-  paths = edits.map(typed => typed.0.path())
-  sent = List.filled_by(edits.size, i => (paths[i][..], edits[i].1))
-  (type_cells(@clients[Int(planner)], sent), @model.edit_cells(planner, edits))
+fn Office.as_sent(self, planner: Planner, typed: Edit) -> CellEdit {
+  part = @cell(typed.cell)
+  screen = json.try_decode<Answer>(@views[Int(planner)].body) else panic("it's a view")
+  shown = screen.cells.first_where(cell => cell.part.value == part)?.people
+  CellEdit { part, people: typed.people, was: if typed.sends_was { shown } else { none } }
+}
+
+fn Office.edit_cell(edit self, planner: Planner, typed: Edit) -> (Reply, Answer) {
+  sent = @as_sent(planner, typed)
+  reply = type_cell(@clients[Int(planner)], sent.part.path(), sent.people, sent.was)
+  (reply, @model.edit_cell(planner, sent))
+}
+
+fn Office.edit_cells(edit self, planner: Planner, edits: [CellEdit]) -> (Reply, Answer) {
+  bodies = edits.map(sent => cell_body(sent.part.path(), sent.people, sent.was))
+  (put_cells(@clients[Int(planner)], bodies), @model.edit_cells(planner, edits))
 }
 
 fn Office.set_total_lock(edit self, planner: Planner, area: Area, agreed: Int?) -> (Reply, Answer) {
@@ -128,16 +142,17 @@ fn Office.set_total_lock(edit self, planner: Planner, area: Area, agreed: Int?) 
 fn Office.take_step(edit self, planner: Planner, step: Step) -> (Reply, Answer) {
   client = @clients[Int(planner)]
   match step {
-    :edit_cell(index, people) => {
-      cell = @cell(index)
-      (type_cell(client, cell.path(), people), @model.edit_cell(planner, cell, people))
-    }
+    :edit_cell(cell, people) => @edit_cell(planner, Edit { cell, people })
+    :edit_seen_cell(cell, people) => @edit_cell(planner, Edit { cell, people, sends_was: true })
     :edit_cells(first, more) =>
-      @edit_cells(planner, ([first] + more).map(typed => (@cell(typed.cell), Int(typed.people))))
+      @edit_cells(planner, ([first] + more).map(typed => @as_sent(planner, typed)))
     :move_half(from, to) => {
       (giver, taker) = (@cell(from), @cell(to))
       half = @people(giver) / 2
-      @edit_cells(planner, [(giver, @people(giver) - half), (taker, @people(taker) + half)])
+      @edit_cells(planner, [
+        CellEdit { part: giver, people: @people(giver) - half },
+        CellEdit { part: taker, people: @people(taker) + half },
+      ])
     }
     :lock(index) => @set_lock(planner, index, true)
     :unlock(index) => @set_lock(planner, index, false)
@@ -160,7 +175,7 @@ fn Office.take_step(edit self, planner: Planner, step: Step) -> (Reply, Answer) 
     :empty_quarter(index) => {
       cells = @model.beneath(Part { quarter: Axis.quarter.names[index] })
       parts = if cells.is_empty() { [@cell(0)] } else { cells.map(cell => cell.part.value) }
-      @edit_cells(planner, parts.map(part => (part, 0)))
+      @edit_cells(planner, parts.map(part => CellEdit { part, people: 0 }))
     }
     :copy_quarter(from, names) => {
       source = Axis.quarter.names[from]
@@ -383,5 +398,61 @@ test "a long session with copies reaches each of their refusals, and shows copie
     expect answers.count(answer => {
       answer.cells.any(cell => cell.origin.kind == "copied" and cell.people > 0)
     }) >= 10
+  })
+}
+
+// A session in which planners edit from screens that go stale in every way that a number can
+// change. The numbers are small, so that a cell often comes back to the one that was seen.
+fn stale_session(seed: u64, size: Size) -> List<(Planner, Step)> {
+  var rng = random.new(seed)
+  List.filled_by(size, _ => {
+    edits = List.filled_by(2 + rng.below(2), _ => Edit {
+      cell: rng.below(27),
+      people: rng.below(3),
+      sends_was: rng.chance(0.8),
+    })
+
+    Edit { cell, people, .. } = edits[0]
+    area = Area { named: rng.below(7), cell }
+    choices = [
+      (5.0, Step.edit_seen_cell(cell, people)),
+      (5.0, :edit_cells(edits[0], edits[1..])),
+      (5.0, :look(Area { named: 0, cell })),
+      (2.0, :nudge_total(area, rng.below(11) - 5)),
+      (1.0, :lock(cell)),
+      (3.0, :unlock(cell)),
+      (1.0, :agree_total(area)),
+      (4.0, :unlock_total(area)),
+      (1.0, :copy_quarter(0, [(:quarter, 2)])),
+      (1.0, :empty_quarter(2)),
+      (1.0, :remove_name(:quarter, 2)),
+    ]
+
+    chosen = rng.weighted(choices.map(choice => choice.0)) else panic("the weights are positive")
+    (Planner.all[rng.below(4)], choices[chosen].1)
+  })
+}
+
+test "the server agrees with the model as planners edit from stale screens" (seed: u64)
+    with scenarios {
+  set_time_limit(120s)
+  with_server(() => _ = play(stale_session(seed, 60)))
+}
+
+test "a long session with stale screens reaches each answer to an edit with `was`" with scenarios {
+  set_time_limit(120s)
+  with_server(() => {
+    steps = stale_session(1, 500)
+    answers = play(steps)
+    errors: List<Text?> = [none, "cell_changed", "locked", "total_locked"]
+    for error in errors {
+      expect any i, answer in answers {
+        answer.error == error and steps[i].1 is :edit_seen_cell(_, _)
+      }
+
+      expect any i, answer in answers { answer.error == error and steps[i].1 is :edit_cells(_, _) }
+    }
+
+    expect answers.any(answer => answer.error == "cell_changed" and answer.cells.size > 1)
   })
 }

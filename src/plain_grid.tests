@@ -135,24 +135,30 @@ fn Grid.is_unseen(self, planner: Planner, cell: Cell) -> Bool {
   cell.last_edit is some(stamp) and not @shown_edits[Int(planner)].has((cell.part.value, stamp))
 }
 
-pub fn Grid.edit_cell(edit self, planner: Planner, part: Part, people: Int) -> Answer {
-  at = @find(part) else return refusal(404, "unknown_name")
-  if @cells[at].lock is not none { return refusal(409, "locked") }
-  @edit_cells(planner, [(part, people)])
+pub data CellEdit { part: Part, people: Int, was: Int? = none }
+
+// It's a list of one, except that its refusal for a lock doesn't list the cell.
+pub fn Grid.edit_cell(edit self, planner: Planner, typed: CellEdit) -> Answer {
+  Answer { ..@edit_cells(planner, [typed]), locks: [] }
 }
 
-pub fn Grid.edit_cells(edit self, planner: Planner, edits: [(Part, Int)]) -> Answer {
-  parts = edits.map(typed => typed.0)
+pub fn Grid.edit_cells(edit self, planner: Planner, edits: [CellEdit]) -> Answer {
+  parts = edits.map(typed => typed.part)
   if Set.of(parts).size < parts.size { return refusal(400, "repeated_cell") }
   if parts.any(part => @find(part) is none) { return refusal(404, "unknown_name") }
+  changed = @cells.filter(cell => {
+    edits.any(typed => typed.part == cell.part.value and typed.was is some(n) and n != cell.people)
+  })
+
+  if not changed.is_empty() { return Answer { ..refusal(409, "cell_changed"), cells: changed } }
   locks = @cells.filter(cell => parts.has(cell.part.value) and cell.lock is not none)
   if not locks.is_empty() { return Answer { ..refusal(409, "locked"), locks } }
 
   var after = copy self
   stamp = after.next_version(planner)
   origin = Origin { kind: "manual", stamp: Flat(stamp) }
-  for (part, people) in edits {
-    after.put(Cell { part: Flat(part), people, origin, last_edit: stamp })
+  for typed in edits {
+    after.put(Cell { part: Flat(typed.part), people: typed.people, origin, last_edit: stamp })
   }
 
   if @lock_refusal(after) is some(answer) { return answer }
