@@ -21,6 +21,7 @@ None.
 13. A total changes no cell outside itself, except in the rest beneath the locked totals above it.
 14. A request is carried out whole and exactly, or changes nothing. One that's refused adds no name.
 15. A quarter that's added as a copy starts with exactly its source's numbers, and no cell that was already there changes.
+16. An edit with `was` never replaces any other number.
 
 ## Other rules
 
@@ -32,7 +33,8 @@ None.
 - A cell that's zero gets nobody from a spread, unless all of the free cells are zero.
 - A cell whose number a spread leaves the same keeps its origin.
 - When the held cells have too many people, the refusal leaves out those that are zero, and the locked totals that hold only those. A cell that's both locked and edited unseen is in both lists.
-- Typing the number that a cell already has counts as an edit. Of two edits of one cell, the later wins.
+- Typing the number that a cell already has counts as an edit. Of two edits of one cell, the later wins, unless its `was` stops it.
+- Only a cell's present number is compared with `was`. So a cell that has changed and changed back passes, and one that someone else has already set to the sender's new number doesn't.
 - Nobody can type in a locked cell (409 `locked`). A lock has one holder, so locking a cell that someone else has locked also gets 409.
 - Locking a total without `people` gets 400, and unlocking ignores that number. `total_changed` comes before `locked`, even for the lock's holder. Unlocking a total that isn't locked changes nothing.
 - A total's lock stays if its holder is removed or made a manager, and a manager can't lift it even if they made it.

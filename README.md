@@ -28,12 +28,15 @@ It listens on `HOST` and `PORT` (127.0.0.1:8080), and keeps its data in the fold
 
 This goes on from the example above.
 
-    cell() { echo '{"department":"Eng","location":"'$1'","quarter":"2027-Q1","people":'$2'}'; }
+    cell() { echo '{"department":"Eng","location":"'$1'","quarter":"2027-Q1","people":'$2',"was":'$3'}'; }
     q1_total() { api PUT /total '{"department":"'$1'","quarter":"2027-Q1","people":'$2',"seen":'"$(api GET /grid | jq -c .seen)"'}'; }
 
     api PUT /total/lock '{"department":"Eng","quarter":"2027-Q1","locked":true,"people":51}'
-    api PUT /cell "$(cell Oslo 11)"                                   # 409 total_locked
-    api PUT /cells "{\"cells\":[$(cell Oslo 11),$(cell Rome 16)]}"    # 10 11 14 16
+    api PUT /cell "$(cell Oslo 11 14)"                                      # 409 total_locked
+    api PUT /cells "{\"cells\":[$(cell Oslo 11 14),$(cell Rome 16 13)]}"    # 10 11 14 16
+    api PUT /cells "{\"cells\":[$(cell Oslo 13 14),$(cell Rome 14 13)]}"    # 409 cell_changed
+
+Each cell's `was` is the number that its sender saw there. The last move comes from a screen that still shows 14 and 13, so it's refused, and doesn't undo the one before it.
 
 To raise one department while the company's number stands, lock the total above it:
 
@@ -90,7 +93,7 @@ Finance may also do all that a manager may, and an admin may do everything.
 | | `GET /healthz` | |
 | Manager | `GET /grid` | any of `department`, `location` and `quarter`, to see a part |
 | | `GET /axes` | |
-| | `PUT /cell` | `department`, `location`, `quarter`, `people` |
+| | `PUT /cell` | `department`, `location`, `quarter`, `people`, and optionally `was` |
 | | `PUT /cells` | `cells`, a list of 1 to 500 bodies of `PUT /cell` |
 | | `PUT /lock` | `department`, `location`, `quarter`, `locked` |
 | | `PUT /password` | `old_password`, `new_password` |
@@ -110,6 +113,8 @@ Finance may also do all that a manager may, and an admin may do everything.
 - An `origin` has the `version`, `by` and `at` of a change, and a `kind`. A cell's is `blank`, `manual`, `copied`, with the quarter that it came `from`, or `spread`, with the typed `total` that it came from. A total's is `typed` until a cell beneath it is set or added, and is otherwise `sum`, with the latest change beneath it.
 - `seen` has the grid's `version`, the time `at` which that was made, and the part that the view shows.
 
+**With an edit of a cell, send the number that the planner saw there as `was`.** It has the same range as `people`, and can't be null. If any cell's present number differs from its `was`, whatever changed it, nothing is saved. The reply is 409 `cell_changed`, and its `cells` has just those cells, as a view shows and orders them. An edit with no `was` replaces whatever is there.
+
 **With a total, send back the whole `seen` of the view that the planner was looking at.** One whose `at` is missing or null gets 400 `incomplete_seen`, except at version 0, which has no `at` and has seen no edit. One limit remains: a `seen` that has its `at`, but has lost its names, passes for a view of the whole grid, so that total can overwrite edits that its sender wasn't shown.
 
 A cell that was edited after that view, or outside it, is held as a locked one is, and the reply lists it in `unseen_edits`. The free cells share what's left in proportion to their numbers, or equally if those are all zero. Shares are rounded down, and whoever is left over goes to the largest fractions, or to the earlier cell in a tie.
@@ -123,7 +128,7 @@ If the held cells have more people than the target, or no cell is free, the repl
 A locked total keeps its number until finance or an admin unlocks it. Locked totals may overlap, and cover cells that are added later.
 
 - **Locking** gets 409 `total_changed`, with the present `people`, if the total isn't at the agreed number, and 409 `locked` if someone else has locked it.
-- **Editing cells** gets 409 `total_locked`, with the `locked_totals` that would change. `PUT /cells` saves all of its edits as one version or none of them, and only their combined effect counts. Its refusals, in order, are 400 for a bad list or a `repeated_cell`, 404 `unknown_name`, 409 `locked` with the cells in `locks`, and `total_locked`.
+- **Editing cells** gets 409 `total_locked`, with the `locked_totals` that would change. `PUT /cells` saves all of its edits as one version or none of them, and only their combined effect counts. Its refusals, in order, are 400 for a bad list or a `repeated_cell`, 404 `unknown_name`, 409 `cell_changed`, `locked` with the cells in `locks`, and `total_locked`.
 - **Typing a total** is balanced within the locked totals *above* it, which have fewer names, all of them the typed total's. What it gains, the *rest* loses by a second spread, or the reverse. The rest is the other cells that are beneath all of those totals, and the reply's view and `unseen_edits` cover it too. So send the `seen` of a view that has the rest, or each of its edited cells is held. If only the rest lacks room, or it's empty, `no_room` describes the rest, and `locked_totals` also has those above.
 - **Any other locked total,** even the typed one, holds all of its cells in both spreads.
 - **Copying a quarter** gets 409 `total_locked` if it would add people to a locked total.
@@ -155,16 +160,17 @@ The proofs take the store and the server library on trust. They don't rule out a
 
 - A view has each stored cell of its part once, with its number and who set, edited and locked it. It has every total above those cells. Each total is the sum of the stored cells beneath it, and shows a lock just when it has one.
 - A view's `seen` gives its part and the grid's version, and is accepted for as long as the grid has that version. It's refused if the version is gone or was made at another time, as after a restore from a backup, or if it lacks that time.
-- An unlocked cell can be locked, and can be edited unless that would change a locked total. A cell's lock can be lifted by its holder or finance.
+- An edit with `was`, alone or in a list, never replaces any other number. If it gets `cell_changed`, that has just the cells whose number differs from their `was`, as they're stored. A refused edit changes nothing.
+- An unlocked cell can be locked, and can be edited unless it differs from its `was` or that would change a locked total. A cell's lock can be lifted by its holder or finance.
 - An unlocked total can be locked at its present number and at no other, and then the sender holds the lock. An unlock lifts it.
-- A list of edits is accepted just when its cells exist, are unlocked and aren't repeated, and together they'd change no locked total. It's saved whole as one version, or changes nothing. If it gets `total_locked`, that names just the locked totals that would change.
+- A list of edits is accepted just when its cells exist, are unlocked, aren't repeated and don't differ from their `was`, and together they'd change no locked total. It's saved whole as one version, or changes nothing. If it gets `total_locked`, that names just the locked totals that would change.
 - When a request to add names is accepted, each quarter that it lists is in the grid with all of its cells. A new cell is a copy if `copy_from` had a cell for its department and location, and is otherwise blank.
 - When such a request is refused, it adds no name and changes nothing. It gets `total_locked` only if a locked total would have gained someone.
 - A total's existing value is accepted and changes nothing. A new target is refused just when one of its spreads has no room, or would give its free cells over a billion people, and then nothing changes.
 - A spread leaves each free cell less than one person from its exact share. Raising a total never lowers a cell beneath it, and cutting one never raises such a cell.
 - A `no_room` refusal has the number of people who are held in the spread that lacked room. It names just the locks, unseen edits and locked totals in that spread's way, and always at least one.
 
-Both lists start after a request has been read, and stop before the reply is written. So it's only tested that a route passes on the names, the numbers, the `copy_from` and the `seen` that were sent, that it checks for a `seen` that's incomplete or was lost in a restore, that its earlier checks let a good request through, and that it sends what was worked out. Nothing can check that a client's `seen` is truthful, or that it still has its names.
+Both lists start after a request has been read, and stop before the reply is written. So it's only tested that a route passes on the names, the numbers, the `was`, the `copy_from` and the `seen` that were sent, that it checks for a `seen` that's incomplete or was lost in a restore, that its earlier checks let a good request through, and that it sends what was worked out. Nothing can check that a client's `seen` is truthful, or that it still has its names.
 
 **Proved of `REMOVE_ADMIN`:** it chooses to remove the named account just when that's an admin's and there's another admin. Looking up the accounts and carrying out the removal are only tested.
 
@@ -182,4 +188,4 @@ Both lists start after a request has been read, and stop before the reply is wri
 - **Accounts:** invitations, passwords and roles, that a removed admin's tokens and password stop working for good, however their name is spelled, and that a stranger learns nothing about a cell.
 - **Crashes:** that an acknowledged change outlasts one.
 
-The tests compare replies with a plain model of the service, as four planners edit, move people, lock cells and totals, spread, change the axes and copy quarters. They also try racing callers, crashes and disk faults, and the largest grid on the built server.
+The tests compare replies with a plain model of the service, as four planners edit, from fresh and stale screens, move people, lock cells and totals, spread, change the axes and copy quarters. They also try racing callers, crashes and disk faults, and the largest grid on the built server.

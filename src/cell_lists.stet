@@ -5,7 +5,7 @@ import server/http { Request, Response, SignedIn }
 import server/saved_state { Tx }
 import server/verbs { Verbs }
 import ./cell { Cell, CellEdit, Entry }
-import ./grid { SentCell }
+import ./grid { CellChanged, SentCell }
 import ./obstacles
 import ./place { Place, Scope }
 import ./rules
@@ -33,34 +33,39 @@ data CellsLocked is Json {
 }
 
 fn edit_cells(caller: SignedIn<Text>, request: Request, sent: Sent) -> Response {
-  edits = sent.cells.map(typed => CellEdit { place: typed.place.value, people: typed.people })
+  shown = Scope.around(sent.cells.map(typed => typed.place.value))
   database.write(request, caller, (state, tx) => {
-    type_in(edit state, tx, edits) catch failure {
+    type_in(edit state, tx, sent.cells) catch failure {
       match failure {
+        CellChanged(refusal) => return http.json(409, json.encode(refusal))
         CellsLocked(refusal) => return http.json(409, json.encode(refusal))
         TotalLocked(refusal) => return http.json(409, json.encode(refusal))
         error.Error(other) => fail other
       }
     }
 
-    http.json_of(200, view.of_scope(state, Scope.around(edits.map(typed => typed.place))))
+    http.json_of(200, view.of_scope(state, shown))
   })
 }
 
-fn type_in(edit state: State, tx: Tx, edits: List<CellEdit>) {
+fn type_in(edit state: State, tx: Tx, sent: [SentCell]) {
+  spec wanted = sent.map(typed => typed.as_edit())
   claim succeeds
-    == (edits.all_distinct(typed => typed.place)
-      and (every typed in edits { grid.is_unlocked(old state, typed.place) })
-      and total_locks.keep_totals(old state, edits))
+    == (wanted.all_distinct(typed => typed.place)
+      and (every typed in sent { not typed.is_stale(old state) })
+      and (every typed in wanted { grid.is_unlocked(old state, typed.place) })
+      and total_locks.keep_totals(old state, wanted))
   claim if fails { identical(state, old state) }
   claim if succeeds {
-    state.version == (old state).version + 1 and every typed in edits { is_saved(state, typed) }
+    state.version == (old state).version + 1 and every typed in wanted { is_saved(state, typed) }
   }
 
   claim rules.keeps_locked_totals(old state, state)
 
+  edits = sent.map(typed => typed.as_edit())
   places = edits.map(typed => typed.place)
   error.check(Set.of(places).size == places.size, "a cell is listed twice", code: "repeated_cell")
+  grid.check_unchanged(state, sent)
 
   entries = places.map(place => Entry { place, cell: state.cell(place) })
   locks = obstacles.locks(state, entries).sorted_by(cell => cell.place.value)

@@ -125,7 +125,8 @@ test "a spread makes a `was` stale too, and each cell of a list may have one or 
     listed = move(ann, [("Ops/Oslo", 2, 0), ("Eng/Oslo", 11, 10)])
     expect refusal(listed) == "409 cell_changed" and paths(listed, "cells") == ["Eng/Oslo/2027-Q4"]
     expect numbers(ann.get("/grid")) == [45, 15, 9, 0]
-    expect numbers(move(ann, [("Ops/Oslo", 2, 0), ("Eng/Oslo", 11, none)])) == [45, 11, 9, 2]
+    expect move(ann, [("Ops/Oslo", 2, 0), ("Eng/Oslo", 11, none)]).status() == 200
+    expect numbers(ann.get("/grid")) == [45, 11, 9, 2]
   })
 }
 

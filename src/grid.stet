@@ -11,7 +11,7 @@ import ./place { Place, Scope }
 import ./rules
 import ./state { database, State }
 import ./total_locks { TotalLocked }
-import ./view { View }
+import ./view { CellView, View }
 
 pub fn add_routes(edit router: http.Router<Text>) {
   router.read("GET /grid", show)
@@ -30,32 +30,81 @@ fn show(_: SignedIn<Text>, request: Request, scope: Scope) -> View {
   })
 }
 
-pub data SentCell is Json { place: Flat<Place>, people: Headcount }
+// `was` is the number that the sender saw in the cell.
+pub data SentCell { place: Flat<Place>, people: Headcount, was: Headcount? = none }
+
+// A client that sends a null by mistake mustn't overwrite a number that it hasn't seen.
+pub SentCell is Json { null_is_none = false }
+
+pub fn SentCell.as_edit(self) -> CellEdit { CellEdit { place: @place.value, people: @people } }
+
+pub data CellChanged is Json {
+  error: Text = "cell_changed",
+  message: Text = "some cells no longer have the number that was seen",
+  cells: List<CellView>,
+}
+
+// Fails unless each cell is in the grid, and has the number that its sender saw.
+pub fn check_unchanged(state: State, sent: [SentCell]) {
+  claim succeeds == every typed in sent {
+    state.cells.row(typed.place.value) is not none and not typed.is_stale(state)
+  }
+
+  claim if fails CellChanged(refusal) {
+    (every cell in refusal.cells { cell.is_stored_in(state) }) and every place: Place {
+      view.lists(refusal.cells, place)
+        == any typed in sent { typed.place.value == place and typed.is_stale(state) }
+    }
+  }
+
+  var changed = List<CellView>()
+  for typed in sent {
+    entry = Entry { place: typed.place.value, cell: state.cell(typed.place.value) }
+    if typed.was is some(was) and was != entry.cell.people {
+      changed.push(view.of_cell(state, entry))
+    }
+  }
+
+  if not changed.is_empty() {
+    fail CellChanged { cells: changed.sorted_by(cell => cell.place.value) }
+  }
+}
 
 fn edit_cell(caller: SignedIn<Text>, request: Request, typed: SentCell) -> Response {
-  place = typed.place.value
   database.write(request, caller, (state, tx) => {
-    type_in(edit state, tx, place, typed.people) catch TotalLocked(refusal) {
-      return http.json(409, json.encode(refusal))
+    type_in(edit state, tx, typed) catch failure {
+      match failure {
+        CellChanged(refusal) => return http.json(409, json.encode(refusal))
+        TotalLocked(refusal) => return http.json(409, json.encode(refusal))
+        error.Error(other) => fail other
+      }
     }
 
-    http.json_of(200, view.of_scope(state, place.scope()))
+    http.json_of(200, view.of_scope(state, typed.place.value.scope()))
   })
 }
 
 // Typing the number that a cell already has is an edit too, since it's how a manager confirms one.
-fn type_in(edit state: State, tx: Tx, place: Place, people: Headcount) {
+fn type_in(edit state: State, tx: Tx, typed: SentCell) {
+  spec at = typed.place.value
   claim succeeds
-    == (is_unlocked(old state, place) and not moves_locked_total(old state, place, people))
+    == (is_unlocked(old state, at)
+      and not typed.is_stale(old state)
+      and not moves_locked_total(old state, at, typed.people))
+  claim if fails { identical(state, old state) }
   claim rules.keeps_locked_totals(old state, state)
 
   // No view from before the edit passes for having shown it.
   claim if succeeds {
-    state.cells.row(place) is some(saved) and saved.people == people and every seen: Seen {
-      if seen.version <= (old state).version { Entry { place, cell: saved }.is_edited_beyond(seen) }
+    state.cells.row(at) is some(saved) and saved.people == typed.people and every seen: Seen {
+      if seen.version <= (old state).version {
+        Entry { place: at, cell: saved }.is_edited_beyond(seen)
+      }
     }
   }
 
+  check_unchanged(state, [typed])
+  CellEdit { place, people } = typed.as_edit()
   var cell = state.cell(place)
   if cell.locked_in is not none { fail locked() }
   total_locks.check_edits(state, [CellEdit { place, people }])
@@ -106,6 +155,11 @@ fn unlock(edit state: State, tx: Tx, place: Place) {
   _ = state.record(tx, :unlock(place))
   cell.locked_in = none
   state.cells.put(place, cell)
+}
+
+// Whether it would replace a number other than the one that its sender saw.
+pub spec fn SentCell.is_stale(self, state: State) -> Bool {
+  @was is some(was) and state.people_at(@place.value) != was
 }
 
 pub spec fn is_unlocked(state: State, place: Place) -> Bool {

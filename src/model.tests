@@ -417,7 +417,7 @@ fn stale_session(seed: u64, size: Size) -> List<(Planner, Step)> {
     choices = [
       (5.0, Step.edit_seen_cell(cell, people)),
       (5.0, :edit_cells(edits[0], edits[1..])),
-      (5.0, :look(Area { named: 0, cell })),
+      (2.0, :look(Area { named: 0, cell })),
       (2.0, :nudge_total(area, rng.below(11) - 5)),
       (1.0, :lock(cell)),
       (3.0, :unlock(cell)),

@@ -150,7 +150,10 @@ pub fn Grid.edit_cells(edit self, planner: Planner, edits: [CellEdit]) -> Answer
     edits.any(typed => typed.part == cell.part.value and typed.was is some(n) and n != cell.people)
   })
 
-  if not changed.is_empty() { return Answer { ..refusal(409, "cell_changed"), cells: changed } }
+  if not changed.is_empty() {
+    return Answer { ..refusal(409, "cell_changed"), cells: changed }
+  }
+
   locks = @cells.filter(cell => parts.has(cell.part.value) and cell.lock is not none)
   if not locks.is_empty() { return Answer { ..refusal(409, "locked"), locks } }
 
