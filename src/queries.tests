@@ -1,4 +1,4 @@
-import server/scenarios { anonymous }
+import server/scenarios { anonymous, served_routes }
 import ./helpers { cell_body, numbers, refusal, with_eng_and_ops }
 
 with scenarios
@@ -22,5 +22,75 @@ test "a slip in a query is refused, and changes nothing" {
     expect fay.get("/grid?department=").status() == 400
     expect numbers(fay.get("/grid?department=Eng")) == [30, 10]
     expect fay.get("/grid").body == before.body
+  })
+}
+
+// A body that the route accepts. Those of accounts and health have none, since they ignore a query.
+fn good_body(method: Str, path: Str) -> Text? {
+  if path.starts_with("/planners") { return none }
+  cell = cell_body("Eng/Lima/2027-Q4", 31)
+  match "{method} {path}" {
+    "POST /join" | "POST /login" | "POST /logout" | "PUT /password" | "GET /healthz" => none
+    "GET /grid" | "GET /axes" => ""
+    "POST /axes" => `{"quarters":["2028-Q2"]}`
+    "POST /axes/remove" => `{"axis":"quarter","name":"2028-Q1"}`
+    "PUT /cell" => cell
+    "PUT /cells" => `{"cells":[` + cell + "]}"
+    "PUT /lock" => cell.replace(`"people":31`, `"locked":true`)
+    "PUT /total" => `{"people":50,"seen":{"version":0}}`
+    "PUT /total/lock" => `{"people":46,"locked":true}`
+    else => panic("give the new route a good body here")
+  }
+}
+
+test "no route of the grid acts on a request whose query it would ignore" {
+  with_eng_and_ops((_, fay) => {
+    _ = fay.post("/axes", `{"quarters":["2028-Q1"]}`)
+    before = fay.get("/grid")
+    (method, path) = served_routes()[each(0..served_routes().size)]
+    body = good_body(method, path) else return
+
+    for query in ["x=1", "x", "=Eng", "%zz=1", "copy_from=2027-Q4", "quarter=2027-Q4&people=1"] {
+      expect refusal(fay.call(method, "{path}?{query}", body)) == "400 unexpected_query"
+      expect anonymous().call(method, "{path}?{query}", body).status() == 401
+    }
+
+    expect fay.get("/grid").body == before.body
+    expect fay.call(method, path, body).status() == 200
+  })
+}
+
+// How a client may write one of a view's names in the query, rightly or wrongly.
+type Naming = right | escaped | misspelled | capitalized | empty | bare
+
+test "a view is of just the part that its query names, or else it's refused" (
+  namings: [Naming?; 3],
+) {
+  set_time_limit(120s)
+  var fields = List<Text>()
+  meant = [("department", "Eng"), ("location", "Oslo"), ("quarter", "2027-Q4")]
+  for i, (axis, name) in meant {
+    naming = namings[i] else continue
+    fields.push(match naming {
+      :right => "{axis}={name}"
+      :escaped => "%{Int(axis[0]).hex(2)}{axis[1..]}={name}"
+      :misspelled => "{axis}s={name}"
+      :capitalized => "{axis.upper_ascii()}={name}"
+      :empty => "{axis}="
+      :bare => "{axis}"
+    })
+  }
+
+  with_eng_and_ops((ann, _) => {
+    reply = ann.get("/grid?{fields.join("&")}")
+    if namings.any(naming => naming is some(:misspelled | :capitalized)) {
+      expect refusal(reply) == "400 unexpected_query"
+    } else if namings.any(naming => naming is some(:empty | :bare)) {
+      expect refusal(reply) == "400 bad_request"
+    } else {
+      for i, (axis, name) in meant {
+        expect reply.json_at("seen").contains("\"{axis}\":\"{name}\"") == (namings[i] is not none)
+      }
+    }
   })
 }
