@@ -43,7 +43,7 @@ None.
 - A locked total that only crosses the typed one holds all of its cells. So once every quarter's total is locked, a department's total over all quarters gets `no_room`, and so does a department's quarter once every location's total is locked. `PUT /cells` can still move people.
 - A rest that would share out more than a billion people gets 400 `too_many_people`, as the first spread would.
 - A total's `seen` is required. A version that the grid hasn't reached, or that was lost when a backup was restored, gets 409 `unknown_version`. A lost one is known by its `at`. A `seen` without that gets 400 `incomplete_seen` first, unless its version is 0.
-- A total that's sent with a query gets 400 `unexpected_query`, so that names put there by mistake can't lead to a wider spread.
+- A bare `?` counts as a query, except on `GET /grid`. `unexpected_query` comes before a bad body or a bad name, except on `/total` and `/total/lock`, which read their body first.
 - An axis's names are compared exactly, even in their case and in how an accent is encoded. They're ordered by their bytes, so write quarters as in 2027-Q1. A name has 1 to 100 bytes, with no control characters and no space at either end. Adding one again does nothing.
 - A copy takes the numbers that its source has when it arrives, whatever its sender last saw. Its `copy_from` has to be in the grid even if no quarter is new, so sending it again after the source was removed gets 404.
 - A copy never raises a locked total. It's refused for one only if it would add people to it, and only once it has passed every other check. A lock on the source's own cells or totals doesn't stop it.

@@ -106,6 +106,8 @@ Finance may also do all that a manager may, and an admin may do everything.
 | | `PUT /planners/:id/role` | `role`, which is `"manager"` or `"finance"` |
 | | `GET /planners`, `DELETE /planners/:id` | |
 
+`GET /grid` takes only its three names in the query, and an empty one gets 400 as a bad name does. Any other name gets 400 `unexpected_query`, and so does any query on the grid's other routes, which then change nothing. 401 and 403 come first. The routes for accounts and health ignore a query.
+
 `/grid`, `/cell`, `/lock`, `/total` and `/total/lock` reply with a view of the part that they name, and `/cells` with the part whose names all of its cells share:
 
 - `cells` has each cell's names, `people` and `origin`, and its `lock` and `last_edit` if it has them.
@@ -183,7 +185,7 @@ Both lists start after a request has been read, and stop before the reply is wri
 - **Spreads:** which cells get the people who are left over, and the `unseen_edits` of an accepted total.
 - **Views:** the order of a reply's lists, that a view has no extra totals, and the part that `PUT /cells` shows.
 - **Origins:** a cell's `kind`, `total` and `from`, a total's origin, and the name and time that are recorded.
-- **Refusals:** which one comes first, the `locks` of a refused list, the numbers in `locked_totals`, and which totals a refused copy names.
+- **Refusals:** which one comes first, that of a stray query, the `locks` of a refused list, the numbers in `locked_totals`, and which totals a refused copy names.
 - **Names:** that just the right ones are added or removed, that a good request isn't refused, that a removal is recorded, and the limits on the grid's size.
 - **Accounts:** invitations, passwords and roles, that a removed admin's tokens and password stop working for good, however their name is spelled, and that a stranger learns nothing about a cell.
 - **Crashes:** that an acknowledged change outlasts one.

@@ -11,6 +11,7 @@ import ./access { Finance }
 import ./cell { Cell, Version }
 import ./copies
 import ./place { Axes, Axis, Name, Place, Scope }
+import ./queries { NoQuery }
 import ./rules
 import ./state { database, State }
 import ./total_locks { TotalLocked }
@@ -28,7 +29,7 @@ pub fn add_routes(edit router: http.Router<Text>) {
   router.with(http.Options { max_body: 1 << 20 }, group => group.write("POST /axes", add_names))
 }
 
-fn show(_: SignedIn<Text>, request: Request) -> Axes {
+fn show(_: SignedIn<Text>, request: Request, _: NoQuery) -> Axes {
   database.read(request, state => state.axes())
 }
 
@@ -37,7 +38,7 @@ data Addition { names: Flat<Axes>, copy_from: Name? = none }
 // A client that sends a null by mistake mustn't get blank quarters in place of copies.
 Addition is Json { null_is_none = false }
 
-fn add_names(finance: Finance, request: Request, sent: Addition) -> Response {
+fn add_names(finance: Finance, request: Request, _: NoQuery, sent: Addition) -> Response {
   (added, source) = (sent.names.value, sent.copy_from)
   error.check(source is none or not added.quarters.is_empty(), "copy_from needs a quarter to add")
 
@@ -176,7 +177,7 @@ spec fn is_among(names: [Name], count: Int, name: Name) -> Bool {
 data Removal is Json { axis: Axis, name: Name }
 
 // Only a name with no people can go, so a removal never moves a total that remains.
-fn remove_name(finance: Finance, request: Request, removal: Removal) -> Response {
+fn remove_name(finance: Finance, request: Request, _: NoQuery, removal: Removal) -> Response {
   Removal { axis, name } = removal
   database.write(request, finance.caller, (state, tx) => {
     remove(edit state, tx, axis, name)

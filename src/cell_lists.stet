@@ -8,6 +8,7 @@ import ./cell { Cell, CellEdit, Entry }
 import ./grid { CellChanged, SentCell }
 import ./obstacles
 import ./place { Place, Scope }
+import ./queries { NoQuery }
 import ./rules
 import ./state { database, State }
 import ./total_locks { TotalLocked }
@@ -32,7 +33,7 @@ data CellsLocked is Json {
   locks: List<CellView>,
 }
 
-fn edit_cells(caller: SignedIn<Text>, request: Request, sent: Sent) -> Response {
+fn edit_cells(caller: SignedIn<Text>, request: Request, _: NoQuery, sent: Sent) -> Response {
   shown = Scope.around(sent.cells.map(typed => typed.place.value))
   database.write(request, caller, (state, tx) => {
     type_in(edit state, tx, sent.cells) catch failure {

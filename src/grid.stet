@@ -8,6 +8,7 @@ import server/verbs { Verbs }
 import ./access
 import ./cell { CellEdit, Change, Entry, Headcount, Seen }
 import ./place { Place, Scope }
+import ./queries { NoQuery }
 import ./rules
 import ./state { database, State }
 import ./total_locks { TotalLocked }
@@ -23,7 +24,8 @@ pub fn add_routes(edit router: http.Router<Text>) {
   router.write("PUT /lock", set_lock)
 }
 
-fn show(_: SignedIn<Text>, request: Request, scope: Scope) -> View {
+fn show(_: SignedIn<Text>, request: Request, named: http.Later<Scope>) -> View {
+  scope = queries.read_scope(request, named)
   database.read(request, state => {
     state.check_names(scope)
     view.of_scope(state, scope)
@@ -70,7 +72,7 @@ pub fn check_unchanged(state: State, sent: [SentCell]) {
   }
 }
 
-fn edit_cell(caller: SignedIn<Text>, request: Request, typed: SentCell) -> Response {
+fn edit_cell(caller: SignedIn<Text>, request: Request, _: NoQuery, typed: SentCell) -> Response {
   database.write(request, caller, (state, tx) => {
     type_in(edit state, tx, typed) catch failure {
       match failure {
@@ -119,7 +121,7 @@ fn locked() -> error.Error { error.conflict("the cell is locked", code: "locked"
 
 data LockEdit is Json { place: Flat<Place>, locked: Bool }
 
-fn set_lock(caller: SignedIn<Text>, request: Request, wanted: LockEdit) -> Response {
+fn set_lock(caller: SignedIn<Text>, request: Request, _: NoQuery, wanted: LockEdit) -> Response {
   place = wanted.place.value
   database.write(request, caller, (state, tx) => {
     if wanted.locked { lock(edit state, tx, place) } else { unlock(edit state, tx, place) }

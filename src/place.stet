@@ -42,9 +42,9 @@ pub Place is Ordered
 
 // A part of the grid. An axis that's left out stands for all of its names.
 pub data Scope { department: Name? = none, location: Name? = none, quarter: Name? = none }
-pub Scope is http.Query
 
-// A client that sends a null by mistake mustn't edit a wider total than it meant to.
+// A client that sends a null or an empty name by mistake mustn't get a wider part than it meant to.
+pub Scope is http.Query { null_is_none = false }
 pub Scope is Json { null_is_none = false }
 
 pub fn Place.scope(self) -> Scope {

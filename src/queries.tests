@@ -1,5 +1,5 @@
 import server/scenarios { anonymous, served_routes }
-import ./helpers { cell_body, numbers, refusal, with_eng_and_ops }
+import ./helpers { cell_body, logged_in, numbers, refusal, with_eng_and_ops }
 
 with scenarios
 
@@ -22,6 +22,18 @@ test "a slip in a query is refused, and changes nothing" {
     expect fay.get("/grid?department=").status() == 400
     expect numbers(fay.get("/grid?department=Eng")) == [30, 10]
     expect fay.get("/grid").body == before.body
+  })
+}
+
+test "a query is refused even if it's empty or the body is bad, but not for accounts or health" {
+  with_eng_and_ops((ann, fay) => {
+    expect refusal(ann.get("/axes?")) == "400 unexpected_query"
+    expect refusal(fay.post("/axes/remove?axis=location&name=Oslo", "")) == "400 unexpected_query"
+    expect refusal(ann.put("/cell?quarter=2027-Q4", cell_body("Eng/Lima/*", 31)))
+      == "400 unexpected_query"
+
+    expect logged_in("root").get("/planners?x=1").status() == 200
+    expect anonymous().get("/healthz?x=1").status() == 200
   })
 }
 
