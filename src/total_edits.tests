@@ -2,8 +2,8 @@ import json
 import server/scenarios { Reply, TestClient }
 import ./cell { max_people }
 import ./helpers {
-  add_small_grid, logged_in, new_finance, new_manager, numbers, paths, put_lock, refusal,
-  total_numbers, type_cell, type_total, with_eng_and_ops, with_server,
+  add_small_grid, lock_total, logged_in, new_finance, new_manager, numbers, paths, put_lock,
+  refusal, total_numbers, type_cell, type_total, with_eng_and_ops, with_server,
 }
 
 with scenarios
@@ -62,6 +62,27 @@ test "a total with no room names what's in its way, and changes nothing" {
     high = type_total(fay, "*/Oslo/Q1", 11, view)
     expect high.status() == 409 and high.int_at("locks.size") == 2
     expect fay.get("/grid").body == before.body
+  })
+}
+
+test "a total with no room gives just the reasons that it has" {
+  with_eng_and_ops((ann, fay) => {
+    _ = lock_total(fay, "Eng/*/*", 40)
+    high = type_total(fay, "Eng/*/*", 50, fay.get("/grid"))
+    expect refusal(high) == "409 no_room"
+    expect high.text_at("message") == "locked totals leave no cell free"
+
+    _ = put_lock(ann, "Ops/Lima/2027-Q4", true)
+    view = fay.get("/grid")
+    low = type_total(fay, "*/*/*", 30, view)
+    expect refusal(low) == "409 no_room" and low.int_at("held") == 46
+    expect low.text_at("message") == "locked cells and locked totals hold too many people"
+
+    // An edit that's zero is in the way only of a raise.
+    _ = type_cell(ann, "Ops/Oslo/2027-Q4", 0)
+    expect type_total(fay, "*/*/*", 30, view).text_at("message") == low.text_at("message")
+    expect type_total(fay, "*/*/*", 50, view).text_at("message")
+      == "locked cells, unseen edits and locked totals leave no cell free"
   })
 }
 
@@ -192,6 +213,7 @@ test "a `seen` needs its `at`, unless it's of version 0" {
     refused = type_total(fay, "*/*/*", 28, ops)
     expect refusal(refused) == "409 no_room" and refused.int_at("held") == 50
     expect paths(refused, "unseen_edits") == ["Eng/Lima/2027-Q4", "Eng/Oslo/2027-Q4"]
+    expect refused.text_at("message") == "unseen edits hold too many people"
     expect numbers(fay.get("/grid")) == [40, 10, 6, 0]
 
     blind = type_grand_total(fay, 60, json.object().put("version", 0))
