@@ -92,6 +92,10 @@ fn url_of(part: Part) -> Text {
 fn expect_answer(reply: Reply, expected: Answer) {
   var answer = json.try_decode<Answer>(reply.body) else panic("a reply has the wrong shape")
   answer.status = reply.status()
+  if answer.error == "no_room" {
+    answer.reasons = plain_grid.reasons.filter(phrase => reply.text_at("message").contains(phrase))
+  }
+
   answer.totals.sort_by(total => total.part.value.path())
   expect answer == expected
 }
@@ -330,6 +334,7 @@ test "a long session with locked totals reaches each of their refusals, and both
 
     expect answers.count(answer => answer.held is not none and answer.locked_totals.size > 1) >= 10
     expect answers.count(has_spread_to_rest) >= 10
+    for phrase in plain_grid.reasons { expect answers.any(answer => answer.reasons.has(phrase)) }
   })
 }
 

@@ -50,10 +50,18 @@ pub data Cell {
 pub data Total { part: Flat<Part>, people: Int, origin: Origin, lock: Stamp? = none }
 pub data Seen { part: Flat<Part>, version: Int }
 
-// All of a reply but its times and its message. Its totals are in the order of their paths.
+// The phrases by which `no_room` gives its reason.
+pub const reasons: List<Text> = [
+  "locked cells", "unseen edits", "locked totals", "hold too many people", "leave no cell free",
+  "the rest can't make up the difference",
+]
+
+// All of a reply but its times, and the words of its message other than those. Its totals are in
+// the order of their paths.
 pub data Answer is Json {
   status: Int = 200,
   error: Text? = none,
+  reasons: List<Text> = [],
   seen: Seen? = none,
   cells: List<Cell> = [],
   totals: List<Total> = [],
@@ -235,12 +243,14 @@ pub fn Grid.edit_total(edit self, planner: Planner, part: Part, target: Int) -> 
     total = Typed { part: Flat(part), people: target }
     origin = Origin { kind: "spread", stamp: Flat(after.next_version(planner)), total }
     if after.spread(planner, cells, gain, holders, origin) is some(in_way) {
-      return @no_room(planner, in_way, holders, [])
+      answer = @no_room(planner, in_way, holders, [])
+      return Answer { ..answer, reasons: reasons_for(answer, target) }
     }
 
     if not above.is_empty() {
       if after.spread(planner, rest, -gain, holders, origin) is some(in_way) {
-        return @no_room(planner, in_way, holders, above)
+        answer = @no_room(planner, in_way, holders, above)
+        return Answer { ..answer, reasons: ["the rest can't make up the difference"] }
       }
     }
 
@@ -288,6 +298,15 @@ fn Grid.no_room(self, planner: Planner, cells: [Cell], holders: [Part], above: [
     unseen_edits: cells.filter(cell => @is_unseen(planner, cell)),
     locked_totals: @in_order(holding + above),
   }
+}
+
+fn reasons_for(answer: Answer, target: Int) -> List<Text> {
+  var given = List<Text>()
+  if answer.locks.size > 0 { given.push("locked cells") }
+  if answer.unseen_edits.size > 0 { given.push("unseen edits") }
+  if answer.locked_totals.size > 0 { given.push("locked totals") }
+  is_over = answer.held is some(held) and held > target
+  given + [if is_over { "hold too many people" } else { "leave no cell free" }]
 }
 
 // Hands out one person at a time, to the free cell that's furthest below its exact share.
