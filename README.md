@@ -123,7 +123,7 @@ A cell that was edited after that view, or outside it, is held as a locked one i
 
 Rounding doesn't carry over from one spread to the next, so many small raises favor the largest cell. **It's best to type the final total at once.** Raising 60 and 40 to 200 gives 120 and 80 in one step, but 160 and 40 if it's done one person at a time.
 
-If the held cells have more people than the target, or no cell is free, the reply is 409 with `"error":"no_room"`, the number of people `held`, and the cells' `locks`, the `unseen_edits` and the `locked_totals` in the way. Other errors have an `error` code and a `message`.
+If the held cells have more people than the target, or no cell is free, the reply is 409 with `"error":"no_room"`, the number of people `held`, and the cells' `locks`, the `unseen_edits` and the `locked_totals` in the way. Its `message` names those of the three lists that aren't empty, and says whether they hold too many people or leave no cell free. Other errors have an `error` code and a `message`.
 
 ### Locked totals
 
@@ -131,7 +131,7 @@ A locked total keeps its number until finance or an admin unlocks it. Locked tot
 
 - **Locking** gets 409 `total_changed`, with the present `people`, if the total isn't at the agreed number, and 409 `locked` if someone else has locked it.
 - **Editing cells** gets 409 `total_locked`, with the `locked_totals` that would change. `PUT /cells` saves all of its edits as one version or none of them, and only their combined effect counts. Its refusals, in order, are 400 for a bad list or a `repeated_cell`, 404 `unknown_name`, 409 `cell_changed`, `locked` with the cells in `locks`, and `total_locked`.
-- **Typing a total** is balanced within the locked totals *above* it, which have fewer names, all of them the typed total's. What it gains, the *rest* loses by a second spread, or the reverse. The rest is the other cells that are beneath all of those totals, and the reply's view and `unseen_edits` cover it too. So send the `seen` of a view that has the rest, or each of its edited cells is held. If only the rest lacks room, or it's empty, `no_room` describes the rest, and `locked_totals` also has those above.
+- **Typing a total** is balanced within the locked totals *above* it, which have fewer names, all of them the typed total's. What it gains, the *rest* loses by a second spread, or the reverse. The rest is the other cells that are beneath all of those totals, and the reply's view and `unseen_edits` cover it too. So send the `seen` of a view that has the rest, or each of its edited cells is held. If only the rest lacks room, or it's empty, `no_room` describes the rest, its `message` just says that the rest can't make up the difference, and `locked_totals` also has those above.
 - **Any other locked total,** even the typed one, holds all of its cells in both spreads.
 - **Copying a quarter** gets 409 `total_locked` if it would add people to a locked total.
 - **Removing a name** gets 409 `name_in_use` if it would leave a locked total with no cells.
@@ -185,7 +185,7 @@ Both lists start after a request has been read, and stop before the reply is wri
 - **Spreads:** which cells get the people who are left over, and the `unseen_edits` of an accepted total.
 - **Views:** the order of a reply's lists, that a view has no extra totals, and the part that `PUT /cells` shows.
 - **Origins:** a cell's `kind`, `total` and `from`, a total's origin, and the name and time that are recorded.
-- **Refusals:** which one comes first, that of a stray query, the `locks` of a refused list, the numbers in `locked_totals`, and which totals a refused copy names.
+- **Refusals:** which one comes first, that of a stray query, the `message` of `no_room`, the `locks` of a refused list, the numbers in `locked_totals`, and which totals a refused copy names.
 - **Names:** that just the right ones are added or removed, that a good request isn't refused, that a removal is recorded, and the limits on the grid's size.
 - **Accounts:** invitations, passwords and roles, that a removed admin's tokens and password stop working for good, however their name is spelled, and that a stranger learns nothing about a cell.
 - **Crashes:** that an acknowledged change outlasts one.

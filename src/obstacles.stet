@@ -130,9 +130,9 @@ fn describe(
     result.lists_totals(cells, refusal is :all_held(_), reach.holds, above)
   }
 
-  (held, message) = match refusal {
-    :below_held(people) => (people, "locks and unseen edits already hold more people than that")
-    :all_held(people) => (people, "every cell is locked or has an unseen edit")
+  (held, effect) = match refusal {
+    :below_held(people) => (people, "hold too many people")
+    :all_held(people) => (people, "leave no cell free")
     :too_many => fail error.bad_request(
       "a total can spread at most {max_people} people",
       code: "too_many_people",
@@ -144,12 +144,23 @@ fn describe(
   var in_way = totals_holding(reach.holds.totals, blockers)
   in_way.extend(above)
 
-  NoRoom {
-    message,
-    held,
-    locks: locks(state, blockers),
-    unseen_edits: unseen_edits(state, blockers, reach.holds.seen),
-    locked_totals: view.of_totals(state, reach.part, in_way),
+  locked = locks(state, blockers)
+  unseen = unseen_edits(state, blockers, reach.holds.seen)
+  locked_totals = view.of_totals(state, reach.part, in_way)
+  message = "{name_causes(locked, unseen, locked_totals)} {effect}"
+  NoRoom { message, held, locks: locked, unseen_edits: unseen, locked_totals }
+}
+
+// Names the lists that aren't empty, as in "locked cells and locked totals".
+fn name_causes(locked: [CellView], unseen: [CellView], locked_totals: [TotalView]) -> Text {
+  var names = List<Str>()
+  if not locked.is_empty() { names.push("locked cells") }
+  if not unseen.is_empty() { names.push("unseen edits") }
+  if not locked_totals.is_empty() { names.push("locked totals") }
+  if names is [first, second, third] {
+    "{first}, {second} and {third}"
+  } else {
+    names.join(" and ")
   }
 }
 

@@ -52,7 +52,11 @@ pub data Seen { part: Flat<Part>, version: Int }
 
 // The phrases by which `no_room` gives its reason.
 pub const reasons: List<Text> = [
-  "locked cells", "unseen edits", "locked totals", "hold too many people", "leave no cell free",
+  "locked cells",
+  "unseen edits",
+  "locked totals",
+  "hold too many people",
+  "leave no cell free",
   "the rest can't make up the difference",
 ]
 
