@@ -8,7 +8,7 @@ import web
 data Login is Json { name: Text, password: Text }
 data Session is Json { token: Text }
 data Number is Json { people: Int }
-data Cell is Json { department: Text, location: Text, quarter: Text, people: Int }
+data Cell is Json { department: Text, location: Text, quarter: Text, people: Int, was: Int? = none }
 data View is Json { seen: json.RawJson, cells: List<Cell>, totals: List<Number> }
 
 const root = Login { name: "root", password: "a long password" }
@@ -81,8 +81,8 @@ fn work_within_grand_total(api: web.Client, people: Int) {
 
   cells = locked.cells[1..501]
   swapped = List.filled_by(500, i => Cell { ..cells[i], people: cells[499 - i].people })
-  moved =
-    json.decode<View>(send(api, "PUT", "/cells", json.object().put("cells", swapped).finish()))
+  edits = List.filled_by(500, i => Cell { ..swapped[i], was: cells[i].people })
+  moved = json.decode<View>(send(api, "PUT", "/cells", json.object().put("cells", edits).finish()))
   if moved.cells[1..501] != swapped { panic("the people didn't move") }
 
   raise = json.object().put("department", cells[0].department).put("people", people / 2)
