@@ -1,5 +1,8 @@
 import server/scenarios { anonymous, day, wait }
-import ./helpers { add_planner, join_with, logged_in, new_finance, new_manager, with_server }
+import ./helpers {
+  add_planner, join_with, logged_in, new_finance, new_manager, numbers, type_total,
+  with_eng_and_ops, with_server,
+}
 
 with scenarios
 
@@ -25,6 +28,21 @@ test "inviting someone again replaces their code, until they've joined" {
     expect join_with(first) == 403
     expect join_with(second) == 204
     expect root.post("/planners", `{"name":"ann"}`).status() == 409
+  })
+}
+
+test "inviting someone again keeps the role that they were given" {
+  with_eng_and_ops((_, _) => {
+    root = logged_in("root")
+    first = root.post("/planners", `{"name":"gil"}`)
+    _ = root.put("/planners/{first.text_at("id")}/role", `{"role":"finance"}`)
+    second = root.post("/planners", `{"name":"gil"}`)
+    expect second.status() == 201 and second.text_at("role") == "finance"
+    expect [first, second].map(reply => join_with(reply.text_at("code"), "gil password"))
+      == [403, 204]
+
+    gil = logged_in("gil")
+    expect numbers(type_total(gil, "*/*/*", 92, gil.get("/grid"))) == [60, 20, 12, 0]
   })
 }
 

@@ -5,7 +5,8 @@ import server/scenarios {
   set_disk_fault, start, wait,
 }
 import ./helpers {
-  add_small_grid, join_with, logged_in, new_finance, new_manager, put_lock, type_cell, with_server,
+  add_planner, add_small_grid, join_with, logged_in, new_finance, new_manager, put_lock, type_cell,
+  with_server,
 }
 import ./main
 
@@ -100,6 +101,20 @@ test "the only admin stays if their successor couldn't be added" {
     expect_refused_start(["ADMIN_NAME={name}", "ADMIN_PASSWORD={password}", "REMOVE_ADMIN=root"])
     start(["REMOVE_ADMIN="])
     expect planner_names(root) == ["root", "fay"]
+  })
+}
+
+test "a start whose ADMIN_NAME is a planner's uses that name up" {
+  with_server(() => {
+    root = logged_in("root")
+    id = add_planner(root, "fay")
+    expect_refused_start(["ADMIN_NAME=fay", "REMOVE_ADMIN=root"])
+    start(["ADMIN_NAME=root", "REMOVE_ADMIN="])
+    expect root.delete("/planners/{id}").status() == 204
+    expect_refused_start(["ADMIN_NAME=fay", "REMOVE_ADMIN=root"])
+
+    replace_root()
+    expect login_status("eve") == 200 and login_status("root") == 401
   })
 }
 

@@ -1,7 +1,8 @@
 import json
 import server/scenarios { anonymous, kill, start }
 import ./helpers {
-  add_small_grid, logged_in, new_manager, numbers, put_lock, type_cell, with_server,
+  add_small_grid, logged_in, new_manager, numbers, put_lock, refusal, type_cell, with_eng_and_ops,
+  with_server,
 }
 
 with scenarios
@@ -14,6 +15,18 @@ test "names are added once, kept in order and survive a crash" {
     start([])
     expect root.post("/axes", `{"departments":["Eng"],"quarters":["Q1"]}`).body
       == `{"departments":["Eng","Sales"],"locations":[],"quarters":["Q1"]}`
+  })
+}
+
+test "names are compared exactly, and ordered by their bytes" {
+  with_eng_and_ops((_, fay) => {
+    (composed, decomposed) = ("\u{c9}co", "E\u{301}co")
+    added: List<Text> = ["eng", composed, decomposed]
+    reply = fay.post("/axes", json.object().put("departments", added).finish())
+    expect List.filled_by(reply.int_at("departments.size"), i => reply.text_at("departments.{i}"))
+      == ["Eng", decomposed, "Ops", "eng", composed]
+    expect numbers(fay.get("/grid")) == [30, 10, 0, 0, 6, 0, 0, 0, 0, 0]
+    expect refusal(fay.get("/grid?department=ENG")) == "404 unknown_name"
   })
 }
 

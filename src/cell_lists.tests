@@ -183,3 +183,33 @@ test "a full list of the longest names and the largest numbers can have a `was` 
     expect refusal(again) == "409 cell_changed" and paths(again, "cells") == places
   })
 }
+
+test "a locked cell is refused in other words alone than in a list, which names it" {
+  with_eng_and_ops((ann, _) => {
+    locked = put_lock(ann, "Eng/Lima/2027-Q4", true)
+    alone = type_cell(ann, "Eng/Lima/2027-Q4", 31)
+    expect alone.status() == 409
+      and alone.body == `{"error":"locked","message":"the cell is locked"}`
+
+    listed = type_cells(ann, [("Eng/Lima/2027-Q4", 31)])
+    expect refusal(listed) == "409 locked" and listed.json_at("locks") == locked.json_at("cells")
+    expect listed.text_at("message") == "some of the cells are locked"
+  })
+}
+
+test "an idempotency key repeats the reply to an accepted edit, but a refused one runs again" {
+  with_eng_and_ops((ann, fay) => {
+    keyed = ann.with_header("idempotency-key", "k")
+    _ = put_lock(ann, "Eng/Lima/2027-Q4", true)
+    expect refusal(type_cell(keyed, "Eng/Lima/2027-Q4", 31)) == "409 locked"
+
+    _ = put_lock(ann, "Eng/Lima/2027-Q4", false)
+    accepted = type_cell(keyed, "Eng/Lima/2027-Q4", 31)
+    expect accepted.status() == 200 and numbers(accepted) == [31]
+
+    _ = type_cell(fay, "Eng/Lima/2027-Q4", 35)
+    repeated = type_cell(keyed, "Eng/Lima/2027-Q4", 31)
+    expect repeated.status() == 200 and repeated.body == accepted.body
+    expect numbers(ann.get("/grid")) == [35, 10, 6, 0]
+  })
+}

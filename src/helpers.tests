@@ -12,16 +12,15 @@ pub fn logged_in(name: Str) -> TestClient {
     .with_login(anonymous().post("/login", "name={name}&password={name}+password", :form))
 }
 
-pub fn join_with(code: Str) -> Int {
-  form = json.object().put("code", code).put("password", "a long password")
+pub fn join_with(code: Str, password: Str = "a long password") -> Int {
+  form = json.object().put("code", code).put("password", password)
   anonymous().post("/join", form.finish()).status()
 }
 
 // Invites a manager and has them join. Returns their id.
 pub fn add_planner(admin: TestClient, name: Str) -> Text {
   invited = admin.post("/planners", json.object().put("name", name).finish())
-  form = json.object().put("code", invited.text_at("code")).put("password", "{name} password")
-  expect anonymous().post("/join", form.finish()).status() == 204
+  expect join_with(invited.text_at("code"), "{name} password") == 204
   invited.text_at("id")
 }
 

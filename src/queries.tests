@@ -37,6 +37,22 @@ test "a query is refused even if it's empty or the body is bad, but not for acco
   })
 }
 
+test "the routes for totals judge a query after the body, and refuse it in their own words" {
+  with_eng_and_ops((_, fay) => {
+    for (path, message, with_bad_body) in [
+      ("/total", "name the total in the body", "400 bad_request"),
+      ("/total/lock", "name the total in the body", "400 bad_request"),
+      ("/lock", "this route takes no query", "400 unexpected_query"),
+    ] {
+      bare = fay.put("{path}?", good_body("PUT", path) else panic("it's a route of the grid"))
+      expect refusal(bare) == "400 unexpected_query" and bare.text_at("message") == message
+      expect refusal(fay.put("{path}?x=1", `{}`)) == with_bad_body
+    }
+
+    expect numbers(fay.get("/grid?")) == [30, 10, 6, 0]
+  })
+}
+
 // A body that the route accepts. Those of accounts and health have none, since they ignore a query.
 fn good_body(method: Str, path: Str) -> Text? {
   if path.starts_with("/planners") { return none }

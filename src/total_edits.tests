@@ -2,8 +2,8 @@ import json
 import server/scenarios { Reply, TestClient }
 import ./cell { max_people }
 import ./helpers {
-  add_small_grid, lock_total, logged_in, new_finance, new_manager, numbers, paths, put_lock,
-  refusal, total_numbers, type_cell, type_total, with_eng_and_ops, with_server,
+  add_small_grid, body_for, lock_total, logged_in, new_finance, new_manager, numbers, paths,
+  put_lock, refusal, total_numbers, type_cell, type_total, with_eng_and_ops, with_server,
 }
 
 with scenarios
@@ -194,8 +194,9 @@ test "a later reply about other cells doesn't count as having seen an edit" {
   })
 }
 
-fn type_grand_total(planner: TestClient, people: Int, seen: json.Writer) -> Reply {
-  planner.put("/total", json.object().put("people", people).object("seen", seen).finish())
+// Types over a total, with a `seen` that no view gave.
+fn type_total_with(planner: TestClient, path: Str, people: Int, seen: json.Writer) -> Reply {
+  planner.put("/total", body_for(path).put("people", people).object("seen", seen).finish())
 }
 
 test "a `seen` needs its `at`, unless it's of version 0" {
@@ -216,8 +217,23 @@ test "a `seen` needs its `at`, unless it's of version 0" {
     expect refused.text_at("message") == "unseen edits hold too many people"
     expect numbers(fay.get("/grid")) == [40, 10, 6, 0]
 
-    blind = type_grand_total(fay, 60, json.object().put("version", 0))
+    blind = type_total_with(fay, "*/*/*", 60, json.object().put("version", 0))
     expect numbers(blind) == [40, 10, 6, 4] and blind.int_at("unseen_edits.size") == 3
+  })
+}
+
+test "a total is refused for naming a cell, then for its `seen`, and then for an unknown name" {
+  with_eng_and_ops((_, fay) => {
+    view = fay.get("/grid")
+    bare = json.object().put("version", 99)
+    expect refusal(type_total_with(fay, "Legal/Lima/2027-Q4", 5, bare)) == "400 not_a_total"
+    expect refusal(type_total_with(fay, "Legal/*/*", 5, bare)) == "400 incomplete_seen"
+    for version in [99, 0] {
+      seen = json.object().put("version", version).put("at", view.text_at("seen.at"))
+      expect refusal(type_total_with(fay, "Legal/*/*", 5, seen)) == "409 unknown_version"
+    }
+
+    expect refusal(type_total(fay, "Legal/*/*", 5, view)) == "404 unknown_name"
   })
 }
 
@@ -283,8 +299,8 @@ test "a total that's unclear, out of range or not from finance is refused" {
     expect type_total(fay, "Eng/*/*", -1, view).status() == 400
     expect type_total(fay, "Eng/*/*", max_people + 1, view).text_at("error") == "too_many_people"
     future = json.object().put("version", 6)
-    expect refusal(type_grand_total(fay, 5, copy future)) == "400 incomplete_seen"
-    expect refusal(type_grand_total(fay, 5, future.put("at", view.text_at("seen.at"))))
+    expect refusal(type_total_with(fay, "*/*/*", 5, copy future)) == "400 incomplete_seen"
+    expect refusal(type_total_with(fay, "*/*/*", 5, future.put("at", view.text_at("seen.at"))))
       == "409 unknown_version"
     for body in [
       `{"people":5}`,
