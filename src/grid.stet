@@ -1,4 +1,4 @@
-// The routes that read the grid, and edit and lock its cells.
+// The routes that read the grid, and lock its cells.
 import error
 import format { Flat }
 import json { Json }
@@ -6,21 +6,16 @@ import server/http { Request, Response, SignedIn }
 import server/saved_state { Tx }
 import server/verbs { Verbs }
 import ./access
-import ./cell { CellEdit, Change, Entry, Headcount, Seen }
+import ./cell { Change }
 import ./place { Place, Scope }
 import ./queries { NoQuery }
-import ./rules
 import ./state { database, State }
-import ./total_locks { TotalLocked }
-import ./view { CellView, View }
+import ./view { View }
 
 pub fn add_routes(edit router: http.Router<Text>) {
   router.read("GET /grid", show)
 
   // allow(mass-assignment): a Place is only a key to look up.
-  router.write("PUT /cell", edit_cell)
-
-  // allow(mass-assignment): the same.
   router.write("PUT /lock", set_lock)
 }
 
@@ -32,92 +27,7 @@ fn show(_: SignedIn<Text>, request: Request, named: http.Later<Scope>) -> View {
   })
 }
 
-// `was` is the number that the sender saw in the cell.
-pub data SentCell { place: Flat<Place>, people: Headcount, was: Headcount? = none }
-
-// A client that sends a null by mistake mustn't overwrite a number that it hasn't seen.
-pub SentCell is Json { null_is_none = false }
-
-pub fn SentCell.as_edit(self) -> CellEdit { CellEdit { place: @place.value, people: @people } }
-
-pub data CellChanged is Json {
-  error: Text = "cell_changed",
-  message: Text = "some cells no longer have the number that was seen",
-  cells: List<CellView>,
-}
-
-// Fails unless each cell is in the grid, and has the number that its sender saw.
-pub fn check_unchanged(state: State, sent: [SentCell]) {
-  claim succeeds == every typed in sent {
-    state.cells.row(typed.place.value) is not none and not typed.is_stale(state)
-  }
-
-  claim if fails CellChanged(refusal) {
-    (every cell in refusal.cells { cell.is_stored_in(state) }) and every place: Place {
-      view.lists(refusal.cells, place)
-        == any typed in sent { typed.place.value == place and typed.is_stale(state) }
-    }
-  }
-
-  var changed = List<CellView>()
-  for typed in sent {
-    entry = Entry { place: typed.place.value, cell: state.cell(typed.place.value) }
-    if typed.was is some(was) and was != entry.cell.people {
-      changed.push(view.of_cell(state, entry))
-    }
-  }
-
-  if not changed.is_empty() {
-    fail CellChanged { cells: changed.sorted_by(cell => cell.place.value) }
-  }
-}
-
-fn edit_cell(caller: SignedIn<Text>, request: Request, _: NoQuery, typed: SentCell) -> Response {
-  database.write(request, caller, (state, tx) => {
-    type_in(edit state, tx, typed) catch failure {
-      match failure {
-        CellChanged(refusal) => return http.json(409, json.encode(refusal))
-        TotalLocked(refusal) => return http.json(409, json.encode(refusal))
-        error.Error(other) => fail other
-      }
-    }
-
-    http.json_of(200, view.of_scope(state, typed.place.value.scope()))
-  })
-}
-
-// Typing the number that a cell already has is an edit too, since it's how a manager confirms one.
-fn type_in(edit state: State, tx: Tx, typed: SentCell) {
-  spec at = typed.place.value
-  claim succeeds
-    == (is_unlocked(old state, at)
-      and not typed.is_stale(old state)
-      and not moves_locked_total(old state, at, typed.people))
-  claim if fails { identical(state, old state) }
-  claim rules.keeps_locked_totals(old state, state)
-
-  // No view from before the edit passes for having shown it.
-  claim if succeeds {
-    state.cells.row(at) is some(saved) and saved.people == typed.people and every seen: Seen {
-      if seen.version <= (old state).version {
-        Entry { place: at, cell: saved }.is_edited_beyond(seen)
-      }
-    }
-  }
-
-  check_unchanged(state, [typed])
-  CellEdit { place, people } = typed.as_edit()
-  var cell = state.cell(place)
-  if cell.locked_in is not none { fail locked() }
-  total_locks.check_edits(state, [CellEdit { place, people }])
-  version = state.record(tx, :edit_cell(place, people))
-  cell.people = people
-  cell.set_in = version
-  cell.edited_in = version
-  state.cells.put(place, cell)
-}
-
-fn locked() -> error.Error { error.conflict("the cell is locked", code: "locked") }
+pub fn locked() -> error.Error { error.conflict("the cell is locked", code: "locked") }
 
 data LockEdit is Json { place: Flat<Place>, locked: Bool }
 
@@ -130,7 +40,7 @@ fn set_lock(caller: SignedIn<Text>, request: Request, _: NoQuery, wanted: LockEd
 }
 
 fn lock(edit state: State, tx: Tx, place: Place) {
-  claim if is_unlocked(old state, place) { succeeds }
+  claim if (old state).is_unlocked(place) { succeeds }
   claim if succeeds { lock_on(state, place)?.planner_id == tx.user_id }
 
   var cell = state.cell(place)
@@ -146,7 +56,7 @@ fn lock(edit state: State, tx: Tx, place: Place) {
 
 fn unlock(edit state: State, tx: Tx, place: Place) {
   claim if lock_on(old state, place) is some(held) { succeeds == access.may_unlock(tx, held) }
-  claim if succeeds { is_unlocked(state, place) }
+  claim if succeeds { state.is_unlocked(place) }
 
   var cell = state.cell(place)
   version = cell.locked_in else return
@@ -157,20 +67,6 @@ fn unlock(edit state: State, tx: Tx, place: Place) {
   _ = state.record(tx, :unlock(place))
   cell.locked_in = none
   state.cells.put(place, cell)
-}
-
-// Whether it would replace a number other than the one that its sender saw.
-pub spec fn SentCell.is_stale(self, state: State) -> Bool {
-  @was is some(was) and state.people_at(@place.value) != was
-}
-
-pub spec fn is_unlocked(state: State, place: Place) -> Bool {
-  state.cells.row(place) is some(cell) and cell.locked_in is none
-}
-
-spec fn moves_locked_total(state: State, place: Place, people: Headcount) -> Bool {
-  people != state.people_at(place)
-    and any total: Scope { state.has_locked(total) and total.has(place) }
 }
 
 // The change that locked a cell.

@@ -1,8 +1,8 @@
 import time
-import server/scenarios { anonymous, power_loss, start, wait }
+import server/scenarios { anonymous, wait }
 import ./helpers {
-  add_planner, add_small_grid, logged_in, new_finance, new_manager, numbers, put_lock,
-  total_numbers, type_cell, with_server,
+  add_planner, add_small_grid, logged_in, new_finance, new_manager, numbers, put_lock, type_cell,
+  with_server,
 }
 
 with scenarios
@@ -31,55 +31,6 @@ test "a query narrows the grid, and has to use its names" {
     expect part.text_at("cells.1.department") == "Sales"
       and part.text_at("cells.1.location") == "Rome"
     expect root.get("/grid?department=Oslo").status() == 404
-  })
-}
-
-test "a manager's edit changes one cell, says who made it, and survives a power loss" {
-  with_server(() => {
-    root = logged_in("root")
-    add_small_grid(root)
-    edited = type_cell(new_manager(root, "ann"), "Eng/Rome/Q1", 7)
-    expect numbers(edited) == [7]
-    expect edited.text_at("cells.0.origin.kind") == "manual"
-    expect edited.text_at("cells.0.origin.by") == "ann"
-    expect edited.int_at("cells.0.origin.version") == 2
-
-    power_loss()
-    start([])
-    expect numbers(root.get("/grid")) == [0, 0, 7, 0, 0, 0, 0, 0]
-  })
-}
-
-test "a cell takes only a whole number that isn't negative" {
-  with_server(() => {
-    root = logged_in("root")
-    add_small_grid(root)
-    for people in ["-1", "1.5", "null", `"3"`, "1000000001", "99999999999999999999"] {
-      body = `{"department":"Eng","location":"Oslo","quarter":"Q1","people":` + "{people}\}"
-      expect root.put("/cell", body).status() == 400
-    }
-
-    expect type_cell(root, "Eng/Oslo/*", 1).status() == 400
-    expect type_cell(root, "Eng/Oslo/Q9", 1).status() == 404
-    expect type_cell(anonymous(), "Eng/Oslo/Q1", 1).status() == 401
-    expect numbers(root.get("/grid")).sum() == 0
-    expect numbers(type_cell(root, "Eng/Oslo/Q1", 1_000_000_000)) == [1_000_000_000]
-  })
-}
-
-test "an edit's reply has the seven totals above its cell" {
-  with_server(() => {
-    root = logged_in("root")
-    add_small_grid(root)
-    _ = type_cell(root, "Sales/Oslo/Q1", 1)
-    _ = type_cell(root, "Eng/Rome/Q1", 2)
-    _ = type_cell(root, "Eng/Oslo/Q2", 4)
-    edited = type_cell(new_manager(root, "ann"), "Eng/Oslo/Q1", 8)
-    expect total_numbers(edited) == [15, 14, 13, 11, 12, 10, 9]
-    expect edited.text_at("totals.1.department") == "Eng"
-    expect edited.text_at("totals.1.origin.kind") == "sum"
-    expect edited.text_at("totals.1.origin.by") == "ann"
-    expect root.get("/grid").int_at("totals.size") == 1 + 3 * 2 + 3 * 4
   })
 }
 

@@ -14,7 +14,7 @@ import ./access
 import ./accounts
 import ./admin_removal
 import ./axes
-import ./cell_lists
+import ./cell_edits
 import ./grid
 import ./total_edits
 import ./total_locks
@@ -36,7 +36,7 @@ fn add_routes(edit router: http.Router<Text>) {
   router.with(http.Options { cpu: 10s, memory: 1 << 30 }, group => {
     axes.add_routes(edit group)
     grid.add_routes(edit group)
-    cell_lists.add_routes(edit group)
+    cell_edits.add_routes(edit group)
     total_edits.add_routes(edit group)
     total_locks.add_routes(edit group)
   })

@@ -104,6 +104,10 @@ pub fn State.cell(self, place: Place) -> Cell {
   @cells.get(place) else fail error.new(404, "the grid has no such cell", code: "unknown_name")
 }
 
+pub spec fn State.is_unlocked(self, place: Place) -> Bool {
+  @cells.row(place) is some(cell) and cell.locked_in is none
+}
+
 // The cells in a scope, in the order of their places.
 pub fn State.entries(self, scope: Scope) -> List<Entry> {
   claim @is_listed_by(result, scope)

@@ -1,4 +1,4 @@
-// The route by which finance locks an agreed total, and the check that keeps edits from moving it.
+// The route by which finance locks an agreed total.
 import error
 import format { Flat }
 import json { Json }
@@ -6,8 +6,8 @@ import server/http { Request, Response }
 import server/saved_state { Tx }
 import server/verbs { Verbs }
 import ./access { Finance }
-import ./cell { CellEdit, Entry }
-import ./place { Place, Scope }
+import ./cell { Entry }
+import ./place { Scope }
 import ./spread
 import ./state { database, State }
 import ./total_edits { Target }
@@ -88,55 +88,4 @@ pub data TotalLocked is Json {
   error: Text = "total_locked",
   message: Text = "that would change a locked total",
   locked_totals: List<TotalView>,
-}
-
-// Fails if these edits, taken together, would change a locked total.
-pub fn check_edits(state: State, edits: [CellEdit]) {
-  proved require every typed in edits { state.cells.row(typed.place) is not none }
-  claim succeeds == keep_totals(state, edits)
-  claim if fails TotalLocked(refusal) {
-    every total: Scope {
-      if total.is_total() {
-        view.has_total(refusal.locked_totals, total)
-          == (state.has_locked(total) and effect_on(total, state, edits) != 0)
-      }
-    }
-  }
-
-  gains = edits.map(typed => (typed.place, Int(typed.people) - state.cell(typed.place).people))
-  prove every total: Scope { exact_gain(total, gains) == effect_on(total, state, edits) }
-  moved = state.locked_scopes().filter(total => gain_beneath(total, gains) != 0)
-  if moved.is_empty() { return }
-
-  edited = Scope.around(edits.map(typed => typed.place))
-  prove every total in moved {
-    any typed in edits { total.has(typed.place) and edited.has(typed.place) }
-  }
-
-  fail TotalLocked { locked_totals: view.of_totals(state, edited, Set.of(moved)) }
-}
-
-fn gain_beneath(total: Scope, gains: [(Place, Int)]) -> Int {
-  claim result == exact_gain(total, gains)
-
-  gains.sum(((place, gain)) => if total.covers(place) { gain } else { 0 })
-}
-
-spec fn exact_gain(total: Scope, gains: [(Place, Int)]) -> Int {
-  gains.sum(((place, gain)) => if total.has(place) { gain } else { 0 })
-}
-
-pub spec fn keep_totals(state: State, edits: [CellEdit]) -> Bool {
-  every total: Scope {
-    if state.has_locked(total) { effect_on(total, state, edits) == 0 }
-  }
-}
-
-// How many people these edits would add to a total.
-pub spec fn effect_on(total: Scope, state: State, edits: [CellEdit]) -> Int {
-  edits.sum(typed => if total.has(typed.place) {
-    typed.people - state.people_at(typed.place)
-  } else {
-    0
-  })
 }
