@@ -9,12 +9,12 @@ import server/saved_state { Tx }
 import server/verbs { Verbs }
 import ./access { Finance }
 import ./cell { Cell, Version }
+import ./conflicts { Conflict }
 import ./copies
 import ./place { Axes, Axis, Name, Place, Scope }
 import ./queries { NoQuery }
 import ./rules
 import ./state { database, State }
-import ./total_locks { TotalLocked }
 
 const max_names_per_axis = 2_000
 
@@ -42,11 +42,8 @@ fn add_names(finance: Finance, request: Request, _: NoQuery, sent: Addition) -> 
   (added, source) = (sent.names.value, sent.copy_from)
   error.check(source is none or not added.quarters.is_empty(), "copy_from needs a quarter to add")
 
-  database.write(request, finance.caller, (state, tx) => {
-    add(edit state, tx, added, source) catch TotalLocked(refusal) {
-      return http.json(409, json.encode(refusal))
-    }
-
+  conflicts.write(request, finance.caller, (state, tx) => {
+    add(edit state, tx, added, source)
     http.json_of(200, state.axes())
   })
 }
@@ -64,7 +61,7 @@ fn add(edit state: State, tx: Tx, added: Axes, source: Name?) {
   claim rules.keeps_locked_totals(old state, state)
 
   // A locked total stops a request only if it would have gained someone.
-  claim if fails TotalLocked(_) {
+  claim if fails Conflict.total_locked(_) {
     source is some(quarter) and any place: Place {
       copies.is_new(old state, added.quarters, place.quarter)
         and (old state).people_at(Place { ..place, quarter }) > 0

@@ -7,13 +7,13 @@ import server/http { Request, Response, SignedIn }
 import server/saved_state { Tx }
 import server/verbs { Verbs }
 import ./cell { Cell, CellEdit, Entry, Headcount, Seen }
+import ./conflicts { CellChanged, CellsLocked, Conflict, TotalLocked }
 import ./grid
 import ./obstacles
 import ./place { Place, Scope }
 import ./queries { NoQuery }
 import ./rules
-import ./state { database, State }
-import ./total_locks { TotalLocked }
+import ./state { State }
 import ./view { CellView }
 
 const max_edits = 500
@@ -44,18 +44,6 @@ fn SentCell.as_edit(self) -> CellEdit { CellEdit { place: @place.value, people: 
 type SentCells = List<SentCell> where 1 <= it.size <= max_edits
 data SentList is Json { cells: SentCells }
 
-data CellChanged is Json {
-  error: Text = "cell_changed",
-  message: Text = "some cells no longer have the number that was seen",
-  cells: List<CellView>,
-}
-
-data CellsLocked is Json {
-  error: Text = "locked",
-  message: Text = "some of the cells are locked",
-  locks: List<CellView>,
-}
-
 fn edit_cell(caller: SignedIn<Text>, request: Request, _: NoQuery, typed: SentCell) -> Response {
   answer(caller, request, :cell, [typed])
 }
@@ -68,16 +56,8 @@ fn answer(caller: SignedIn<Text>, request: Request, route: Route, sent: [SentCel
   proved require route is :cells or sent.size == 1
 
   shown = Scope.around(sent.map(typed => typed.place.value))
-  database.write(request, caller, (state, tx) => {
-    type_in(edit state, tx, route, sent) catch failure {
-      match failure {
-        CellChanged(refusal) => return http.json(409, json.encode(refusal))
-        CellsLocked(refusal) => return http.json(409, json.encode(refusal))
-        TotalLocked(refusal) => return http.json(409, json.encode(refusal))
-        error.Error(other) => fail other
-      }
-    }
-
+  conflicts.write(request, caller, (state, tx) => {
+    type_in(edit state, tx, route, sent)
     http.json_of(200, view.of_scope(state, shown))
   })
 }
@@ -127,7 +107,7 @@ fn check_unchanged(state: State, sent: [SentCell]) {
     state.cells.row(typed.place.value) is not none and not typed.is_stale(state)
   }
 
-  claim if fails CellChanged(refusal) {
+  claim if fails Conflict.cell_changed(refusal) {
     (every cell in refusal.cells { cell.is_stored_in(state) }) and every place: Place {
       view.lists(refusal.cells, place)
         == any typed in sent { typed.place.value == place and typed.is_stale(state) }
@@ -143,7 +123,7 @@ fn check_unchanged(state: State, sent: [SentCell]) {
   }
 
   if not changed.is_empty() {
-    fail CellChanged { cells: changed.sorted_by(cell => cell.place.value) }
+    fail Conflict.cell_changed(CellChanged { cells: changed.sorted_by(cell => cell.place.value) })
   }
 }
 
@@ -155,7 +135,7 @@ fn check_unlocked(state: State, route: Route, places: [Place]) {
   if locks.is_empty() { return }
   match route {
     :cell => fail grid.locked()
-    :cells => fail CellsLocked { locks }
+    :cells => fail Conflict.locked(CellsLocked { locks })
   }
 }
 
@@ -163,7 +143,7 @@ fn check_unlocked(state: State, route: Route, places: [Place]) {
 fn check_locked_totals(state: State, edits: [CellEdit]) {
   proved require every typed in edits { state.cells.row(typed.place) is not none }
   claim succeeds == keep_totals(state, edits)
-  claim if fails TotalLocked(refusal) {
+  claim if fails Conflict.total_locked(refusal) {
     every total: Scope {
       if total.is_total() {
         view.has_total(refusal.locked_totals, total)
@@ -182,7 +162,8 @@ fn check_locked_totals(state: State, edits: [CellEdit]) {
     any typed in edits { total.has(typed.place) and edited.has(typed.place) }
   }
 
-  fail TotalLocked { locked_totals: view.of_totals(state, edited, Set.of(moved)) }
+  locked_totals = view.of_totals(state, edited, Set.of(moved))
+  fail Conflict.total_locked(TotalLocked { locked_totals })
 }
 
 fn gain_beneath(total: Scope, gains: [(Place, Int)]) -> Int {

@@ -1,9 +1,9 @@
 // The cells of a quarter that starts as a copy of another.
 import ./cell { Cell, Entry, Version }
+import ./conflicts { Conflict, TotalLocked }
 import ./holds
 import ./place { Axis, Name, Place, Scope }
 import ./state { State }
-import ./total_locks { TotalLocked }
 import ./view
 
 // The source's cells as they're stored, placed in each of `quarters` that the grid doesn't have.
@@ -57,7 +57,7 @@ pub fn check_locked_totals(state: State, copied: [Entry]) {
   staffed = copied.filter(entry => entry.cell.people > 0)
   raised = holds.totals_holding(Set.of(state.locked_scopes()), staffed)
   if raised.is_empty() { return }
-  fail TotalLocked { locked_totals: view.of_totals(state, Scope {}, raised) }
+  fail Conflict.total_locked(TotalLocked { locked_totals: view.of_totals(state, Scope {}, raised) })
 }
 
 spec fn raise(copied: [Entry], total: Scope) -> Bool {

@@ -1,6 +1,5 @@
 // Tells the sender of a total which locks and edits were in its way.
 import error
-import json { Json }
 import ./cell { Entry, Seen, TotalEdit, max_people }
 import ./holds { Holds, totals_holding }
 import ./place { Scope }
@@ -9,8 +8,7 @@ import ./spread { Refusal }
 import ./state { State }
 import ./view { CellView, TotalView }
 
-pub data NoRoom is Json {
-  error: Text = "no_room",
+pub data NoRoom {
   message: Text,
   held: Int,
   locks: List<CellView>,

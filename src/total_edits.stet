@@ -7,13 +7,14 @@ import server/saved_state { Tx }
 import server/verbs { Verbs }
 import ./access { Finance }
 import ./cell { Cell, Entry, Headcount, Seen, TotalEdit }
+import ./conflicts { Conflict }
 import ./holds { Holds }
 import ./obstacles
 import ./place { Place, Scope }
 import ./reach { Blocked, Reach }
 import ./rules
 import ./spread
-import ./state { database, State }
+import ./state { State }
 import ./view { CellView, SeenView, View }
 
 pub fn add_routes(edit router: http.Router<Text>) {
@@ -46,7 +47,7 @@ fn edit_total(finance: Finance, request: Request, sent: Sent) -> Response {
   typed = TotalEdit { scope: sent.scope.value, target: sent.people, seen }
   check_naming(request, typed.scope)
 
-  database.write(request, finance.caller, (state, tx) => {
+  conflicts.write(request, finance.caller, (state, tx) => {
     // A `seen` that has lost its time may have lost its names too, and pass for a wider view.
     is_whole = sent.seen.at is not none or seen.version == 0
     error.check(is_whole, "send the view's whole `seen`, with its `at`", code: "incomplete_seen")
@@ -61,7 +62,7 @@ fn edit_total(finance: Finance, request: Request, sent: Sent) -> Response {
     check_has_cells(reach.beneath)
 
     apply(edit state, tx, typed, reach) catch Blocked(blocked) {
-      return http.json(409, json.encode(obstacles.explain(state, blocked, typed, reach)))
+      fail Conflict.no_room(obstacles.explain(state, blocked, typed, reach))
     }
 
     own_edits = obstacles.unseen_edits(state, reach.beneath, seen)

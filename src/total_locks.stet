@@ -7,11 +7,12 @@ import server/saved_state { Tx }
 import server/verbs { Verbs }
 import ./access { Finance }
 import ./cell { Entry }
+import ./conflicts { Conflict, TotalChanged }
 import ./place { Scope }
 import ./spread
-import ./state { database, State }
+import ./state { State }
 import ./total_edits { Target }
-import ./view { TotalView }
+import ./view
 
 pub fn add_routes(edit router: http.Router<Text>) {
   // allow(mass-assignment): the sender is meant to choose every part of the scope.
@@ -19,12 +20,6 @@ pub fn add_routes(edit router: http.Router<Text>) {
 }
 
 data LockEdit is Json { scope: Flat<Scope>, locked: Bool, people: Target? }
-
-data TotalChanged is Json {
-  error: Text = "total_changed",
-  message: Text = "the total isn't at that number now",
-  people: Int,
-}
 
 fn set_lock(finance: Finance, request: Request, wanted: LockEdit) -> Response {
   total = wanted.scope.value
@@ -35,15 +30,13 @@ fn set_lock(finance: Finance, request: Request, wanted: LockEdit) -> Response {
     none
   }
 
-  database.write(request, finance.caller, (state, tx) => {
+  conflicts.write(request, finance.caller, (state, tx) => {
     state.check_names(total)
     beneath = state.entries(total)
     total_edits.check_has_cells(beneath)
 
     if agreed is some(people) {
-      lock(edit state, tx, total, beneath, people) catch TotalChanged(changed) {
-        return http.json(409, json.encode(changed))
-      }
+      lock(edit state, tx, total, beneath, people)
     } else {
       unlock(edit state, tx, total)
     }
@@ -65,7 +58,7 @@ fn lock(edit state: State, tx: Tx, total: Scope, beneath: [Entry], agreed: Int) 
   }
 
   people = beneath.sum(entry => Int(entry.cell.people))
-  if people != agreed { fail TotalChanged { people } }
+  if people != agreed { fail Conflict.total_changed(TotalChanged { people }) }
 
   if state.total_locked_in(total) is some(version) {
     if access.holds_lock(tx, state.change(version)) { return }
@@ -82,10 +75,4 @@ fn unlock(edit state: State, tx: Tx, total: Scope) {
   if state.total_locked_in(total) is none { return }
   _ = state.record(tx, :unlock_total(total))
   state.locked_totals.remove(total.key())
-}
-
-pub data TotalLocked is Json {
-  error: Text = "total_locked",
-  message: Text = "that would change a locked total",
-  locked_totals: List<TotalView>,
 }
