@@ -11,22 +11,31 @@ pub NoQuery is http.Input {
   source = :request
 
   fn read(request: Request, _name: Str) -> NoQuery {
-    error.check(
-      not request.target().has('?'),
-      "this route takes no query",
-      code: "unexpected_query",
-    )
+    refuse_if(has_query(request), "this route takes no query")
     NoQuery {}
   }
+}
+
+// The two routes for totals call this in place of taking a NoQuery, so unlike the others they
+// refuse a bad body first. Their message says where the names go, since GET /grid takes its own in
+// the query, and ignoring them here would act on a wider total.
+pub fn refuse_after_body(request: Request) {
+  refuse_if(has_query(request), "name the total in the body")
 }
 
 // The part of the grid that a query names. Fails if the query has anything else.
 pub fn read_scope(request: Request, named: http.Later<Scope>) -> Scope {
   (_, query) = request.target().cut('?')
-  error.check(
-    url.parse_query(query else "").all(param => Axis.from_name(param.name) is not none),
+  refuse_if(
+    url.parse_query(query else "").any(param => Axis.from_name(param.name) is none),
     "the query takes only department, location and quarter",
-    code: "unexpected_query",
   )
   named.read()
+}
+
+// A bare "?" counts too.
+fn has_query(request: Request) -> Bool { request.target().has('?') }
+
+fn refuse_if(is_unexpected: Bool, take message: error.Sentence) {
+  error.check(not is_unexpected, message, code: "unexpected_query")
 }

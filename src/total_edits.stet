@@ -15,6 +15,7 @@ import ./reach { Blocked, Reach }
 import ./rules
 import ./spread
 import ./state { State }
+import ./total_requests { Target }
 import ./view { CellView, SeenView, View }
 
 pub fn add_routes(edit router: http.Router<Text>) {
@@ -22,44 +23,21 @@ pub fn add_routes(edit router: http.Router<Text>) {
   router.write("PUT /total", edit_total)
 }
 
-pub type Target = Int where it >= 0
-
 // `seen` has no default, since any default would guess at what the sender had seen.
 data Sent is Json { scope: Flat<Scope>, people: Target, seen: SeenView }
 
 data Spread is Json { view: Flat<View>, unseen_edits: List<CellView> }
 
-// Fails unless a request names one total, and in its body alone.
-pub fn check_naming(request: Request, total: Scope) {
-  // GET /grid takes its names in the query. Ignoring them here would act on a wider total.
-  error.check(not request.target().has('?'), "name the total in the body", code: "unexpected_query")
-  error.check(not total.is_one_cell(), "that's a cell, so use PUT /cell", code: "not_a_total")
-}
-
-pub fn check_has_cells(beneath: [Entry]) {
-  if beneath.is_empty() {
-    fail error.conflict("the grid has no cells yet", code: "empty_grid")
-  }
-}
-
 fn edit_total(finance: Finance, request: Request, sent: Sent) -> Response {
   seen = Seen { version: sent.seen.version, scope: sent.seen.scope.value }
   typed = TotalEdit { scope: sent.scope.value, target: sent.people, seen }
-  check_naming(request, typed.scope)
+  total_requests.check_naming(request, typed.scope)
 
   conflicts.write(request, finance.caller, (state, tx) => {
-    // A `seen` that has lost its time may have lost its names too, and pass for a wider view.
-    is_whole = sent.seen.at is not none or seen.version == 0
-    error.check(is_whole, "send the view's whole `seen`, with its `at`", code: "incomplete_seen")
-
-    // A version from the future, or one lost in a restore, would pass for having seen later edits.
-    if not sent.seen.is_from(state) {
-      fail error.conflict("the grid has no such version", code: "unknown_version")
-    }
-
+    check_seen(state, sent.seen)
     state.check_names(typed.scope)
     reach = Reach.of(state, typed)
-    check_has_cells(reach.beneath)
+    total_requests.check_has_cells(reach.beneath)
 
     apply(edit state, tx, typed, reach) catch Blocked(blocked) {
       fail Conflict.no_room(obstacles.explain(state, blocked, typed, reach))
@@ -70,6 +48,18 @@ fn edit_total(finance: Finance, request: Request, sent: Sent) -> Response {
     unseen_edits = (own_edits + other_edits).sorted_by(cell => cell.place.value)
     http.json_of(200, Spread { view: Flat(view.of_scope(state, reach.part)), unseen_edits })
   })
+}
+
+// Fails unless `seen` is whole, and is of a version that the grid has had.
+fn check_seen(state: State, seen: SeenView) {
+  // A `seen` that has lost its time may have lost its names too, and pass for a wider view.
+  is_whole = seen.at is not none or seen.version == 0
+  error.check(is_whole, "send the view's whole `seen`, with its `at`", code: "incomplete_seen")
+
+  // A version from the future, or one lost in a restore, would pass for having seen later edits.
+  if not seen.is_from(state) {
+    fail error.conflict("the grid has no such version", code: "unknown_version")
+  }
 }
 
 fn apply(edit state: State, tx: Tx, typed: TotalEdit, reach: Reach) {

@@ -11,7 +11,7 @@ import ./conflicts { Conflict, TotalChanged }
 import ./place { Scope }
 import ./spread
 import ./state { State }
-import ./total_edits { Target }
+import ./total_requests { Target }
 import ./view
 
 pub fn add_routes(edit router: http.Router<Text>) {
@@ -23,7 +23,7 @@ data LockEdit is Json { scope: Flat<Scope>, locked: Bool, people: Target? }
 
 fn set_lock(finance: Finance, request: Request, wanted: LockEdit) -> Response {
   total = wanted.scope.value
-  total_edits.check_naming(request, total)
+  total_requests.check_naming(request, total)
   agreed: Target? = if wanted.locked {
     error.check_field("people", wanted.people, "is needed")
   } else {
@@ -33,7 +33,7 @@ fn set_lock(finance: Finance, request: Request, wanted: LockEdit) -> Response {
   conflicts.write(request, finance.caller, (state, tx) => {
     state.check_names(total)
     beneath = state.entries(total)
-    total_edits.check_has_cells(beneath)
+    total_requests.check_has_cells(beneath)
 
     if agreed is some(people) {
       lock(edit state, tx, total, beneath, people)
