@@ -8,7 +8,6 @@ import server/saved_state { Tx }
 import server/verbs { Verbs }
 import ./cell { Cell, CellEdit, Entry, Headcount, Seen }
 import ./conflicts { CellChanged, CellsLocked, Conflict, TotalLocked }
-import ./grid
 import ./obstacles
 import ./place { Place, Scope }
 import ./queries { NoQuery }
@@ -134,7 +133,7 @@ fn check_unlocked(state: State, route: Route, places: [Place]) {
   locks = obstacles.locks(state, entries).sorted_by(cell => cell.place.value)
   if locks.is_empty() { return }
   match route {
-    :cell => fail grid.locked()
+    :cell => fail conflicts.cell_is_locked()
     :cells => fail Conflict.locked(CellsLocked { locks })
   }
 }

@@ -1,5 +1,4 @@
-// The refusals that get 409 and say more than a code and a message, and the one way that they're
-// sent.
+// The refusals with status 409 that routes share, or that say more than a code and a message.
 import error
 import json { Json }
 import server/http { Request, Response, SignedIn }
@@ -31,6 +30,9 @@ pub data TotalLocked {
   message: Text = "that would change a locked total",
   locked_totals: List<TotalView>,
 }
+
+// A route about one cell has no need to list it.
+pub fn cell_is_locked() -> error.Error { error.conflict("the cell is locked", code: "locked") }
 
 // It's `database.write` for a change that may fail with a Conflict.
 pub inline fn write(

@@ -15,6 +15,7 @@ import ./accounts
 import ./admin_removal
 import ./axes
 import ./cell_edits
+import ./cell_locks
 import ./grid
 import ./total_edits
 import ./total_locks
@@ -37,6 +38,7 @@ fn add_routes(edit router: http.Router<Text>) {
     axes.add_routes(edit group)
     grid.add_routes(edit group)
     cell_edits.add_routes(edit group)
+    cell_locks.add_routes(edit group)
     total_edits.add_routes(edit group)
     total_locks.add_routes(edit group)
   })
