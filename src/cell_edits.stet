@@ -8,7 +8,6 @@ import server/saved_state { Tx }
 import server/verbs { Verbs }
 import ./cell { Cell, CellEdit, Entry, Headcount, Seen }
 import ./conflicts { CellChanged, CellsLocked, Conflict, TotalLocked }
-import ./obstacles
 import ./place { Place, Scope }
 import ./queries { NoQuery }
 import ./rules
@@ -130,7 +129,7 @@ fn check_unlocked(state: State, route: Route, places: [Place]) {
   claim succeeds == every place in places { state.is_unlocked(place) }
 
   entries = places.map(place => Entry { place, cell: state.cell(place) })
-  locks = obstacles.locks(state, entries).sorted_by(cell => cell.place.value)
+  locks = view.of_locked(state, entries).sorted_by(cell => cell.place.value)
   if locks.is_empty() { return }
   match route {
     :cell => fail conflicts.cell_is_locked()

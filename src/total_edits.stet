@@ -43,8 +43,8 @@ fn edit_total(finance: Finance, request: Request, sent: Sent) -> Response {
       fail Conflict.no_room(obstacles.explain(state, blocked, typed, reach))
     }
 
-    own_edits = obstacles.unseen_edits(state, reach.beneath, seen)
-    other_edits = obstacles.unseen_edits(state, reach.rest, seen)
+    own_edits = view.of_unseen(state, reach.beneath, seen)
+    other_edits = view.of_unseen(state, reach.rest, seen)
     unseen_edits = (own_edits + other_edits).sorted_by(cell => cell.place.value)
     http.json_of(200, Spread { view: Flat(view.of_scope(state, reach.part)), unseen_edits })
   })

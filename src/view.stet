@@ -1,7 +1,7 @@
 // What a planner is shown of the grid.
 import format { Flat }
 import json { Json }
-import ./cell { Cell, Entry, Version }
+import ./cell { Cell, Entry, Seen, Version }
 import ./place { Name, Place, Scope }
 import ./state { State, listing_adds_up }
 import ./totals { Level, Sum }
@@ -178,6 +178,34 @@ pub fn of_cell(state: State, entry: Entry) -> CellView {
   }
 }
 
+// Those of these cells that are locked.
+pub fn of_locked(state: State, cells: [Entry]) -> List<CellView> {
+  claim every entry in cells {
+    if entry.cell.locked_in is not none { lists(result, entry.place) }
+  }
+
+  claim every cell in result {
+    any entry in cells {
+      entry.cell.locked_in is not none and shows(state, cell, entry)
+    }
+  }
+
+  cells.filter(entry => entry.cell.locked_in is not none).map(entry => of_cell(state, entry))
+}
+
+// Those of these cells whose last edit wasn't seen.
+pub fn of_unseen(state: State, cells: [Entry], seen: Seen) -> List<CellView> {
+  claim every entry in cells {
+    if entry.is_edited_beyond(seen) { lists(result, entry.place) }
+  }
+
+  claim every cell in result {
+    any entry in cells { entry.is_edited_beyond(seen) and shows(state, cell, entry) }
+  }
+
+  cells.filter(entry => entry.has_unseen_edit(seen)).map(entry => of_cell(state, entry))
+}
+
 fn of_total(state: State, scope: Scope, sum: Sum) -> TotalView {
   claim result.scope.value == scope and result.people == sum.people and result.has_lock_of(state)
 
@@ -216,6 +244,11 @@ fn stamp(state: State, version: Version) -> Stamp {
 
 pub spec fn lists(cells: [CellView], place: Place) -> Bool {
   any cell in cells { cell.place.value == place }
+}
+
+spec fn shows(state: State, cell: CellView, entry: Entry) -> Bool {
+  cell.place.value == entry.place
+    and (state.cells.row(entry.place) != entry.cell or cell.is_stored_in(state))
 }
 
 pub spec fn has_total(listed: [TotalView], scope: Scope) -> Bool {
