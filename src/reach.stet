@@ -57,9 +57,12 @@ pub fn part_for(typed: Scope, locked: [Scope]) -> Scope {
 
 // What the typed total gains, the rest loses. This is negative if the rest hasn't that many.
 pub fn Reach.rest_target(self, target: Int) -> Int {
+  // With no locked total above, there's nothing to make up. The rest is then empty, and 0 is the
+  // number that it already has, so its spread is accepted and changes nothing.
   if @above.is_empty() { return 0 }
-  gain = target - @beneath.sum(entry => Int(entry.cell.people))
-  @rest.sum(entry => Int(entry.cell.people)) - gain
+
+  gain = target - spread.add_up(@beneath)
+  spread.add_up(@rest) - gain
 }
 
 pub spec fn Blocked.is_true_of(self, reach: Reach, target: Int) -> Bool {

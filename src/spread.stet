@@ -68,7 +68,7 @@ pub fn spread(entries: [Entry], target: Int, holds: Holds) -> List<Headcount> {
     }
   }
 
-  current = entries.sum(entry => Int(entry.cell.people))
+  current = add_up(entries)
   if target == current { return entries.map(entry => entry.cell.people) }
 
   is_held = entries.map(entry => holds.has(entry))
@@ -106,6 +106,12 @@ pub fn spread(entries: [Entry], target: Int, holds: Holds) -> List<Headcount> {
   numbers
 }
 
+pub fn add_up(entries: [Entry]) -> Int {
+  claim result == people_in(entries)
+
+  entries.sum(entry => Int(entry.cell.people))
+}
+
 fn weight(entry: Entry, is_held: Bool, is_even: Bool) -> Int {
   if is_held { 0 } else if is_even { 1 } else { entry.cell.people }
 }
@@ -134,6 +140,7 @@ pub spec fn Refusal.is_true_of(self, entries: [Entry], target: Int, holds: Holds
   }
 }
 
+// The claims' own words for `add_up`.
 pub spec fn people_in(entries: [Entry]) -> Int { entries.sum(entry => Int(entry.cell.people)) }
 
 pub spec fn kept_people(entries: [Entry], holds: Holds) -> Int {

@@ -96,7 +96,11 @@ fn apply(edit state: State, tx: Tx, typed: TotalEdit, reach: Reach) {
   claim if fails blocked { blocked.is_true_of(reach, typed.target) }
 
   Reach { beneath, rest, holds, .. } = reach
+
+  // There's a rest only if a total above is locked, as any one of its cells shows. So a second
+  // spread that's refused always has such a total to name.
   prove if not rest.is_empty() { reach.part.has(rest[0].place) and not reach.above.is_empty() }
+
   numbers = spread.spread(beneath, typed.target, holds) catch why { fail Blocked.beneath(why) }
   if numbers == beneath.map(entry => entry.cell.people) { return }
 
@@ -124,43 +128,44 @@ fn apply(edit state: State, tx: Tx, typed: TotalEdit, reach: Reach) {
   prove every total in reach.above { state.people_in(total) == (old state).people_in(total) }
 }
 
-// A cell whose number stays the same keeps its origin too.
-fn save(edit state: State, beneath: [Entry], numbers: [Headcount]) {
-  proved require numbers.size == beneath.size and are_stored_once(state, beneath)
-  claim every i, entry in beneath { state.people_at(entry.place) == numbers[i] }
+// Saves one spread, of the total's own cells or of the rest. A cell whose number stays the same
+// keeps its origin too.
+fn save(edit state: State, entries: [Entry], numbers: [Headcount]) {
+  proved require numbers.size == entries.size and are_stored_once(state, entries)
+  claim every i, entry in entries { state.people_at(entry.place) == numbers[i] }
   claim every place: Place {
     state.cells.row(place) == (old state).cells.row(place)
-      or (is_renumbered(old state, state, place) and any entry in beneath { entry.place == place })
+      or (is_renumbered(old state, state, place) and any entry in entries { entry.place == place })
   }
 
   claim every scope: Scope {
-    if every entry in beneath { scope.has(entry.place) } {
+    if every entry in entries { scope.has(entry.place) } {
       state.people_in(scope) - (old state).people_in(scope)
-        == numbers.sum() - spread.people_in(beneath)
+        == numbers.sum() - spread.people_in(entries)
     }
   }
 
   claim every scope: Scope {
-    if leaves_alone(scope, beneath, numbers) {
+    if leaves_alone(scope, entries, numbers) {
       state.people_in(scope) == (old state).people_in(scope)
     }
   }
 
-  for index, entry in beneath {
+  for index, entry in entries {
     invariant every scope: Scope {
-      if leaves_alone(scope, beneath, numbers) {
+      if leaves_alone(scope, entries, numbers) {
         state.people_in(scope) == (old state).people_in(scope)
       }
     }
 
-    invariant every i, other in beneath {
+    invariant every i, other in entries {
       state.people_at(other.place) == if i < index { numbers[i] } else { other.cell.people }
     }
 
     invariant every scope: Scope {
-      if every other in beneath { scope.has(other.place) } {
+      if every other in entries { scope.has(other.place) } {
         state.people_in(scope) - (old state).people_in(scope)
-          == numbers[..index].sum() - spread.people_in(beneath[..index])
+          == numbers[..index].sum() - spread.people_in(entries[..index])
       }
     }
 

@@ -57,7 +57,7 @@ fn lock(edit state: State, tx: Tx, total: Scope, beneath: [Entry], agreed: Int) 
       and state.changes.row(version)?.planner_id == tx.user_id
   }
 
-  people = beneath.sum(entry => Int(entry.cell.people))
+  people = spread.add_up(beneath)
   if people != agreed { fail Conflict.total_changed(TotalChanged { people }) }
 
   if state.total_locked_in(total) is some(version) {
