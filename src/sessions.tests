@@ -1,7 +1,20 @@
 // Long sessions of steps for model.tests, each drawn to reach what the others seldom do.
-import random
+import random { Rng }
 import ./office { Area, Axis, Edit, Step }
 import ./plain_grid { Planner }
+
+// Each choice has a weight, and is drawn in proportion to it.
+fn choose(edit rng: Rng, choices: [(F64, Step)]) -> Step {
+  chosen = rng.weighted(choices.map(choice => choice.0)) else panic("the weights are positive")
+  choices[chosen].1
+}
+
+fn any_of<T: Copy>(edit rng: Rng, items: [T]) -> T { items[rng.below(items.size)] }
+
+// Ann types a number in each of the first grid's cells.
+fn fill_grid(edit rng: Rng) -> List<(Planner, Step)> {
+  List.filled_by(8, index => (Planner.ann, Step.edit_cell(index, rng.below(20))))
+}
 
 // Generated lists are short, and it takes many steps for locks and unseen edits to pile up.
 pub fn long_session(seed: u64, size: Size) -> List<(Planner, Step)> {
@@ -10,29 +23,29 @@ pub fn long_session(seed: u64, size: Size) -> List<(Planner, Step)> {
     cell = rng.below(27)
     area = Area { named: rng.below(7), cell }
     people = if rng.chance(0.3) { 0 } else { rng.below(41) }
-    (axis, name) = (Axis.all[rng.below(3)], rng.below(3))
-    steps = [
-      Step.edit_cell(cell, people / 2),
-      :lock(cell),
-      :unlock(cell),
-      :look(area),
-      :edit_total(area, people),
-      :edit_total_and_look(area, people),
-      :retype_total(area),
-      :add_name(axis, name),
-      :remove_name(axis, name),
-      :crash,
+    (axis, name) = (any_of(edit rng, Axis.all), rng.below(3))
+    planner = any_of(edit rng, Planner.all)
+    choices = [
+      (6.0, Step.edit_cell(cell, people / 2)),
+      (3.0, :lock(cell)),
+      (6.0, :unlock(cell)),
+      (3.0, :look(area)),
+      (6.0, :edit_total(area, people)),
+      (3.0, :edit_total_and_look(area, people)),
+      (1.0, :retype_total(area)),
+      (0.5, :add_name(axis, name)),
+      (3.0, :remove_name(axis, name)),
+      (0.5, :crash),
     ]
 
-    weights = [6.0, 3.0, 6.0, 3.0, 6.0, 3.0, 1.0, 0.5, 3.0, 0.5]
-    (Planner.all[rng.below(4)], steps[rng.weighted(weights) else panic("the weights are positive")])
+    (planner, choose(edit rng, choices))
   })
 }
 
 // A session on a full grid, mostly by finance, in which totals are locked and unlocked.
 pub fn agreeing_session(seed: u64, size: Size) -> List<(Planner, Step)> {
   var rng = random.new(seed)
-  filling = List.filled_by(8, index => (Planner.ann, Step.edit_cell(index, rng.below(20))))
+  filling = fill_grid(edit rng)
   filling + List.filled_by(size, _ => {
     (cell, other) = (rng.below(27), rng.below(27))
     area = Area { named: rng.below(7), cell }
@@ -55,21 +68,21 @@ pub fn agreeing_session(seed: u64, size: Size) -> List<(Planner, Step)> {
       (0.3, :crash),
     ]
 
-    chosen = rng.weighted(choices.map(choice => choice.0)) else panic("the weights are positive")
-    ([Planner.fay, :fay, :fay, :root, :ann][rng.below(5)], choices[chosen].1)
+    step = choose(edit rng, choices)
+    (any_of(edit rng, [Planner.fay, :fay, :fay, :root, :ann]), step)
   })
 }
 
 // A session on a full grid, in which quarters are copied, and emptied and removed to make room.
 pub fn copying_session(seed: u64, size: Size) -> List<(Planner, Step)> {
   var rng = random.new(seed)
-  filling = List.filled_by(8, index => (Planner.ann, Step.edit_cell(index, rng.below(20))))
+  filling = fill_grid(edit rng)
   filling + List.filled_by(size, i => {
     // Staying on one quarter for a while lets it be emptied, removed and copied again.
     (cell, from, quarter) = (rng.below(27), rng.below(3), i / 12 % 3)
     area = Area { named: rng.below(7), cell }
     all_quarters = Area { named: 2 * rng.below(4), cell }
-    (axis, name) = (Axis.all[rng.below(3)], rng.below(3))
+    (axis, name) = (any_of(edit rng, Axis.all), rng.below(3))
     choices = [
       (3.0, Step.copy_quarter(from, [(:quarter, quarter)])),
       (3.0, :copy_quarter(from, [(:quarter, quarter), (axis, name)])),
@@ -90,8 +103,8 @@ pub fn copying_session(seed: u64, size: Size) -> List<(Planner, Step)> {
       (0.3, :crash),
     ]
 
-    chosen = rng.weighted(choices.map(choice => choice.0)) else panic("the weights are positive")
-    (if rng.chance(0.1) { Planner.ann } else { Planner.fay }, choices[chosen].1)
+    step = choose(edit rng, choices)
+    (if rng.chance(0.1) { Planner.ann } else { Planner.fay }, step)
   })
 }
 
@@ -122,7 +135,7 @@ pub fn stale_session(seed: u64, size: Size) -> List<(Planner, Step)> {
       (1.0, :remove_name(:quarter, 2)),
     ]
 
-    chosen = rng.weighted(choices.map(choice => choice.0)) else panic("the weights are positive")
-    (Planner.all[rng.below(4)], choices[chosen].1)
+    step = choose(edit rng, choices)
+    (any_of(edit rng, Planner.all), step)
   })
 }
