@@ -19,7 +19,7 @@ test "the server agrees with a plain model" (steps: Steps) {
 test "the server agrees with the model on a full grid" (start_with: [People; 8], steps: Steps) {
   set_time_limit(120s)
   filling = List.filled_by(8, index => (Planner.ann, Step.edit_cell(index, start_with[index])))
-  looking = Planner.all.map(planner => (planner, Step.look(Area { named: 0, cell: 0 })))
+  looking = Planner.all.map(planner => (planner, Step.look(Area { level: :grand, cell: 0 })))
   with_server(() => _ = play(filling + looking + steps))
 }
 

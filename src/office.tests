@@ -6,24 +6,29 @@ import ./helpers {
   add_small_grid, cell_body, lock_total, logged_in, new_finance, new_manager, put_cells, put_lock,
   type_cell, type_total, unlock_total,
 }
-import ./plain_grid { Answer, CellEdit, Grid, Part, Planner }
+import ./plain_grid { Answer, Axis, CellEdit, Grid, Level, Names, Part, Planner }
 
 // One of the cells that the grid has at the time, counting round and round.
 pub type Index = Int where 0 <= it < 27
 pub type People = Int where 0 <= it <= 40
 pub type Gain = Int where -5 <= it <= 5
 
-// A total or a view, by the axes whose bits are in `named`, and one cell that it has.
-pub data Area { named: Int where 0 <= it < 7, cell: Index }
+// A total or a view, by the axes that it names and one cell that it has.
+pub data Area { level: Level, cell: Index }
 
-// The third name sorts first, and is the same on every axis.
-pub table Axis | names: [Str; 3] {
-  department   | ["Eng", "Sales", "Any"]
-  location     | ["Oslo", "Rome", "Any"]
-  quarter      | ["Q1", "Q2", "Any"]
+// Each axis starts with a first and a second name. The spare one sorts before those, and is the
+// same on every axis.
+pub type Name = first | second | spare
+
+table name_on(axis: Axis, name: Name) -> Str {
+  :department | :first  => "Eng"
+  :department | :second => "Sales"
+  :location   | :first  => "Oslo"
+  :location   | :second => "Rome"
+  :quarter    | :first  => "Q1"
+  :quarter    | :second => "Q2"
+  _           | :spare  => "Any"
 }
-
-pub type NameIndex = Int where 0 <= it < 3
 
 // Its `was` is the number on its sender's screen, if that shows the cell.
 pub data Edit { cell: Index, people: People, sends_was: Bool = false }
@@ -43,10 +48,10 @@ pub type Step =
   | lock_total(Area, People)
   | agree_total(Area)
   | unlock_total(Area)
-  | add_name(Axis, NameIndex)
-  | empty_quarter(NameIndex)
-  | copy_quarter(from: NameIndex, names: List<(Axis, NameIndex)>)
-  | remove_name(Axis, NameIndex)
+  | add_name(Axis, Name)
+  | empty_quarter(Name)
+  | copy_quarter(from: Name, names: List<(Axis, Name)>)
+  | remove_name(Axis, Name)
   | crash
 
 // Each planner has a client, and a reply that they're looking at.
@@ -56,7 +61,12 @@ fn Office.new() -> Office {
   root = logged_in("root")
   add_small_grid(root)
   var model = Grid {}
-  _ = model.add_names(:root, [["Eng", "Sales"], ["Oslo", "Rome"], ["Q1", "Q2"]])
+  _ = model.add_names(:root, Names {
+    departments: ["Eng", "Sales"],
+    locations: ["Oslo", "Rome"],
+    quarters: ["Q1", "Q2"],
+  })
+
   clients = Planner.all.map(planner => match planner {
     :root => root
     :fay => new_finance(root, planner.name)
@@ -74,14 +84,14 @@ fn Office.cell(self, index: Index) -> Part {
   @model.cells[index % @model.cells.size].part.value
 }
 
-fn Office.part(self, area: Area) -> Part { @cell(area.cell).widened(area.named) }
+fn Office.part(self, area: Area) -> Part { @cell(area.cell).widened(area.level.axes) }
 
 fn Office.people(self, part: Part) -> Int { @model.beneath(part).sum(cell => cell.people) }
 
 fn url_of(part: Part) -> Text {
   var url = "/grid?"
-  for i, name in part.names() {
-    if name != "*" { url.add("{Axis.all[i]}={name}&") }
+  for axis in Axis.all {
+    if part.along(axis) != "*" { url.add("{axis}={part.along(axis)}&") }
   }
 
   url
@@ -166,30 +176,28 @@ fn Office.take_step(edit self, planner: Planner, step: Step) -> (Reply, Answer) 
     :lock_total(area, people) => @set_total_lock(planner, area, people)
     :agree_total(area) => @set_total_lock(planner, area, @people(@part(area)))
     :unlock_total(area) => @set_total_lock(planner, area, none)
-    :add_name(axis, index) => {
-      names: List<Text> = [axis.names[index]]
-      reply = client.post("/axes", json.object().put("{axis}s", names).finish())
-      (
-        reply,
-        @model.add_names(planner, Axis.all.map(other => if other == axis { names } else { [] })),
-      )
+    :add_name(axis, name) => {
+      var added = Names {}
+      added.along(axis).push(name_on(axis, name))
+      body = json.object().put("{axis}s", added.along(axis))
+      (client.post("/axes", body.finish()), @model.add_names(planner, added))
     }
-    :empty_quarter(index) => {
-      cells = @model.beneath(Part { quarter: Axis.quarter.names[index] })
+    :empty_quarter(name) => {
+      cells = @model.beneath(Part { quarter: name_on(:quarter, name) })
       parts = if cells.is_empty() { [@cell(0)] } else { cells.map(cell => cell.part.value) }
       @edit_cells(planner, parts.map(part => CellEdit { part, people: 0 }))
     }
     :copy_quarter(from, names) => {
-      source = Axis.quarter.names[from]
-      var body = json.object().put("copy_from", source), added = List.filled(3, List<Text>())
-      for (axis, index) in names { added[Int(axis)].push(axis.names[index]) }
-      for axis in Axis.all { body = body.put("{axis}s", added[Int(axis)]) }
+      source = name_on(:quarter, from)
+      var body = json.object().put("copy_from", source), added = Names {}
+      for (axis, name) in names { added.along(axis).push(name_on(axis, name)) }
+      for axis in Axis.all { body = body.put("{axis}s", added.along(axis)) }
       (client.post("/axes", body.finish()), @model.add_names(planner, added, source))
     }
-    :remove_name(axis, index) => {
-      name = axis.names[index]
+    :remove_name(axis, which) => {
+      name = name_on(axis, which)
       body = json.object().put("axis", axis.name).put("name", name).finish()
-      (client.post("/axes/remove", body), @model.remove_name(planner, Int(axis), name))
+      (client.post("/axes/remove", body), @model.remove_name(planner, axis, name))
     }
     :crash => {
       kill()

@@ -10,10 +10,56 @@ pub table Planner | is_finance: Bool {
   bo              | false
 }
 
+pub type Axis = department | location | quarter
+
+// Which axes a total names.
+pub table Level           | axes: [Axis] {
+  grand                   | []
+  quarter                 | [:quarter]
+  location                | [:location]
+  location_and_quarter    | [:location, :quarter]
+  department              | [:department]
+  department_and_quarter  | [:department, :quarter]
+  department_and_location | [:department, :location]
+}
+
+const view_order: List<Level> = [
+  :grand,
+  :department,
+  :location,
+  :quarter,
+  :department_and_location,
+  :department_and_quarter,
+  :location_and_quarter,
+]
+
+// Some names for each axis.
+pub data Names {
+  departments: List<Text> = [],
+  locations: List<Text> = [],
+  quarters: List<Text> = [],
+}
+
+pub fn Names.along(self, axis: Axis) -> edit List<Text> {
+  match axis {
+    :department => @departments
+    :location => @locations
+    :quarter => @quarters
+  }
+}
+
 // A cell, a total or a view. "*" stands for all of an axis.
 pub data Part { department: Text = "*", location: Text = "*", quarter: Text = "*" }
 
-pub fn Part.names(self) -> List<Text> { [@department, @location, @quarter] }
+pub fn Part.along(self, axis: Axis) -> Text {
+  match axis {
+    :department => @department
+    :location => @location
+    :quarter => @quarter
+  }
+}
+
+fn Part.names(self) -> List<Text> { [@department, @location, @quarter] }
 pub fn Part.path(self) -> Text { @names().join("/") }
 
 pub fn Part.has(self, cell: Part) -> Bool {
@@ -26,12 +72,12 @@ fn Part.is_above(self, typed: Part) -> Bool {
   @names().count(name => name != "*") < typed.names().count(name => name != "*") and @has(typed)
 }
 
-// Keeps the axes whose bits are in `named`.
-pub fn Part.widened(self, named: Int) -> Part {
+// Keeps its names on just these axes.
+pub fn Part.widened(self, named: [Axis]) -> Part {
   Part {
-    department: if (named & 4) == 0 { "*" } else { @department },
-    location: if (named & 2) == 0 { "*" } else { @location },
-    quarter: if (named & 1) == 0 { "*" } else { @quarter },
+    department: if named.has(:department) { @department } else { "*" },
+    location: if named.has(:location) { @location } else { "*" },
+    quarter: if named.has(:quarter) { @quarter } else { "*" },
   }
 }
 
@@ -83,7 +129,7 @@ fn refusal(status: Int, error: Str) -> Answer { Answer { status, error } }
 fn people_in(cells: [Cell]) -> Int { cells.sum(cell => cell.people) }
 
 pub data Grid {
-  axes: List<List<Text>> = [[], [], []],
+  axes: Names = Names {},
   cells: List<Cell> = [],
   version: Int = 0,
   total_locks: Map<Part, Stamp> = Map(),
@@ -99,7 +145,7 @@ pub fn Grid.beneath(self, part: Part) -> List<Cell> {
 fn Grid.find(self, part: Part) -> Size? { @cells.find_where(cell => cell.part.value == part) }
 
 fn Grid.has_names(self, part: Part) -> Bool {
-  every axis, name in part.names() { name == "*" or @axes[axis].has(name) }
+  Axis.all.all(axis => part.along(axis) == "*" or @axes.along(axis).has(part.along(axis)))
 }
 
 fn Grid.next_version(edit self, planner: Planner) -> Stamp {
@@ -119,8 +165,8 @@ fn Grid.total(self, part: Part) -> Total {
 // These totals, in the order of a view.
 fn Grid.in_order(self, parts: [Part]) -> List<Total> {
   var all = Set<Part>()
-  for named in [0, 4, 2, 1, 6, 5, 3] {
-    for cell in @cells { all.add(cell.part.value.widened(named)) }
+  for level in view_order {
+    for cell in @cells { all.add(cell.part.value.widened(level.axes)) }
   }
 
   all.keys().filter(part => parts.has(part)).map(part => @total(part))
@@ -131,7 +177,7 @@ pub fn Grid.view(self, part: Part) -> Answer {
   cells = @beneath(part)
   var above = Set<Part>()
   for cell in cells {
-    for named in 0..7 { above.add(cell.part.value.widened(named)) }
+    for level in Level.all { above.add(cell.part.value.widened(level.axes)) }
   }
 
   totals = above.keys().sorted_by(total => total.path()).map(total => @total(total))
@@ -178,8 +224,8 @@ pub fn Grid.edit_cells(edit self, planner: Planner, edits: [CellEdit]) -> Answer
 
   if @lock_refusal(after) is some(answer) { return answer }
   self = after
-  shared = [4, 2, 1].filter(axis => parts.all(part => parts[0].widened(axis).has(part)))
-  @view(parts[0].widened(shared.sum()))
+  shared = Axis.all.filter(axis => parts.all(part => part.along(axis) == parts[0].along(axis)))
+  @view(parts[0].widened(shared))
 }
 
 fn Grid.lock_refusal(self, after: Grid) -> Answer? {
@@ -261,8 +307,8 @@ pub fn Grid.edit_total(edit self, planner: Planner, part: Part, target: Int) -> 
     self = after
   }
 
-  named = [4, 2, 1].filter(axis => above.any(total => total.widened(axis) != Part {}))
-  view = @view(if above.is_empty() { part } else { part.widened(named.sum()) })
+  named = Axis.all.filter(axis => above.any(total => total.along(axis) != "*"))
+  view = @view(if above.is_empty() { part } else { part.widened(named) })
   Answer { ..view, unseen_edits: view.cells.filter(cell => @is_unseen(planner, cell)) }
 }
 
@@ -326,26 +372,25 @@ fn hand_out(room: Int, free: [Cell]) -> List<Int> {
   given
 }
 
-pub fn Grid.add_names(
-  edit self,
-  planner: Planner,
-  added: [List<Text>],
-  from: Text? = none,
-) -> Answer {
+pub fn Grid.add_names(edit self, planner: Planner, added: Names, from: Text? = none) -> Answer {
   if not planner.is_finance { return refusal(403, "forbidden") }
   if from is some(source) {
-    if added[2].is_empty() { return refusal(400, "bad_request") }
-    if not @axes[2].has(source) { return refusal(404, "unknown_name") }
+    if added.quarters.is_empty() { return refusal(400, "bad_request") }
+    if not @axes.quarters.has(source) { return refusal(404, "unknown_name") }
   }
 
-  axes = List.filled_by(3, axis => Set.of(@axes[axis] + added[axis]).keys().sorted())
+  var axes = Names {}
+  for axis in Axis.all {
+    axes.along(axis).append(Set.of(@axes.along(axis) + added.along(axis)).keys().sorted())
+  }
+
   if axes == @axes { return @names() }
 
   var after = Grid { ..self, axes, cells: [] }
   stamp = Flat(after.next_version(planner))
-  for department in axes[0] {
-    for location in axes[1] {
-      for quarter in axes[2] {
+  for department in axes.departments {
+    for location in axes.locations {
+      for quarter in axes.quarters {
         part = Part { department, location, quarter }
         after.cells.push(
           if @find(part) is some(at) {
@@ -369,10 +414,10 @@ pub fn Grid.add_names(
   @names()
 }
 
-pub fn Grid.remove_name(edit self, planner: Planner, axis: Int, name: Str) -> Answer {
+pub fn Grid.remove_name(edit self, planner: Planner, axis: Axis, name: Str) -> Answer {
   if not planner.is_finance { return refusal(403, "forbidden") }
-  if not @axes[axis].has(name) { return refusal(404, "unknown_name") }
-  gone = @cells.filter(cell => cell.part.value.names()[axis] == name)
+  if not @axes.along(axis).has(name) { return refusal(404, "unknown_name") }
+  gone = @cells.filter(cell => cell.part.value.along(axis) == name)
   if people_in(gone) > 0 or gone.any(cell => cell.lock is not none) {
     return refusal(409, "name_in_use")
   }
@@ -382,11 +427,11 @@ pub fn Grid.remove_name(edit self, planner: Planner, axis: Int, name: Str) -> An
   }
 
   _ = @next_version(planner)
-  @axes[axis].retain(other => other != name)
+  @axes.along(axis).retain(other => other != name)
   @cells.retain(cell => not gone.has(cell))
   @names()
 }
 
 pub fn Grid.names(self) -> Answer {
-  Answer { departments: @axes[0], locations: @axes[1], quarters: @axes[2] }
+  Answer { departments: @axes.departments, locations: @axes.locations, quarters: @axes.quarters }
 }

@@ -1,7 +1,7 @@
 // Long sessions of steps for model.tests, each drawn to reach what the others seldom do.
 import random { Rng }
-import ./office { Area, Axis, Edit, Step }
-import ./plain_grid { Planner }
+import ./office { Area, Edit, Name, Step }
+import ./plain_grid { Axis, Level, Planner }
 
 // Each choice has a weight, and is drawn in proportion to it.
 fn choose(edit rng: Rng, choices: [(F64, Step)]) -> Step {
@@ -21,9 +21,9 @@ pub fn long_session(seed: u64, size: Size) -> List<(Planner, Step)> {
   var rng = random.new(seed)
   List.filled_by(size, _ => {
     cell = rng.below(27)
-    area = Area { named: rng.below(7), cell }
+    area = Area { level: any_of(edit rng, Level.all), cell }
     people = if rng.chance(0.3) { 0 } else { rng.below(41) }
-    (axis, name) = (any_of(edit rng, Axis.all), rng.below(3))
+    (axis, name) = (any_of(edit rng, Axis.all), any_of(edit rng, Name.all))
     planner = any_of(edit rng, Planner.all)
     choices = [
       (6.0, Step.edit_cell(cell, people / 2)),
@@ -48,7 +48,7 @@ pub fn agreeing_session(seed: u64, size: Size) -> List<(Planner, Step)> {
   filling = fill_grid(edit rng)
   filling + List.filled_by(size, _ => {
     (cell, other) = (rng.below(27), rng.below(27))
-    area = Area { named: rng.below(7), cell }
+    area = Area { level: any_of(edit rng, Level.all), cell }
     people = rng.below(41)
     choices = [
       (1.0, Step.edit_cell(cell, people)),
@@ -56,15 +56,15 @@ pub fn agreeing_session(seed: u64, size: Size) -> List<(Planner, Step)> {
       (3.0, :move_half(cell, other)),
       (1.0, :lock(cell)),
       (4.0, :unlock(cell)),
-      (5.0, :look(Area { named: 0, cell })),
+      (5.0, :look(Area { level: :grand, cell })),
       (2.0, :edit_total_and_look(area, people)),
       (12.0, :nudge_total(area, rng.below(11) - 5)),
       (0.5, :lock_total(area, people)),
       (2.0, :agree_total(area)),
-      (0.5, :agree_total(Area { named: 0, cell })),
+      (0.5, :agree_total(Area { level: :grand, cell })),
       (8.0, :unlock_total(area)),
-      (0.2, :add_name(:location, 2)),
-      (1.0, :remove_name(:location, 2)),
+      (0.2, :add_name(:location, :spare)),
+      (1.0, :remove_name(:location, :spare)),
       (0.3, :crash),
     ]
 
@@ -77,12 +77,14 @@ pub fn agreeing_session(seed: u64, size: Size) -> List<(Planner, Step)> {
 pub fn copying_session(seed: u64, size: Size) -> List<(Planner, Step)> {
   var rng = random.new(seed)
   filling = fill_grid(edit rng)
+  over_quarters = Level.all.filter(level => not level.axes.has(:quarter))
   filling + List.filled_by(size, i => {
     // Staying on one quarter for a while lets it be emptied, removed and copied again.
-    (cell, from, quarter) = (rng.below(27), rng.below(3), i / 12 % 3)
-    area = Area { named: rng.below(7), cell }
-    all_quarters = Area { named: 2 * rng.below(4), cell }
-    (axis, name) = (any_of(edit rng, Axis.all), rng.below(3))
+    (cell, from, quarter) =
+      (rng.below(27), any_of(edit rng, Name.all), Name.all[i / 12 % Name.all.size])
+    area = Area { level: any_of(edit rng, Level.all), cell }
+    all_quarters = Area { level: any_of(edit rng, over_quarters), cell }
+    (axis, name) = (any_of(edit rng, Axis.all), any_of(edit rng, Name.all))
     choices = [
       (3.0, Step.copy_quarter(from, [(:quarter, quarter)])),
       (3.0, :copy_quarter(from, [(:quarter, quarter), (axis, name)])),
@@ -90,11 +92,11 @@ pub fn copying_session(seed: u64, size: Size) -> List<(Planner, Step)> {
       (3.0, :edit_cell(cell, rng.below(20))),
       (0.2, :lock(cell)),
       (2.0, :unlock(cell)),
-      (4.0, :look(Area { named: 0, cell })),
+      (4.0, :look(Area { level: :grand, cell })),
       (1.0, :nudge_total(area, rng.below(11) - 5)),
       (3.0, :empty_quarter(quarter)),
       (4.0, :remove_name(:quarter, quarter)),
-      (1.0, :remove_name(axis, 2)),
+      (1.0, :remove_name(axis, :spare)),
       (0.3, :add_name(:quarter, quarter)),
       (0.2, :agree_total(area)),
       (0.8, :agree_total(all_quarters)),
@@ -120,19 +122,19 @@ pub fn stale_session(seed: u64, size: Size) -> List<(Planner, Step)> {
     })
 
     Edit { cell, people, .. } = edits[0]
-    area = Area { named: rng.below(7), cell }
+    area = Area { level: any_of(edit rng, Level.all), cell }
     choices = [
       (5.0, Step.edit_seen_cell(cell, people)),
       (5.0, :edit_cells(edits[0], edits[1..])),
-      (2.0, :look(Area { named: 0, cell })),
+      (2.0, :look(Area { level: :grand, cell })),
       (2.0, :nudge_total(area, rng.below(11) - 5)),
       (1.0, :lock(cell)),
       (3.0, :unlock(cell)),
       (1.0, :agree_total(area)),
       (4.0, :unlock_total(area)),
-      (1.0, :copy_quarter(0, [(:quarter, 2)])),
-      (1.0, :empty_quarter(2)),
-      (1.0, :remove_name(:quarter, 2)),
+      (1.0, :copy_quarter(:first, [(:quarter, :spare)])),
+      (1.0, :empty_quarter(:spare)),
+      (1.0, :remove_name(:quarter, :spare)),
     ]
 
     step = choose(edit rng, choices)
