@@ -68,20 +68,19 @@ test "finance can remove a name once its cells are zero and unlocked" {
   with_server(() => {
     root = logged_in("root")
     add_small_grid(root)
-    rome = `{"axis":"location","name":"Rome"}`
     _ = type_cell(root, "Eng/Oslo/Q1", 3)
     _ = type_cell(root, "Sales/Rome/Q2", 1)
-    expect root.post("/axes/remove", rome).text_at("error") == "name_in_use"
+    expect helpers.remove_name(root, "location", "Rome").text_at("error") == "name_in_use"
 
     _ = type_cell(root, "Sales/Rome/Q2", 0)
     _ = put_lock(root, "Sales/Rome/Q2", true)
-    expect root.post("/axes/remove", rome).text_at("error") == "name_in_use"
+    expect helpers.remove_name(root, "location", "Rome").text_at("error") == "name_in_use"
     expect root.get("/grid").int_at("cells.size") == 8
 
     _ = put_lock(root, "Sales/Rome/Q2", false)
-    expect new_manager(root, "ann").post("/axes/remove", rome).status() == 403
-    expect root.post("/axes/remove", rome).json_at("locations") == `["Oslo"]`
+    expect helpers.remove_name(new_manager(root, "ann"), "location", "Rome").status() == 403
+    expect helpers.remove_name(root, "location", "Rome").json_at("locations") == `["Oslo"]`
     expect numbers(root.get("/grid")) == [3, 0, 0, 0]
-    expect root.post("/axes/remove", rome).status() == 404
+    expect helpers.remove_name(root, "location", "Rome").status() == 404
   })
 }

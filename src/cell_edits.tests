@@ -1,9 +1,9 @@
+import server/scenarios { Reply, TestClient, anonymous, power_loss, start }
 import ./helpers {
   add_small_grid, cell_body, lock_total, logged_in, new_manager, numbers, paths, put_cells,
   put_lock, refusal, total_numbers, type_cell, type_cells, type_total, with_company,
-  with_eng_and_ops, with_server,
+  with_eng_and_ops, with_grid, with_server,
 }
-import server/scenarios { Reply, TestClient, anonymous, power_loss, start }
 
 with scenarios
 
@@ -117,29 +117,6 @@ test "a total holds each cell of a list that it hadn't seen, even one whose numb
   })
 }
 
-test "a full list is accepted with the longest names, even if every character is escaped" {
-  with_server(() => {
-    root = logged_in("root")
-    names = List.filled_by(10, i => "{i}".repeat(100))
-    axes = json.object().put("departments", names).put("locations", names)
-    _ = root.post("/axes", axes.put("quarters", copy names[..5]).finish())
-
-    escaped = List.filled_by(10, i => `"` + (`\u003` + "{i}").repeat(100) + `"`)
-    cells = List.filled_by(500, i => {
-      `{"people":1,"department":`
-        + escaped[i % 10]
-        + `,"location":`
-        + escaped[i / 10 % 10]
-        + `,"quarter":`
-        + escaped[i / 100]
-        + "}"
-    })
-
-    expect root.put("/cells", `{"cells":[` + cells.join(",") + "]}").int_at("totals.0.people")
-      == 500
-  })
-}
-
 // Sends edits in 2027-Q4, each with its path, its `people` and its `was`.
 fn move(planner: TestClient, edits: [(Str, Int, Int?)]) -> Reply {
   put_cells(planner, edits.map(((path, people, was)) => cell_body("{path}/2027-Q4", people, was)))
@@ -218,22 +195,6 @@ test "a repeat of an edit with `was` is refused, unless it has the same idempote
   })
 }
 
-test "a full list of the longest names and the largest numbers can have a `was` in every cell" {
-  with_server(() => {
-    root = logged_in("root")
-    names = List.filled_by(10, i => "{i}".repeat(100))
-    axes = json.object().put("departments", names).put("locations", names)
-    _ = root.post("/axes", axes.put("quarters", copy names[..5]).finish())
-    places = paths(root.get("/grid"), "cells")
-    _ = put_cells(root, places.map(path => cell_body(path, 1_000_000_000)))
-
-    cut = places.reversed().map(path => cell_body(path, 999_999_999, was: 1_000_000_000))
-    expect numbers(put_cells(root, cut)) == List.filled(500, 999_999_999)
-    again = put_cells(root, cut)
-    expect refusal(again) == "409 cell_changed" and paths(again, "cells") == places
-  })
-}
-
 test "a locked cell is refused in other words alone than in a list, which names it" {
   with_eng_and_ops((ann, _) => {
     locked = put_lock(ann, "Eng/Lima/2027-Q4", true)
@@ -261,5 +222,41 @@ test "an idempotency key repeats the reply to an accepted edit, but a refused on
     repeated = type_cell(keyed, "Eng/Lima/2027-Q4", 31)
     expect repeated.status() == 200 and repeated.body == accepted.body
     expect numbers(ann.get("/grid")) == [35, 10, 6, 0]
+  })
+}
+
+// The grid has the 500 cells of a full list. Each name is one digit, repeated 100 times.
+fn with_longest_names(scene: fn(TestClient)) {
+  names = List.filled_by(10, i => "{i}".repeat(100))
+  axes = json.object().put("departments", names).put("locations", names)
+  with_grid(axes.put("quarters", copy names[..5]).finish(), [], (ann, _) => scene(ann))
+}
+
+test "a full list is accepted with the longest names, even if every character is escaped" {
+  with_longest_names(ann => {
+    escaped = List.filled_by(10, i => `"` + (`\u003` + "{i}").repeat(100) + `"`)
+    cells = List.filled_by(500, i => {
+      `{"people":1,"department":`
+        + escaped[i % 10]
+        + `,"location":`
+        + escaped[i / 10 % 10]
+        + `,"quarter":`
+        + escaped[i / 100]
+        + "}"
+    })
+
+    expect put_cells(ann, cells).int_at("totals.0.people") == 500
+  })
+}
+
+test "a full list of the longest names and the largest numbers can have a `was` in every cell" {
+  with_longest_names(ann => {
+    places = paths(ann.get("/grid"), "cells")
+    _ = put_cells(ann, places.map(path => cell_body(path, 1_000_000_000)))
+
+    cut = places.reversed().map(path => cell_body(path, 999_999_999, was: 1_000_000_000))
+    expect numbers(put_cells(ann, cut)) == List.filled(500, 999_999_999)
+    again = put_cells(ann, cut)
+    expect refusal(again) == "409 cell_changed" and paths(again, "cells") == places
   })
 }

@@ -1,8 +1,8 @@
 import json
 import server/scenarios { Reply, TestClient, power_loss, start }
 import ./helpers {
-  copy_quarter, lock_total, unlock_total, locks_in, logged_in, new_finance, numbers, paths,
-  put_lock, refusal, total_numbers, type_cell, type_total, with_eng_and_ops, with_server,
+  copy_quarter, lock_total, locks_in, logged_in, new_finance, numbers, paths, put_lock, refusal,
+  remove_name, total_numbers, type_cell, type_total, unlock_total, with_eng_and_ops, with_server,
 }
 
 with scenarios
@@ -162,7 +162,7 @@ test "a copy outlasts its source" {
   with_eng_and_ops((_, fay) => {
     _ = send_copy(fay)
     expect type_total(fay, "*/*/2027-Q4", 0, fay.get("/grid")).status() == 200
-    expect fay.post("/axes/remove", `{"axis":"quarter","name":"2027-Q4"}`).status() == 200
+    expect remove_name(fay, "quarter", "2027-Q4").status() == 200
     expect_copied_by_fay(fay.get("/grid"))
     expect refusal(send_copy(fay)) == "404 unknown_name"
   })

@@ -35,10 +35,16 @@ pub fn new_finance(admin: TestClient, name: Str) -> TestClient {
   logged_in(name)
 }
 
+const small_axes =
+  `{"departments":["Eng","Sales"],"locations":["Oslo","Rome"],"quarters":["Q1","Q2"]}`
+
 // Adds eight blank cells, as version 1.
 pub fn add_small_grid(finance: TestClient) {
-  axes = `{"departments":["Eng","Sales"],"locations":["Oslo","Rome"],"quarters":["Q1","Q2"]}`
-  expect finance.post("/axes", axes).status() == 200
+  expect finance.post("/axes", small_axes).status() == 200
+}
+
+pub fn remove_name(finance: TestClient, axis: Str, name: Str) -> Reply {
+  finance.post("/axes/remove", json.object().put("axis", axis).put("name", name).finish())
 }
 
 pub fn copy_quarter(planner: TestClient, source: Str, quarters: [Text]) -> Reply {
@@ -127,39 +133,43 @@ pub fn locks_in(reply: Reply, list: Str) -> List<Text> {
   listed(reply, list).filter_map(item => item.lock.map(lock => "{item.path()} by {lock.by}"))
 }
 
-// Eng, Ops and Sales have 30 10 / 24 16 / 15 5 in Q1, each in Lima and then Oslo, and Q2 is blank.
-// That's version 7. The scene gets Ann, a manager, and Fay, who is in finance.
-pub fn with_company(scene: fn(TestClient, TestClient)) {
+// Fay, who is in finance, adds the names in the body `axes`. Then Ann, a manager, types each of
+// `cells`, as a version of its own. The scene gets Ann and Fay.
+pub fn with_grid(axes: Str, cells: [(Str, Int)], scene: fn(TestClient, TestClient)) {
   with_server(() => {
     root = logged_in("root")
     (ann, fay) = (new_manager(root, "ann"), new_finance(root, "fay"))
-    _ = fay.post(
-      "/axes",
-      `{"departments":["Eng","Ops","Sales"],"locations":["Lima","Oslo"],"quarters":["Q1","Q2"]}`,
-    )
-    for (department, lima, oslo) in [("Eng", 30, 10), ("Ops", 24, 16), ("Sales", 15, 5)] {
-      _ = type_cell(ann, "{department}/Lima/Q1", lima)
-      _ = type_cell(ann, "{department}/Oslo/Q1", oslo)
-    }
-
+    expect fay.post("/axes", axes).status() == 200
+    for (path, people) in cells { expect type_cell(ann, path, people).status() == 200 }
     scene(ann, fay)
   })
 }
 
-// Eng and Ops have 30 10 / 6 0 in 2027-Q4, each in Lima and then Oslo. That's version 4. The scene
-// gets Ann, a manager who typed the first three, and Fay, who is in finance.
-pub fn with_eng_and_ops(scene: fn(TestClient, TestClient)) {
-  with_server(() => {
-    root = logged_in("root")
-    (ann, fay) = (new_manager(root, "ann"), new_finance(root, "fay"))
-    _ = fay.post(
-      "/axes",
-      `{"departments":["Eng","Ops"],"locations":["Lima","Oslo"],"quarters":["2027-Q4"]}`,
-    )
-    for (path, people) in [("Eng/Lima", 30), ("Eng/Oslo", 10), ("Ops/Lima", 6)] {
-      _ = type_cell(ann, "{path}/2027-Q4", people)
-    }
+// The small grid has 10, 20, 30 and 40 in Eng's four cells, and Sales is blank. That's version 5.
+pub fn with_plan(scene: fn(TestClient, TestClient)) {
+  cells = [("Eng/Oslo/Q1", 10), ("Eng/Oslo/Q2", 20), ("Eng/Rome/Q1", 30), ("Eng/Rome/Q2", 40)]
+  with_grid(small_axes, cells, scene)
+}
 
-    scene(ann, fay)
-  })
+// Eng, Ops and Sales have 30 10 / 24 16 / 15 5 in Q1, each in Lima and then Oslo, and Q2 is blank.
+// That's version 7.
+pub fn with_company(scene: fn(TestClient, TestClient)) {
+  axes = `{"departments":["Eng","Ops","Sales"],"locations":["Lima","Oslo"],"quarters":["Q1","Q2"]}`
+  cells = [
+    ("Eng/Lima/Q1", 30),
+    ("Eng/Oslo/Q1", 10),
+    ("Ops/Lima/Q1", 24),
+    ("Ops/Oslo/Q1", 16),
+    ("Sales/Lima/Q1", 15),
+    ("Sales/Oslo/Q1", 5),
+  ]
+  with_grid(axes, cells, scene)
+}
+
+// Eng and Ops have 30 10 / 6 0 in 2027-Q4, each in Lima and then Oslo. The last is blank, so that's
+// version 4.
+pub fn with_eng_and_ops(scene: fn(TestClient, TestClient)) {
+  axes = `{"departments":["Eng","Ops"],"locations":["Lima","Oslo"],"quarters":["2027-Q4"]}`
+  cells = [("Eng/Lima/2027-Q4", 30), ("Eng/Oslo/2027-Q4", 10), ("Ops/Lima/2027-Q4", 6)]
+  with_grid(axes, cells, scene)
 }

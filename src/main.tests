@@ -7,8 +7,8 @@ import server/scenarios { Reply, TestClient, anonymous, kill, main_host, power_l
 import server/two_worlds
 import ./helpers {
   add_planner, add_small_grid, cell_body, copy_quarter, lock_total, logged_in, new_finance,
-  new_manager, numbers, put_cells, put_lock, type_cell, type_cells, type_total, unlock_total,
-  with_company, with_server,
+  new_manager, numbers, put_cells, put_lock, remove_name, type_cell, type_cells, type_total,
+  unlock_total, with_company, with_server,
 }
 
 with scenarios
@@ -78,7 +78,7 @@ test "when an edit races with the removal of its name, just one of them is accep
       only: [],
       () => tasks.all(
         () => type_cell(ann, "Eng/Rome/Q1", 7).status(),
-        () => root.post("/axes/remove", `{"axis":"location","name":"Rome"}`).status(),
+        () => remove_name(root, "location", "Rome").status(),
       ),
     )
 
@@ -334,10 +334,7 @@ fn set_up_team(name: Str) -> Customer {
     .put("locations", ["Oslo"])
     .put("quarters", ["Q1", "Q2"])
   _ = finance.post("/axes", axes.finish())
-  _ = finance.post(
-    "/axes/remove",
-    json.object().put("axis", "department").put("name", "{name} old").finish(),
-  )
+  _ = remove_name(finance, "department", "{name} old")
   _ = copy_quarter(finance, "Q1", ["Q3"])
   _ = type_cell(manager, "{name}/Oslo/Q1", 2)
   _ = put_lock(manager, "{name}/Oslo/Q1", true)

@@ -2,26 +2,11 @@ import json
 import server/scenarios { Reply, TestClient }
 import ./cell { max_people }
 import ./helpers {
-  add_small_grid, body_for, lock_total, logged_in, new_finance, new_manager, numbers, paths,
-  put_lock, refusal, total_numbers, type_cell, type_total, with_eng_and_ops, with_server,
+  add_small_grid, body_for, lock_total, logged_in, numbers, paths, put_lock, refusal, remove_name,
+  total_numbers, type_cell, type_total, with_eng_and_ops, with_grid, with_plan, with_server,
 }
 
 with scenarios
-
-// Ann, a manager, has typed 10, 20, 30 and 40 in Eng's four cells, which made version 5. Fay is in
-// finance.
-fn with_plan(scene: fn(TestClient, TestClient)) {
-  with_server(() => {
-    root = logged_in("root")
-    add_small_grid(root)
-    ann = new_manager(root, "ann")
-    for index, path in ["Eng/Oslo/Q1", "Eng/Oslo/Q2", "Eng/Rome/Q1", "Eng/Rome/Q2"] {
-      _ = type_cell(ann, path, 10 * (index + 1))
-    }
-
-    scene(ann, new_finance(root, "fay"))
-  })
-}
 
 test "a total spreads around a lock and an unseen edit, and each number has its origin" {
   with_plan((ann, fay) => {
@@ -139,15 +124,8 @@ test "the value that a stale view shows is a new target, and is spread around th
 }
 
 test "a total's existing value is its value now, whatever its sender saw" {
-  with_server(() => {
-    root = logged_in("root")
-    (ann, fay) = (new_manager(root, "ann"), new_finance(root, "fay"))
-    axes = `{"departments":["Eng"],"locations":["Lima","Oslo","Pune"],"quarters":["Q1"]}`
-    _ = fay.post("/axes", axes)
-    for (location, people) in [("Lima", 50), ("Oslo", 30), ("Pune", 20)] {
-      _ = type_cell(ann, "Eng/{location}/Q1", people)
-    }
-
+  axes = `{"departments":["Eng"],"locations":["Lima","Oslo","Pune"],"quarters":["Q1"]}`
+  with_grid(axes, [("Eng/Lima/Q1", 50), ("Eng/Oslo/Q1", 30), ("Eng/Pune/Q1", 20)], (ann, fay) => {
     view = fay.get("/grid")
     _ = type_cell(ann, "Eng/Pune/Q1", 29)
     before = fay.get("/grid")
@@ -268,12 +246,12 @@ test "a total's origin comes from the cells that it has now" {
     typed = type_total(fay, "*/*/*", 200, fay.get("/grid")).json_at("totals.0.origin")
     _ = fay.post("/axes", `{"quarters":["Q3"]}`)
     expect fay.get("/grid").text_at("totals.0.origin.kind") == "sum"
-    _ = fay.post("/axes/remove", `{"axis":"quarter","name":"Q3"}`)
+    _ = remove_name(fay, "quarter", "Q3")
     expect fay.get("/grid").json_at("totals.0.origin") == typed
 
     // What's left all came from that total, but no longer adds up to what was typed.
     for path in ["Eng/Rome/Q1", "Eng/Rome/Q2"] { _ = type_cell(ann, path, 0) }
-    _ = fay.post("/axes/remove", `{"axis":"location","name":"Rome"}`)
+    _ = remove_name(fay, "location", "Rome")
     left = fay.get("/grid")
     expect left.int_at("totals.0.people") == 60 and left.int_at("totals.0.origin.version") == 6
     expect left.text_at("totals.0.origin.kind") == "sum"
@@ -284,7 +262,7 @@ test "a name that's removed and added again has blank cells, with no edits to ho
   with_plan((ann, fay) => {
     stale = fay.get("/grid")
     _ = type_cell(ann, "Sales/Oslo/Q1", 0)
-    _ = fay.post("/axes/remove", `{"axis":"department","name":"Sales"}`)
+    _ = remove_name(fay, "department", "Sales")
     _ = fay.post("/axes", `{"departments":["Sales"]}`)
     expect numbers(type_total(fay, "Sales/*/*", 8, stale)) == [2, 2, 2, 2]
   })

@@ -1,8 +1,7 @@
-import json
-import server/scenarios { Reply, TestClient, power_loss, start }
+import server/scenarios { power_loss, start }
 import ./helpers {
   add_planner, lock_total, locks_in, logged_in, new_finance, numbers, paths, put_lock, refusal,
-  type_cell, unlock_total, with_company, with_server,
+  remove_name, type_cell, unlock_total, with_company, with_server,
 }
 
 with scenarios
@@ -93,10 +92,6 @@ test "a total's lock outlasts its holder's role and account" {
     expect locks_in(ann.get("/grid"), "totals") == ["Eng/*/Q1 by gus"]
     expect locks_in(unlock_total(root, "Eng/*/Q1"), "totals").is_empty()
   })
-}
-
-fn remove_name(finance: TestClient, axis: Str, name: Str) -> Reply {
-  finance.post("/axes/remove", json.object().put("axis", axis).put("name", name).finish())
 }
 
 test "a locked total covers cells that are added later, and can't be left with none" {
