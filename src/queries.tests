@@ -1,5 +1,9 @@
+import json
 import server/scenarios { anonymous, served_routes }
-import ./helpers { cell_body, logged_in, numbers, refusal, with_eng_and_ops }
+import ./helpers {
+  add_small_grid, cell_body, logged_in, numbers, refusal, with_company, with_eng_and_ops, with_plan,
+  with_server,
+}
 
 with scenarios
 
@@ -88,8 +92,45 @@ test "no route of the grid acts on a request whose query it would ignore" {
   })
 }
 
-// How a client may write one of a view's names in the query, rightly or wrongly.
-type Naming = right | escaped | misspelled | capitalized | empty | bare
+test "a total that's named in the query is refused, and isn't taken for the grand total" {
+  with_plan((_, fay) => {
+    reply = fay.put("/total?department=Sales", `{"people":8,"seen":{"version":0}}`)
+    expect numbers(fay.get("/grid")) == [10, 20, 30, 40, 0, 0, 0, 0]
+    expect reply.status() == 400 and reply.text_at("error") == "unexpected_query"
+  })
+}
+
+test "a total's lock that's named in the query is refused, and isn't taken for the grand total's" {
+  with_company((_, fay) => {
+    before = fay.get("/grid")
+    expect refusal(fay.put("/total/lock?quarter=Q1", `{"locked":true,"people":100}`))
+      == "400 unexpected_query"
+    expect fay.get("/grid").body == before.body
+  })
+}
+
+// How a client may write an axis and its name, rightly or wrongly.
+type Naming = right | escaped | misspelled | capitalized | empty | bare | misspelled_and_empty
+
+fn Naming.key(self, axis: Str) -> Text {
+  match self {
+    :right | :escaped | :empty | :bare => axis
+    :misspelled | :misspelled_and_empty => "{axis}s"
+    :capitalized => axis.upper_ascii()
+  }
+}
+
+fn Naming.value(self, name: Str) -> Text {
+  if self is :empty | :bare | :misspelled_and_empty { "" } else { name }
+}
+
+fn Naming.in_query(self, axis: Str, name: Str) -> Text {
+  match self {
+    :escaped => "%{Int(axis[0]).hex(2)}{axis[1..]}={name}"
+    :bare => axis
+    else => "{@key(axis)}={@value(name)}"
+  }
+}
 
 test "a view is of just the part that its query names, or else it's refused" (
   namings: [Naming?; 3],
@@ -99,25 +140,47 @@ test "a view is of just the part that its query names, or else it's refused" (
   meant = [("department", "Eng"), ("location", "Oslo"), ("quarter", "2027-Q4")]
   for i, (axis, name) in meant {
     naming = namings[i] else continue
-    fields.push(match naming {
-      :right => "{axis}={name}"
-      :escaped => "%{Int(axis[0]).hex(2)}{axis[1..]}={name}"
-      :misspelled => "{axis}s={name}"
-      :capitalized => "{axis.upper_ascii()}={name}"
-      :empty => "{axis}="
-      :bare => "{axis}"
-    })
+    fields.push(naming.in_query(axis, name))
   }
 
   with_eng_and_ops((ann, _) => {
     reply = ann.get("/grid?{fields.join("&")}")
-    if namings.any(naming => naming is some(:misspelled | :capitalized)) {
+    if namings.any(naming => naming is some(:misspelled | :misspelled_and_empty | :capitalized)) {
       expect refusal(reply) == "400 unexpected_query"
     } else if namings.any(naming => naming is some(:empty | :bare)) {
       expect refusal(reply) == "400 bad_request"
     } else {
       for i, (axis, name) in meant {
         expect reply.json_at("seen").contains("\"{axis}\":\"{name}\"") == (namings[i] is not none)
+      }
+    }
+  })
+}
+
+test "however a total's names are sent, no cell outside them changes" (
+  namings: [Naming?; 3],
+  is_in_query: [Bool; 3],
+) {
+  set_time_limit(120s)
+  with_server(() => {
+    root = logged_in("root")
+    add_small_grid(root)
+    meant = [("department", "Eng"), ("location", "Oslo"), ("quarter", "Q1")]
+    var url = "/total", body = json.object().put("people", 80)
+    for i, (axis, name) in meant {
+      naming = namings[i] else continue
+      if is_in_query[i] {
+        url.add("{if url.has('?') { "&" } else { "?" }}{naming.in_query(axis, name)}")
+      } else {
+        body = body.put(naming.key(axis), naming.value(name))
+      }
+    }
+
+    _ = root.put(url, body.object("seen", json.object().put("version", 0)).finish())
+    after = root.get("/grid")
+    for cell, people in numbers(after) {
+      for i, (axis, name) in meant {
+        expect people == 0 or namings[i] is none or after.text_at("cells.{cell}.{axis}") == name
       }
     }
   })

@@ -2,8 +2,8 @@ import json
 import server/scenarios { Reply, TestClient }
 import ./cell { max_people }
 import ./helpers {
-  add_small_grid, body_for, lock_total, logged_in, numbers, paths, put_lock, refusal, remove_name,
-  total_numbers, type_cell, type_total, with_eng_and_ops, with_grid, with_plan, with_server,
+  body_for, lock_total, logged_in, numbers, paths, put_lock, refusal, remove_name, total_numbers,
+  type_cell, type_total, with_eng_and_ops, with_grid, with_plan, with_server,
 }
 
 with scenarios
@@ -291,45 +291,6 @@ test "a total that's unclear, out of range or not from finance is refused" {
     }
 
     expect fay.get("/grid").body == view.body
-  })
-}
-
-test "a total that's named in the query is refused, and isn't taken for the grand total" {
-  with_plan((_, fay) => {
-    reply = fay.put("/total?department=Sales", `{"people":8,"seen":{"version":0}}`)
-    expect numbers(fay.get("/grid")) == [10, 20, 30, 40, 0, 0, 0, 0]
-    expect reply.status() == 400 and reply.text_at("error") == "unexpected_query"
-  })
-}
-
-// How a client may send one of a total's names, rightly or wrongly.
-data Naming { is_in_query: Bool, is_misspelled: Bool, is_empty: Bool }
-
-test "however a total's names are sent, no cell outside them changes" (namings: [Naming?; 3]) {
-  set_time_limit(120s)
-  with_server(() => {
-    root = logged_in("root")
-    add_small_grid(root)
-    meant = [("department", "Eng"), ("location", "Oslo"), ("quarter", "Q1")]
-    var url = "/total", body = json.object().put("people", 80)
-    for i, (axis, name) in meant {
-      naming = namings[i] else continue
-      key: Text = if naming.is_misspelled { "{axis}s" } else { axis }
-      value = if naming.is_empty { "" } else { name }
-      if naming.is_in_query {
-        url.add(if url.has('?') { "&{key}={value}" } else { "?{key}={value}" })
-      } else {
-        body = body.put(key, value)
-      }
-    }
-
-    _ = root.put(url, body.object("seen", json.object().put("version", 0)).finish())
-    after = root.get("/grid")
-    for cell, people in numbers(after) {
-      for i, (axis, name) in meant {
-        expect people == 0 or namings[i] is none or after.text_at("cells.{cell}.{axis}") == name
-      }
-    }
   })
 }
 

@@ -53,8 +53,6 @@ test "a lock that's unclear is refused, and isn't taken for the grand total's" {
     expect refusal(lock_total(fay, "Legal/*/*", 0)) == "404 unknown_name"
     expect refusal(unlock_total(fay, "Legal/*/*")) == "404 unknown_name"
     expect refusal(lock_total(fay, "Eng/Lima/Q1", 30)) == "400 not_a_total"
-    expect refusal(fay.put("/total/lock?quarter=Q1", `{"locked":true,"people":100}`))
-      == "400 unexpected_query"
     for body in [
       `{"locked":true}`,
       `{"people":100}`,
