@@ -137,38 +137,39 @@ test "a name that isn't an admin's removes nobody, and warns unless it's empty" 
   })
 }
 
-test "an admin's name is matched in any case, and no spelling of it brings them back" {
-  with_server(() => {
-    root = logged_in("root")
-    (name, other_case) = each(
-      ("Eve", "eVE"),
-      ("zoë", "ZOË"),
-      ("Νίκος", "ΝΊΚΟΣ"),
-      ("eve@example.com", "Eve@Example.com"),
-    )
-    start(["ADMIN_NAME={name}", "ADMIN_PASSWORD={name} password"])
-    expect login_status(name) == 200
+// Adds an admin, and removes them as `removed_as`. Later starts give their old password with each
+// spelling of their name.
+fn expect_to_stay_out(name: Str, respelled: Str, removed_as: Str) {
+  scenarios.run(main.main, settings: ["ADMIN_NAME={name}", "ADMIN_PASSWORD=old password"], () => {
+    spellings = [name, respelled]
+    expect spellings.all(spelling => status_with_password(spelling, "old password") == 200)
+    start(["ADMIN_NAME=sue", "ADMIN_PASSWORD=sue password", "REMOVE_ADMIN={removed_as}"])
+    sue = logged_in("sue")
 
-    start(["REMOVE_ADMIN={other_case}"])
-    for spelling in [name, other_case, " {other_case} "] {
-      start(["ADMIN_NAME={spelling}", "REMOVE_ADMIN="])
-      expect login_status(name) == 401 and planner_names(root) == ["root"]
+    for later in [respelled, name, " {respelled} "] {
+      since = checkpoint()
+      start(["ADMIN_NAME={later}", "ADMIN_PASSWORD=old password", "REMOVE_ADMIN="])
+      expect spellings.all(spelling => status_with_password(spelling, "old password") == 401)
+      expect planner_names(sue) == ["sue"]
+      expect since.was_logged("was removed, so a new admin needs another name")
     }
   })
 }
 
-test "a removed admin stays out if a later start encodes their name the other way" {
-  (name, respelled) = each(
-    ("Jos\u{e9}", "Jose\u{301}"),
-    ("Jose\u{301}", "Jos\u{e9}"),
-    ("Jos\u{e9}", "JOS\u{c9}"),
-    ("Jos\u{e9}", "JOSE\u{301}"),
-    ("Jose\u{301}", "JOS\u{c9}"),
-    ("\u{bbfc}\u{c218}", "\u{1106}\u{1175}\u{11ab}\u{1109}\u{116e}"),
-    ("\u{1106}\u{1175}\u{11ab}\u{1109}\u{116e}", "\u{bbfc}\u{c218}"),
-  )
-  expect_to_stay_out(name, respelled)
-}
+// A name, and the same one in another case or another encoding.
+const whole_names: List<(Text, Text)> = [
+  ("Eve", "eVE"),
+  ("zoë", "ZOË"),
+  ("Νίκος", "ΝΊΚΟΣ"),
+  ("eve@example.com", "Eve@Example.com"),
+  ("Jos\u{e9}", "Jose\u{301}"),
+  ("Jose\u{301}", "Jos\u{e9}"),
+  ("Jos\u{e9}", "JOS\u{c9}"),
+  ("Jos\u{e9}", "JOSE\u{301}"),
+  ("Jose\u{301}", "JOS\u{c9}"),
+  ("\u{bbfc}\u{c218}", "\u{1106}\u{1175}\u{11ab}\u{1109}\u{116e}"),
+  ("\u{1106}\u{1175}\u{11ab}\u{1109}\u{116e}", "\u{bbfc}\u{c218}"),
+]
 
 // Each row has ways to write one piece of a name, all of which a login takes for the same.
 table Piece   | spellings: [Str; 3] {
@@ -184,6 +185,19 @@ table Piece   | spellings: [Str; 3] {
   joiner      | ["\u{6cc}\u{62e}", "\u{6cc}\u{200c}\u{62e}", "\u{6cc}\u{200d}\u{62e}"]
 }
 
+test "an admin is removed under either spelling of their name, and neither brings them back" {
+  set_time_limit(120s)
+  var pairs = copy whole_names
+  for piece in Piece.all {
+    for first in 0..3 {
+      pairs.push((piece.spellings[first], piece.spellings[(first + 1) % 3]))
+    }
+  }
+
+  (name, respelled) = each(pairs)
+  expect_to_stay_out(name, respelled, removed_as: each(name, respelled))
+}
+
 type Spelling = Int where 0 <= it < 3
 data Respelled { piece: Piece, first: Spelling, later: Spelling }
 type RespelledName = List<Respelled> where 1 <= it.size <= 6
@@ -195,12 +209,7 @@ test "no spelling that a login takes for a removed admin's name brings them back
   set_time_limit(120s)
   name = pieces.map(drawn => drawn.piece.spellings[drawn.first]).join("")
   respelled = pieces.map(drawn => drawn.piece.spellings[drawn.later]).join("")
-  expect_to_stay_out(name, if is_padded { " {respelled}\t" } else { respelled })
-}
-
-test "no piece of a removed admin's name can be respelled to bring them back" {
-  (piece, first) = (each(Piece.all), each(0..3))
-  expect_to_stay_out(piece.spellings[first], piece.spellings[(first + 1) % 3])
+  expect_to_stay_out(name, if is_padded { " {respelled}\t" } else { respelled }, removed_as: name)
 }
 
 test "a successor's name may differ from the leaver's in just an accent or a letter" {
@@ -211,23 +220,6 @@ test "a successor's name may differ from the leaver's in just an accent or a let
     start(["ADMIN_NAME={successor}", "ADMIN_PASSWORD={successor} password"])
     expect planner_names(logged_in("root")) == ["root", successor]
     expect login_status(successor) == 200
-  })
-}
-
-// Adds an admin, removes them, and starts again with their old password and another spelling.
-fn expect_to_stay_out(name: Str, respelled: Str) {
-  scenarios.run(main.main, settings: ["ADMIN_NAME={name}", "ADMIN_PASSWORD=old password"], () => {
-    expect status_with_password(respelled, "old password") == 200
-    start(["ADMIN_NAME=eve", "ADMIN_PASSWORD=eve password", "REMOVE_ADMIN={name}"])
-
-    since = checkpoint()
-    start(["ADMIN_NAME={respelled}", "ADMIN_PASSWORD=old password", "REMOVE_ADMIN="])
-    for spelling in [name, respelled] {
-      expect status_with_password(spelling, "old password") == 401
-    }
-
-    expect planner_names(logged_in("eve")) == ["eve"]
-    expect since.was_logged("was removed, so a new admin needs another name")
   })
 }
 
