@@ -88,11 +88,17 @@ pub fn spread(entries: [Entry], target: Int, holds: Holds) -> List<Headcount> {
   prove current == people_in(entries) and held == kept_people(entries, holds)
   prove if current != held { weights.sum() == current - held }
   shares = share_out(room, weights)
+  prove every i, entry in entries {
+    if holds.must_keep(entry) { shares[i] == 0 }
+  }
+
   var numbers = List<Headcount>()
   for index, entry in entries {
     invariant numbers.size == index and every i in 0..index {
       numbers[i] == if holds.must_keep(entries[i]) { entries[i].cell.people } else { shares[i] }
     }
+
+    invariant numbers.sum() == kept_people(entries[..index], holds) + shares[..index].sum()
 
     numbers.push(if is_held[index] { entry.cell.people } else { shares[index] })
   }

@@ -9,6 +9,7 @@ import ./access { Finance }
 import ./cell { Entry }
 import ./conflicts { Conflict, TotalChanged }
 import ./place { Scope }
+import ./rules
 import ./spread
 import ./state { State }
 import ./total_requests { Target }
@@ -56,6 +57,9 @@ fn lock(edit state: State, tx: Tx, total: Scope, beneath: [Entry], agreed: Int) 
       and state.locked_totals.row(total.key()) is some(version)
       and state.changes.row(version)?.planner_id == tx.user_id
   }
+
+  // The rule that a locked total has a cell is proved from this.
+  claim if (old state).has_cell_in(total) { rules.leaves_locks_a_cell(old state, state) }
 
   people = spread.add_up(beneath)
   if people != agreed { fail Conflict.total_changed(TotalChanged { people }) }
