@@ -1,86 +1,96 @@
 # Headcount grid
 
-An HTTP service for one staffing grid, by department, location and quarter. Managers edit and lock cells. Finance types over a total, and the difference is spread in whole people over the cells beneath it, around those that are locked or were edited without the sender seeing it. Finance can also lock an agreed total, and planners then move people within it.
+This is an HTTP service in which a company plans its headcount in one grid, by department, location and quarter. Managers edit and lock single cells. Finance types over a total, and the service spreads the difference in whole people over the cells beneath it, around those that are locked or were edited without the sender seeing it. Finance can also lock an agreed total, and planners then move people within it.
 
-## Running it
+## Trying it
 
-Build it with `stet release`, and start it with a first account:
+Build it, and start it with a first account, which is an admin's:
 
-    ADMIN_NAME=root ADMIN_PASSWORD='a long password' out/main
+    stet build
+    ADMIN_NAME=root ADMIN_PASSWORD='a long password' tmp/main
 
-It listens on `HOST` and `PORT` (127.0.0.1:8080), and keeps its data in the folder `DATA` (data/). From another shell, with curl and jq:
+It listens on `HOST` and `PORT` (127.0.0.1:8080), and keeps its data in the folder `DATA` (data/). For real use, run `stet release`, which proves and tests the program and then writes out/main.
+
+Run this in another shell, with bash, curl and jq. Each reply is JSON, and the comments give the numbers in its cells.
 
     TOKEN=$(curl -s 127.0.0.1:8080/login --json '{"name":"root","password":"a long password"}' | jq -r .token)
     api() { curl -s -X "$1" "127.0.0.1:8080$2" -H "Authorization: Bearer $TOKEN" ${3:+--json "$3"}; echo; }
-    eng_total() { api PUT /total '{"department":"Eng","people":'"$1"',"seen":'"$SEEN"'}'; }
+    look() { SEEN=$(api GET /grid | jq -c .seen); }
+    total() { api PUT /total '{"department":"'$1'","quarter":"2027-Q1","people":'$2',"seen":'"$SEEN"'}'; }
 
     api POST /axes '{"departments":["Eng"],"locations":["Lima","Oslo","Pune","Rome"],"quarters":["2027-Q1"]}'
-    SEEN=$(api GET /grid | jq -c .seen)   # {"version":1,"at":"…"}
-    eng_total 40                          # 10 10 10 10
-    SEEN=$(api GET /grid | jq -c .seen)   # {"version":2,"at":"…"}
+    look
+    total Eng 40                          # 10 10 10 10
+    look
     api PUT /lock '{"department":"Eng","location":"Lima","quarter":"2027-Q1","locked":true}'
     api PUT /cell '{"department":"Eng","location":"Oslo","quarter":"2027-Q1","people":14}'
-    eng_total 51                          # 10 14 14 13
-    eng_total 20                          # 409, naming Lima and Oslo
-    api GET '/grid?location=Rome'
+    total Eng 51                          # 10 14 14 13
+    total Eng 20                          # 409 no_room
 
-### Agreeing a total, and moving people within it
+Lima is locked, and Oslo was edited after the last `look`, so only Pune and Rome share the raise to 51. Lima and Oslo hold 24 people, so 20 is refused, and the reply names them both. The later examples go on from this one.
 
-This goes on from the example above.
+## Typing a total
+
+A total is named by up to two of `department`, `location` and `quarter`, and adds up the axes that it leaves out. It's spread like this:
+
+1. A cell is *held* at its number if it's locked, or has an edit that the sender hadn't seen. That's one made after the sender's view or outside it, and the reply lists it in `unseen_edits`.
+2. The free cells share what's left in proportion to their numbers. So a cell that's zero gets nobody, unless they all are, and then they share equally.
+3. Shares are rounded down, and whoever is left over goes to the largest fractions, or to the earlier cell in a tie.
+
+If the held cells have more people than the target, or no cell is free, the reply is 409 `no_room`. It has the number of people `held`, and the `locks`, `unseen_edits` and `locked_totals` in the way. Its `message` names those of the three lists that aren't empty, and says whether they hold too many people or leave no cell free.
+
+- **Send back the whole `seen` of the view that the planner was looking at.** One whose `at` is missing or null gets 400 `incomplete_seen`, except at version 0, which has no `at` and has seen no edit. A version that the grid hasn't reached, or lost when a backup was restored, gets 409 `unknown_version`. A `seen` that has its `at` but has lost its names passes for a view of the whole grid, so that total can overwrite edits that its sender wasn't shown.
+- **Type the final total at once.** Rounding doesn't carry over from one spread to the next, so many small raises favor the largest cell. Raising 60 and 40 to 200 gives 120 and 80 in one step, but 160 and 40 if it's done one person at a time.
+- **Lock a total to keep it.** A typed total doesn't count as an edit, so a later one spreads over its numbers, seen or not, and nobody is told.
+- **There's no undo,** and no route shows earlier numbers. After a mistyped 0, typing the old total again shares it out equally.
+
+## Editing and locking cells
+
+`PUT /cell` edits one cell. `PUT /cells` edits up to 500, and saves all of them as one version or none of them.
+
+**With each edit, send the number that the planner saw there as `was`.** If a cell now has another number, whatever changed it, nothing is saved. The reply is 409 `cell_changed`, and its `cells` has just those cells. An edit with no `was` replaces whatever is there.
+
+Nobody can type in a locked cell (409 `locked`), and only the lock's holder, finance or an admin can unlock it. A lock holds the number that the cell has when the request arrives, which may not be the one that its sender saw, so check the reply.
+
+## Locking a total
+
+Finance locks a total at its agreed number, which it keeps until finance or an admin unlocks it. Locked totals may overlap, and they cover cells that are added later. Locking gets 409 `total_changed`, with the present `people`, if the total isn't at that number, and 409 `locked` if someone else has locked it.
+
+An edit that would change locked totals gets 409 `total_locked`, and they're listed in `locked_totals`. Only the combined effect of a list counts, so `PUT /cells` can move people within a total. The last move here comes from a screen that still shows 14 and 13, so it's refused, and doesn't undo the one before it.
 
     cell() { echo '{"department":"Eng","location":"'$1'","quarter":"2027-Q1","people":'$2',"was":'$3'}'; }
-    q1_total() { api PUT /total '{"department":"'$1'","quarter":"2027-Q1","people":'$2',"seen":'"$(api GET /grid | jq -c .seen)"'}'; }
 
     api PUT /total/lock '{"department":"Eng","quarter":"2027-Q1","locked":true,"people":51}'
     api PUT /cell "$(cell Oslo 11 14)"                                      # 409 total_locked
     api PUT /cells "{\"cells\":[$(cell Oslo 11 14),$(cell Rome 16 13)]}"    # 10 11 14 16
     api PUT /cells "{\"cells\":[$(cell Oslo 13 14),$(cell Rome 14 13)]}"    # 409 cell_changed
 
-Each cell's `was` is the number that its sender saw there. The last move comes from a screen that still shows 14 and 13, so it's refused, and doesn't undo the one before it.
-
-To raise one department while the company's number stands, lock the total above it:
+A typed total is balanced within the locked totals *above* it, which have fewer names, all of them the typed total's. The other cells that are beneath all of those totals are the *rest*. What the typed total gains, the rest loses by a second spread, or the reverse. So to raise one department while the company's number stands, lock the total above it:
 
     api POST /axes '{"departments":["Ops"]}'
-    q1_total Ops 40                       # 10 10 10 10
+    look
+    total Ops 40                          # 10 10 10 10
     api PUT /total/lock '{"quarter":"2027-Q1","locked":true,"people":91}'
-    q1_total Ops 44                       # 409 no_room, naming both locked totals
+    total Ops 44                          # 409 no_room
     api PUT /total/lock '{"department":"Eng","quarter":"2027-Q1","locked":false}'
-    q1_total Ops 44                       # Eng 10 10 13 14, Ops 11 11 11 11
+    total Ops 44                          # 10 10 13 14 11 11 11 11
 
-### Starting a quarter from an existing one
+- **Any other locked total holds all of its cells,** in both spreads, even if it's the typed one or only crosses it. That's why Eng had to be unlocked. Once every quarter's total is locked, a department's total over all quarters has no room.
+- **Send the `seen` of a view that has the rest,** or each of its edited cells is held. The reply's view and `unseen_edits` cover the rest too.
+- **If only the rest lacks room, or it's empty,** `no_room` describes the rest. Its `locked_totals` also has those above, and its `message` just says that the rest can't make up the difference.
 
-A new quarter is blank, unless `copy_from` names one that the grid already has. This goes on from the examples above.
+## Adding, copying and removing names
+
+A new department, location or quarter has blank cells. Names are compared exactly, so Eng, eng, and Eng with an invisible character after it are three departments. They're ordered by their bytes, so write quarters as in 2027-Q1. A name can't be renamed. It can be removed only while its cells are zero and unlocked, and if every locked total would still have a cell (409 `name_in_use`).
+
+New quarters can start from one that the grid already has:
 
     api POST /axes '{"quarters":["2027-Q2"],"copy_from":"2027-Q1"}'
-    api GET '/grid?quarter=2027-Q2'       # Eng 10 10 13 14, Ops 11 11 11 11
+    api GET '/grid?quarter=2027-Q2'       # 10 10 13 14 11 11 11 11
 
-- **Only the numbers are copied, and only once.** A copy has no lock and isn't a manual edit, so a later total spreads over it. Changing or removing the source doesn't change it.
+- **Only the numbers are copied, and only once.** A copy has no lock and isn't an edit, so a later total spreads over it. Changing or removing the source doesn't change it.
 - **Only new quarters are filled.** A listed quarter that the grid already has is left alone. A department or a location that the same request adds is blank in every quarter.
-- **If a locked total spans the quarters,** as the grand total does, a copy that would add people to it is refused. Unlock it, copy, and lock it at its new number.
-
-The refusals, in order, are 400 for a `copy_from` that's null, a bad name or has no `quarters` with it, 404 `unknown_name`, 409 `grid_too_large`, and 409 `total_locked` with the `locked_totals` that would change.
-
-### Replacing an admin
-
-No request can remove or demote an admin, and a new `ADMIN_PASSWORD` doesn't change an existing admin's password. If one leaves, or their password is stolen, restart with a successor and the leaver's name:
-
-    ADMIN_NAME=eve ADMIN_PASSWORD='another long password' REMOVE_ADMIN=root out/main
-
-Root's tokens and password stop working before any request is served. Their name stays in origins, and their locks stay until finance or an admin lifts them. The removal lasts without the setting, even if `ADMIN_NAME` names root again, in any spelling that a login takes for the same name.
-
-- **The successor needs a new name,** which no planner has and no admin has had, even if they're the same person. If the leaver is still the only admin, nobody is removed, and the service exits with a failure and says to add another admin first.
-- **Afterward, look through `GET /planners`.** Other accounts don't change, so any that the leaver or a thief made still work, and so do the invitation codes that they saw. Remove the planners that you can't vouch for, and invite again those who haven't joined, which replaces their codes.
-- **It's safe to leave the settings in place.** If no admin has that name, the service logs a warning and starts. A backup from before the removal still has the leaver, so start with these settings when you restore one.
-
-### Memory, and edits that get 507
-
-Every edit, lock, total and change of the axes is recorded for good, and the whole record is held in memory. An edit costs about 100 bytes with short names, and about 400 with the longest, so a million take 100 to 400 MB. Each cell of a `PUT /cells` counts as an edit. Nothing limits how many a planner makes.
-
-The service's memory limit is `STET_MEMORY`, or else the container's or the machine's. The log warns when half of it is in use. At three quarters, everyone's edits get 507 with `"error":"memory"`, and soon logins may too. Nothing that was saved is lost. To get edits working again:
-
-1. Stop the service.
-2. Start it on the same `DATA` with at least twice the limit, as in `STET_MEMORY=256M out/main` if it was 128M. The machine or container has to have that much. A restart with the same limit frees very little.
-3. If a runaway script filled the record, stop it, or remove its planner.
+- **A copy that would add people to a locked total,** such as the grand total, gets 409 `total_locked`, with the `locked_totals` that would change. Unlock them, copy, and lock them at their new numbers. Planners can change them in the meantime.
 
 ## Routes
 
@@ -100,94 +110,77 @@ Finance may also do all that a manager may, and an admin may do everything.
 | | `POST /logout` | |
 | Finance | `PUT /total` | up to two of `department`, `location` and `quarter`, with `people` and `seen` |
 | | `PUT /total/lock` | up to two of those names, with `locked` and, when locking, the agreed `people` |
-| | `POST /axes` | lists of `departments`, `locations` and `quarters` to add, and optionally `copy_from`, a quarter for the new ones to start from |
+| | `POST /axes` | lists of `departments`, `locations` and `quarters` to add, and optionally `copy_from` |
 | | `POST /axes/remove` | `axis`, such as `"quarter"`, and `name` |
 | Admin | `POST /planners` | `name`. It invites a manager, and the reply has their `code` |
 | | `PUT /planners/:id/role` | `role`, which is `"manager"` or `"finance"` |
 | | `GET /planners`, `DELETE /planners/:id` | |
 
-`GET /grid` takes only its three names in the query, and an empty one gets 400 as a bad name does. Any other name gets 400 `unexpected_query`, and so does any query on the grid's other routes, which then change nothing. 401 and 403 come first. The routes for accounts and health ignore a query.
-
-`/grid`, `/cell`, `/lock`, `/total` and `/total/lock` reply with a view of the part that they name, and `/cells` with the part whose names all of its cells share:
+`/grid`, `/cell`, `/lock`, `/total` and `/total/lock` reply with a *view* of the part that they name, and `/cells` with the part whose names all of its cells share:
 
 - `cells` has each cell's names, `people` and `origin`, and its `lock` and `last_edit` if it has them.
-- `totals` has every total that one of those cells counts toward, from the grand total down. A total adds up the axes that it doesn't name, and has a `lock` if it's locked.
+- `totals` has every total that one of those cells counts toward, from the grand total down, each with a `lock` if it's locked.
 - An `origin` has the `version`, `by` and `at` of a change, and a `kind`. A cell's is `blank`, `manual`, `copied`, with the quarter that it came `from`, or `spread`, with the typed `total` that it came from. A total's is `typed` until a cell beneath it is set or added, and is otherwise `sum`, with the latest change beneath it.
 - `seen` has the grid's `version`, the time `at` which that was made, and the part that the view shows.
 
-**With an edit of a cell, send the number that the planner saw there as `was`.** It has the same range as `people`, and can't be null. If any cell's present number differs from its `was`, whatever changed it, nothing is saved. The reply is 409 `cell_changed`, and its `cells` has just those cells, as a view shows and orders them. An edit with no `was` replaces whatever is there.
+A refusal has an `error` code and a `message`. Look at its status too, since `unknown_name` is both the 404 for a name that isn't in the grid and the 400 for a misspelled field. A query that one of the grid's routes has no use for gets 400 `unexpected_query`.
 
-**With a total, send back the whole `seen` of the view that the planner was looking at.** One whose `at` is missing or null gets 400 `incomplete_seen`, except at version 0, which has no `at` and has seen no edit. One limit remains: a `seen` that has its `at`, but has lost its names, passes for a view of the whole grid, so that total can overwrite edits that its sender wasn't shown.
+To retry a write safely, give it an `idempotency-key` header. If it was accepted, a repeat within a day gets the first reply again. A write that was refused runs again.
 
-A cell that was edited after that view, or outside it, is held as a locked one is, and the reply lists it in `unseen_edits`. The free cells share what's left in proportion to their numbers, or equally if those are all zero. Shares are rounded down, and whoever is left over goes to the largest fractions, or to the earlier cell in a tie.
+## Looking after it
 
-Rounding doesn't carry over from one spread to the next, so many small raises favor the largest cell. **It's best to type the final total at once.** Raising 60 and 40 to 200 gives 120 and 80 in one step, but 160 and 40 if it's done one person at a time.
+### Limits and memory
 
-If the held cells have more people than the target, or no cell is free, the reply is 409 with `"error":"no_room"`, the number of people `held`, and the cells' `locks`, the `unseen_edits` and the `locked_totals` in the way. Its `message` names those of the three lists that aren't empty, and says whether they hold too many people or leave no cell free. Other errors have an `error` code and a `message`.
+The grid has at most 50,000 cells, and 2,000 names on an axis (409 `grid_too_large`). A cell has at most a billion people, and each spread shares out at most a billion (400 `too_many_people`). With 1,000 totals locked on the largest grid, a spread was measured at up to 1.3 times as long as with none. A total beneath a locked one takes about as long as typing that one would.
 
-### Locked totals
+The service's memory limit is `STET_MEMORY`, or else the container's or the machine's. Three things fill it:
 
-A locked total keeps its number until finance or an admin unlocks it. Locked totals may overlap, and cover cells that are added later.
+- **The grid.** The largest one with the longest names worked at 512M. At 256M, typing its grand total got 500 `unsure`, and saved nothing.
+- **The record of changes,** which is kept for good, with no limit on how many a planner makes. An edit of a cell, alone or in a list, costs from about 100 bytes with short names to 400 with the longest.
+- **Replies that are kept for an `idempotency-key`.** At 128M, on 2,400 cells, 100 grand totals and about 17,000 cell edits with keys were enough for 507.
 
-- **Locking** gets 409 `total_changed`, with the present `people`, if the total isn't at the agreed number, and 409 `locked` if someone else has locked it.
-- **Editing cells** gets 409 `total_locked`, with the `locked_totals` that would change. `PUT /cells` saves all of its edits as one version or none of them, and only their combined effect counts. Its refusals, in order, are 400 for a bad list or a `repeated_cell`, 404 `unknown_name`, 409 `cell_changed`, `locked` with the cells in `locks`, and `total_locked`.
-- **Typing a total** is balanced within the locked totals *above* it, which have fewer names, all of them the typed total's. What it gains, the *rest* loses by a second spread, or the reverse. The rest is the other cells that are beneath all of those totals, and the reply's view and `unseen_edits` cover it too. So send the `seen` of a view that has the rest, or each of its edited cells is held. If only the rest lacks room, or it's empty, `no_room` describes the rest, its `message` just says that the rest can't make up the difference, and `locked_totals` also has those above.
-- **Any other locked total,** even the typed one, holds all of its cells in both spreads.
-- **Copying a quarter** gets 409 `total_locked` if it would add people to a locked total.
-- **Removing a name** gets 409 `name_in_use` if it would leave a locked total with no cells.
+The log warns when half of the memory is in use. At three quarters, everyone's edits get 507 with `"error":"memory"`. Logins may soon fail too, and a large view may get 503 or 507. Nothing that was saved is lost. Start the service again on the same `DATA` with at least twice the limit, as in `STET_MEMORY=256M` if it was 128M, on a machine that has that much. A restart with the same limit frees very little. If a runaway script filled the memory, stop it, or remove its planner.
 
-With 1,000 totals locked on the largest grid, a spread was measured at up to 1.3 times as long as with none. The rest is spread and shown too, so a total beneath a locked one takes about as long as typing that one would.
+Data from earlier releases opens as it is. A release from before locked totals, `PUT /cells` or `copy_from` can't open it again once that has been used.
 
-Data from earlier releases opens as it is. They can't open it again once a total has been locked, or `PUT /cells` or `copy_from` has been used.
+### Replacing an admin
+
+No request can remove or demote an admin, and a new `ADMIN_PASSWORD` doesn't change an existing admin's password. If one leaves, or their password is stolen, restart with a successor and the leaver's name:
+
+    ADMIN_NAME=eve ADMIN_PASSWORD='another long password' REMOVE_ADMIN=root tmp/main
+
+Root's tokens and password stop working before any request is served, and the grid doesn't change. The removal lasts without the setting, even if `ADMIN_NAME` names root again.
+
+- **The successor needs a new name,** which no planner has and no admin has had, even if they're the same person. A start whose `ADMIN_NAME` is a planner's adds nobody and uses that name up, even if the planner is removed later. If the leaver is still the only admin, nobody is removed, and the service exits with code 2 and says to add another admin first.
+- **Afterward, look through `GET /planners`.** Other accounts don't change, so any that the leaver or a thief made still work, and so do the invitation codes that they saw. Remove the planners that you can't vouch for, and invite again those who haven't joined, which replaces their codes.
+- **It's safe to leave the settings in place.** If no admin has that name, the service logs a warning and starts. A backup from before the removal still has the leaver, so start with these settings when you restore one.
 
 ## What's proved, and what's only tested
 
-The proofs take the store and the server library on trust. They don't rule out a panic, which fails one request and saves nothing. Those about copying, adding and removing names assume that the saved grid has a cell for each combination of names, which isn't checked when it's loaded.
+**These are proved of every route,** including any that's added later:
 
-**Proved of every route,** including any that's added later. "Recorded" means saved in the grid's record of changes, as a new version.
-
-- A locked cell keeps its number, and isn't removed. A lock belongs to the planner who made it, and ends only by an unlock from them, finance or an admin.
-- A locked total keeps its number and at least one cell. Its lock begins only by a recorded lock at the number that it has, and ends only by a recorded unlock.
-- A cell's number changes only by a recorded edit of that cell, alone or in a list, or by a recorded total that has the cell beneath it or in its [rest](#locked-totals). A cell is removed only if it's zero.
-- A recorded copy changes no cell that was already there. Each cell that it adds has the source quarter's number for that department and location, or zero if there was no such cell, and has no lock or edit.
-- A cell keeps the version of its last edit until it's edited again or removed. Each edit gets a new version, and the grid's version never goes back.
-- Typing a total never changes a cell that was edited after the view in its `seen`, or an edited cell outside that view. That view can't be from the future.
-- When a total is recorded, the cells beneath it add up to it exactly. Typing its existing value is never recorded, so it can't move anyone.
-- A new grid has a cell for each combination of names, and no other, and every change keeps it so.
-- Each recorded change carries its maker's account, and is never altered.
+- A locked cell or total keeps its number until it's unlocked. Only its holder, finance or an admin can lift a cell's lock.
+- A cell's number changes only by an edit of it, or by a typed total that has it beneath or in its rest. Each such change is recorded with its maker's account, and the record is never altered.
+- A typed total that's saved is met exactly, and changes no cell with an edit that's after or outside its `seen`. A total's existing value moves nobody.
+- There's a cell for each combination of names. A copy has its source's numbers, and changes no cell that was already there.
 - Only `/join`, `/login` and `/healthz` can be called without signing in.
-- No route applies `REMOVE_ADMIN`, or takes a name off the list of removed admins.
 
-**Proved of the functions that today's routes call:**
+**These are proved of the functions that today's routes call:**
 
-- A view has each stored cell of its part once, with its number and who set, edited and locked it. It has every total above those cells. Each total is the sum of the stored cells beneath it, and shows a lock just when it has one.
-- A view's `seen` gives its part and the grid's version, and is accepted for as long as the grid has that version. It's refused if the version is gone or was made at another time, as after a restore from a backup, or if it lacks that time.
-- An edit with `was`, alone or in a list, never replaces any other number. If it gets `cell_changed`, that has just the cells whose number differs from their `was`, as they're stored. A refused edit changes nothing.
-- An unlocked cell can be locked, and can be edited unless it differs from its `was` or that would change a locked total. A cell's lock can be lifted by its holder or finance.
-- An unlocked total can be locked at its present number and at no other, and then the sender holds the lock. An unlock lifts it.
-- A list of edits is accepted just when its cells exist, are unlocked, aren't repeated and don't differ from their `was`, and together they'd change no locked total. It's saved whole as one version, or changes nothing. If it gets `total_locked`, that names just the locked totals that would change.
-- When a request to add names is accepted, each quarter that it lists is in the grid with all of its cells. A new cell is a copy if `copy_from` had a cell for its department and location, and is otherwise blank.
-- When such a request is refused, it adds no name and changes nothing. It gets `total_locked` only if a locked total would have gained someone.
-- A total's existing value is accepted and changes nothing. A new target is refused just when one of its spreads has no room, or would give its free cells over a billion people, and then nothing changes.
-- A spread leaves each free cell less than one person from its exact share. Raising a total never lowers a cell beneath it, and cutting one never raises such a cell.
-- A `no_room` refusal has the number of people who are held in the spread that lacked room. It names just the locks, unseen edits and locked totals in that spread's way, and always at least one.
+- A view has each cell of its part and every total above them, and each total is the sum of its cells.
+- A spread leaves each free cell less than one person from its exact share. It's refused only for lack of room, or for sharing out over a billion people, and then nothing changes. A `no_room` lists just what's in the way.
+- Edits of cells are accepted just when the cells exist, are unlocked, aren't repeated and match any `was`, and no locked total would change. They're saved whole or not at all.
 
-Both lists start after a request has been read, and stop before the reply is written. So it's only tested that a route passes on the names, the numbers, the `was`, the `copy_from` and the `seen` that were sent, that it checks for a `seen` that's incomplete or was lost in a restore, that its earlier checks let a good request through, and that it sends what was worked out. Nothing can check that a client's `seen` is truthful, or that it still has its names.
+The proofs trust the store and the server library, and assume that the grid on disk has all of its cells. They don't rule out a panic, which fails one request and saves nothing. `stet prove --list-claims` lists these claims and the finer ones.
 
-**Proved of `REMOVE_ADMIN`:** it chooses to remove the named account just when that's an admin's and there's another admin. Looking up the accounts and carrying out the removal are only tested.
+**These are checked as it runs:** a cell is a whole number from 0 to a billion, and a change is rolled back if it lets a manager type, lock or unlock a total, or change the axes.
 
-**Checked by the compiler:** only the code for `REMOVE_ADMIN` may use the library's permission to remove or demote an admin.
+**These are only tested:**
 
-**Checked at run time:** a cell's type allows only whole numbers from 0 to a billion. A change is rolled back if it lets a manager type over a total, lock or unlock one, or change the axes.
+- Requests are read and replies are written correctly, a bad `seen` is caught, and refusals have the right order and words. Nothing can check that a client's `seen` is truthful.
+- The right cells get the people who are left over, each origin has the right kind, and an accepted total lists its `unseen_edits`.
+- Just the right names are added and removed, within the grid's limits.
+- Invitations, passwords and roles work, and a removed admin stays out.
+- A change that was acknowledged outlasts a crash.
 
-**Only tested:**
-
-- **Spreads:** which cells get the people who are left over, and the `unseen_edits` of an accepted total.
-- **Views:** the order of a reply's lists, that a view has no extra totals, and the part that `PUT /cells` shows.
-- **Origins:** a cell's `kind`, `total` and `from`, a total's origin, and the name and time that are recorded.
-- **Refusals:** which one comes first, that of a stray query, the `message` of `no_room`, the `locks` of a refused list, the numbers in `locked_totals`, and which totals a refused copy names.
-- **Names:** that just the right ones are added or removed, that a good request isn't refused, that a removal is recorded, and the limits on the grid's size.
-- **Accounts:** invitations, passwords and roles, that a removed admin's tokens and password stop working for good, however their name is spelled, and that a stranger learns nothing about a cell.
-- **Crashes:** that an acknowledged change outlasts one.
-
-The tests compare replies with a plain model of the service, as four planners edit, from fresh and stale screens, move people, lock cells and totals, spread, change the axes and copy quarters. They also try racing callers, crashes and disk faults, and the largest grid on the built server.
+The tests compare the service's replies with those of a plain model, and try racing callers, crashes, disk faults and the largest grid. [NOTES.md](NOTES.md) has the rules that must always hold, and the finer points that this page leaves out.

@@ -1,5 +1,5 @@
 // A service where planners edit the cells and the totals of one staffing grid. NOTES.md lists what
-// must always hold, and README.md says what makes sure of each.
+// must always hold, and README.md says what's proved and what's only tested.
 
 import cores
 import logging
