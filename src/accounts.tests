@@ -1,4 +1,4 @@
-import server/scenarios { anonymous, day, wait }
+import server/scenarios { day, wait }
 import ./helpers {
   add_planner, join_with, logged_in, new_finance, new_manager, numbers, type_total,
   with_eng_and_ops, with_server,

@@ -3,7 +3,7 @@ import json
 import tasks
 import server/access_test { Customer }
 import server/request_search
-import server/scenarios { Reply, TestClient, anonymous, kill, main_host, power_loss, start }
+import server/scenarios { Reply, anonymous, kill, main_host, power_loss, start }
 import server/two_worlds
 import ./helpers {
   add_planner, add_small_grid, cell_body, copy_quarter, lock_total, logged_in, new_finance,

@@ -3,8 +3,8 @@
 import json
 import server/scenarios { Reply, TestClient, kill, start }
 import ./helpers {
-  add_small_grid, cell_body, copy_quarter, lock_total, logged_in, new_finance, new_manager,
-  put_cells, put_lock, remove_name, type_cell, type_total, unlock_total,
+  add_small_grid, cell_body, lock_total, logged_in, new_finance, new_manager, put_cells, put_lock,
+  remove_name, type_cell, type_total, unlock_total,
 }
 import ./plain_grid { Answer, Axis, CellEdit, Grid, Level, Names, Part, Planner }
 
